@@ -1,0 +1,61 @@
+// Money as people see it, the much finer unit that costs are worked out in, and the rounding that
+// leads from one to the other without losing a cent.
+
+pub type Money = Decimal(2)
+
+// What something costs per hour, in units of 10^-18 of the currency.
+pub type Rate = i128 where it >= 0
+
+// A Rate times a number of milliseconds. Nothing is rounded to cents until a bill is written.
+pub type Cost = i128 where it >= 0
+
+// A cent an hour, for an hour.
+pub const cent: Cost = 10_000_000_000_000_000 * 3_600_000
+
+// True if `amount` is `cost` rounded up or down. A whole number of cents can only round to itself.
+pub spec fn is_within_a_cent(amount: Money, cost: Int) -> Bool {
+  cost - cent < amount.units * cent < cost + cent
+}
+
+// True if `amount` is `cost` rounded to the nearest cent, with half a cent going up.
+pub spec fn is_nearest_cent(amount: Money, cost: Int) -> Bool {
+  2 * cost - cent < 2 * amount.units * cent <= 2 * cost + cent
+}
+
+pub fn round(cost: Cost) -> Money {
+  claim is_nearest_cent(result, cost)
+
+  Money.units(Int((cost + cent / 2) / cent))
+}
+
+// Rounds each part up or down so that together they make `total`, which is their sum as it has
+// already been rounded. The parts with the largest fractions of a cent go up, and of two equal
+// fractions the earlier does.
+pub fn round_parts(parts: [Cost], total: Money) -> List<Money> {
+  proved require is_within_a_cent(total, parts.sum())
+  claim result.size == parts.size and result.sum() == total
+  claim every i in 0..parts.size { is_within_a_cent(result[i], parts[i]) }
+
+  var amounts = List<Money>(), fractional = List<Size>()
+  for at, part in parts {
+    invariant amounts.size == at and every i in 0..at { amounts[i].units == parts[i] / cent }
+    invariant every i in fractional { i < at and parts[i] % cent > 0 }
+    invariant fractional.all_distinct(i => i)
+
+    amounts.push(Money.units(Int(part / cent)))
+    if part % cent > 0 { fractional.push(at) }
+  }
+
+  fractional.sort_by(at => -(parts[at] % cent))
+  missing = total - amounts.sum()
+  for rank in 0..missing.units {
+    invariant every i in 0..parts.size { is_within_a_cent(amounts[i], parts[i]) }
+    invariant every k in rank..fractional.size {
+      amounts[fractional[k]].units == parts[fractional[k]] / cent
+    }
+
+    amounts[fractional[rank]] += 0.01
+  }
+
+  amounts
+}
