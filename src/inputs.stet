@@ -1,0 +1,39 @@
+// What an operator supplies: the prices of machines, and records of what ran on them.
+
+pub type Resource = processor | memory
+
+// Names are compared exactly, so a stray space would otherwise make a second team.
+pub type Name = Text where is_name(it), "can't be empty, or start or end with a space"
+
+fn is_name(text: Str) -> Bool { not text.is_empty() and text.trim() == text }
+
+pub type Price = Decimal(6) where it >= 0
+
+// Millicores or MiB. The limit, a million cores or almost a PiB, keeps the price of the smallest
+// step well above the smallest Rate. It also catches most memory that's given in bytes.
+pub type Quantity = Decimal(3) where 0 <= it <= 1_000_000_000
+pub type Capacity = Quantity where it > 0
+
+// A machine's size and price from `start` until `end`. If either changes, the same name is given
+// again for the later period.
+pub data Machine {
+  name: Name,
+  start: Moment,
+  end: Moment,
+  millicores: Capacity,
+  mib: Capacity,
+  hourly_price: Price,
+} where start <= end, "it ends before it starts"
+
+// What one workload reserved from `start` until `end`, and what it used on average in that time.
+pub data Record {
+  team: Name,
+  workload: Name,
+  machine: Name,
+  start: Moment,
+  end: Moment,
+  millicores_reserved: Quantity,
+  millicores_used: Quantity,
+  mib_reserved: Quantity,
+  mib_used: Quantity,
+} where start <= end, "it ends before it starts"

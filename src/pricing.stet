@@ -1,0 +1,39 @@
+// What a machine costs, and how its price is divided between processor and memory.
+import ./inputs { Machine }
+import ./money { Rate }
+
+pub type Gib = Decimal(3) where it > 0
+pub type Percent = Decimal(2) where 0 <= it <= 100
+
+pub type PriceSplit =
+  | gib_per_core(Gib)           // A core costs as much as this much memory, on every machine.
+  | processor_percent(Percent)  // The processor gets this share, whatever the machine's shape.
+
+pub data Rates { processor: Rate, memory: Rate }
+
+// A Price has 6 decimal places, and a Rate has 18.
+const rate_per_price_unit = 1_000_000_000_000
+
+pub spec fn hourly_rate(machine: Machine) -> Int {
+  machine.hourly_price.units * rate_per_price_unit
+}
+
+pub fn PriceSplit.rates(self, machine: Machine) -> Rates {
+  claim result.processor + result.memory == hourly_rate(machine)
+
+  (processor_worth, memory_worth) = @worth(machine)
+  whole = i128(machine.hourly_price.units) * rate_per_price_unit
+  processor = whole.mul_div(processor_worth, processor_worth + memory_worth, :floor)
+    else panic("a machine is worth something, and a share is at most the whole")
+  Rates { processor, memory: whole - processor }
+}
+
+// Returns what the machine's processor and memory are worth. Only their ratio has a meaning.
+fn PriceSplit.worth(self, machine: Machine) -> (i128, i128) {
+  match self {
+    // A core is 1,000 millicores, a GiB is 1,024 MiB, and `gib` counts in thousandths.
+    :gib_per_core(gib) =>
+      (i128(machine.millicores.units) * gib.units * 1024, i128(machine.mib.units) * 1000 * 1000)
+    :processor_percent(percent) => (i128(percent.units), i128((100 - percent).units))
+  }
+}
