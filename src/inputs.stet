@@ -1,7 +1,5 @@
 // What an operator supplies: the prices of machines, and records of what ran on them.
 
-pub type Resource = processor | memory
-
 // Names are compared exactly, so a stray space would otherwise make a second team.
 pub type Name = Text where is_name(it), "can't be empty, or start or end with a space"
 

@@ -18,6 +18,11 @@ pub spec fn hourly_rate(machine: Machine) -> Int {
   machine.hourly_price.units * rate_per_price_unit
 }
 
+// What the machine cost over its whole period, as a Cost.
+pub spec fn exact_cost(machine: Machine) -> Int {
+  hourly_rate(machine) * (machine.end.ms() - machine.start.ms())
+}
+
 pub fn PriceSplit.rates(self, machine: Machine) -> Rates {
   claim result.processor + result.memory == hourly_rate(machine)
 

@@ -1,0 +1,56 @@
+import ./money { Money }
+import ./samples { machine, record }
+
+// Returns used and unused processor, and then used and unused memory, for each record. At a price
+// of 12, a core costs 2 an hour and a GiB costs 0.25.
+fn amounts(periods: [Machine], records: [Record]) -> List<List<Money>> {
+  charge(periods, records, :gib_per_core(8)).map(each => {
+    [each.processor.used, each.processor.unused, each.memory.used, each.memory.unused].map(
+      money.round
+    )
+  })
+}
+
+test "processor and memory are weighed separately" {
+  expect amounts([machine("a", 0, 9, 12)], [record("web", 1, 3, cores: (3, 1), gib: (4, 6))])
+    == [[4, 8, 3, 0]]
+}
+
+test "only the overcommitted resource is scaled, and only while records overlap" {
+  records = [
+    record("web", 0, 2, cores: (4, 4), gib: (4, 4)),
+    record("data", 1, 4, cores: (4, 0), gib: (4, 0)),
+  ]
+  expect amounts([machine("a", 0, 4, 12)], records) == [[12, 0, 2, 0], [0, 20, 0, 3]]
+}
+
+test "a record runs through a change of price and size" {
+  periods = [
+    Machine { ..machine("a", 2, 4, 12), millicores: 8000, mib: 32768 },
+    machine("a", 0, 2, 24),
+  ]
+  expect amounts(periods, [record("web", 1, 4, cores: (1, 1))]) == [[6, 0, 0, 0]]
+}
+
+test "a record is refused unless all of its time has a price" {
+  (start, end) = each((0, 2), (2, 4), (3, 4), (2, 6), (6, 8), (8, 9))
+  stray = record("web", start, end)
+  expect amounts([machine("a", 1, 3, 12), machine("a", 5, 7, 12)], [stray]) fails :unpriced_time(_)
+}
+
+test "a machine can't have two prices at once" {
+  expect amounts(
+    [machine("a", 2, 4, 1), machine("a", 1, 1, 1), machine("a", 0, 3, 1)],
+    [],
+  ) fails :priced_twice(_)
+}
+
+test "a workload's records may touch, but not overlap" {
+  periods = [machine("a", 0, 9, 12)]
+  expect amounts(periods, [record("web", 2, 4), record("web", 0, 2)]).size == 2
+  expect amounts(periods, [
+    record("web", 2, 4),
+    record("web", 1, 1),
+    record("web", 0, 3),
+  ]) fails :recorded_twice(_)
+}
