@@ -13,6 +13,11 @@ pub data Demand { first: Size, end: Size, reserved: Size, used: Size } where fir
 
 pub data Charge { used: Cost = 0, unused: Cost = 0 }
 
+pub fn Charge.add(edit self, other: Charge) {
+  @used += other.used
+  @unused += other.unused
+}
+
 fn Demand.weight(self) -> Size { max(@reserved, @used) }
 
 // The combined weight of the workloads in interval `at`.

@@ -12,6 +12,9 @@ pub type Cost = i128 where it >= 0
 // A cent an hour, for an hour.
 pub const cent: Cost = 10_000_000_000_000_000 * 3_600_000
 
+// The largest power of ten that a Cost can hold.
+pub const max_bill: Money = 10_000_000_000_000
+
 // True if `amount` is `cost` rounded up or down. A whole number of cents can only round to itself.
 pub spec fn is_within_a_cent(amount: Money, cost: Int) -> Bool {
   cost - cent < amount.units * cent < cost + cent

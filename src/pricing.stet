@@ -1,6 +1,6 @@
 // What a machine costs, and how its price is divided between processor and memory.
 import ./inputs { Machine }
-import ./money { Rate }
+import ./money { Cost, Rate }
 
 pub type Gib = Decimal(3) where it > 0
 pub type Percent = Decimal(2) where 0 <= it <= 100
@@ -21,6 +21,24 @@ pub spec fn hourly_rate(machine: Machine) -> Int {
 // What the machine cost over its whole period, as a Cost.
 pub spec fn exact_cost(machine: Machine) -> Int {
   hourly_rate(machine) * (machine.end.ms() - machine.start.ms())
+}
+
+// Returns what the machines cost together, or none if that's more than `money.max_bill`.
+pub fn total_cost(machines: [Machine]) -> Cost? {
+  claim if result is some(total) { total == machines.sum(exact_cost) }
+  claim (result is none) == (machines.sum(exact_cost) > money.max_bill.units * money.cent)
+
+  // This counts in a Price's units, in which no one machine's cost can overflow.
+  limit = money.max_bill.units * money.cent / rate_per_price_unit
+  var sum: i128 = 0
+  for at, machine in machines {
+    invariant 0 <= sum <= limit and sum * rate_per_price_unit == machines[..at].sum(exact_cost)
+
+    sum += i128(machine.hourly_price.units) * (machine.end.ms() - machine.start.ms())
+    if sum > limit { return none }
+  }
+
+  sum * rate_per_price_unit
 }
 
 pub fn PriceSplit.rates(self, machine: Machine) -> Rates {

@@ -2,6 +2,7 @@
 // or a record starts or ends, so that nothing changes within an interval.
 import ./inputs { Machine, Record }
 import ./meter { Charge, Demand, Supply }
+import ./money { Cost }
 import ./pricing { PriceSplit, exact_cost, hourly_rate }
 import ./problems { Problem }
 
@@ -9,6 +10,19 @@ pub data Charges { processor: Charge = Charge {}, memory: Charge = Charge {} }
 
 pub spec fn Charges.exact_total(self) -> Int {
   @processor.used + @processor.unused + @memory.used + @memory.unused
+}
+
+pub fn Charges.total(self) -> Cost {
+  claim result == @exact_total()
+
+  @processor.used + @processor.unused + @memory.used + @memory.unused
+}
+
+pub fn Charges.add(edit self, other: Charges) {
+  claim @exact_total() == (old self).exact_total() + other.exact_total()
+
+  @processor.add(other.processor)
+  @memory.add(other.memory)
 }
 
 // Times are in milliseconds. There are no intervals for the time between two periods.
