@@ -29,6 +29,12 @@ pub fn Account.charges(self) -> Cost {
   @workloads.values().sum(each => each.total())
 }
 
+pub fn Account.total(self) -> Cost {
+  claim result == @exact_total()
+
+  @charges() + @overhead.idle + @overhead.shared
+}
+
 pub data Ledger { accounts: Map<Name, Account> = Map(), unassigned: Overhead = Overhead {} }
 
 pub spec fn Ledger.exact_total(self) -> Int {

@@ -1,0 +1,142 @@
+// Rounds a ledger into statements. It works from the top down: the cluster's bill, each team's
+// total, its four headings, and then its workloads. So every level adds up, and no subtotal gathers
+// the rounding of the lines below it.
+import ./inputs { Name }
+import ./ledger { Account, Ledger, Overhead }
+import ./money { Cost, Money, is_nearest_cent, is_within_a_cent, round_parts }
+
+// Statements are in the order of their teams' names.
+pub data Bill { total: Money, statements: List<Statement>, unassigned: Remainder }
+
+// What the policy gave to no team.
+pub data Remainder { total: Money, idle: Money, shared: Money }
+
+pub data Statement {
+  team: Name,
+  total: Money,
+  used: Money,
+  unused: Money,  // The cost of reserving more than the team needed.
+  idle: Money,
+  shared: Money,
+  workloads: List<Workload>,  // These break down `used` and `unused`, in the order of their names.
+}
+
+pub data Workload { name: Name, used: ByResource, unused: ByResource }
+pub data ByResource { processor: Money, memory: Money }
+
+pub spec fn Statement.adds_up(self) -> Bool {
+  @total == @used + @unused + @idle + @shared
+    and @used == @workloads.sum(each => each.used.processor + each.used.memory)
+    and @unused == @workloads.sum(each => each.unused.processor + each.unused.memory)
+}
+
+pub spec fn Statement.has_no_credit(self) -> Bool {
+  @used >= 0 and @unused >= 0 and @idle >= 0 and @shared >= 0
+}
+
+spec fn Statement.settles(self, account: Account) -> Bool {
+  @team == account.team and is_within_a_cent(@total, account.exact_total())
+}
+
+pub spec fn Bill.adds_up(self) -> Bool {
+  @total == @statements.sum(statement => statement.total) + @unassigned.total
+    and @unassigned.total == @unassigned.idle + @unassigned.shared
+    and every statement in @statements { statement.adds_up() }
+}
+
+pub fn Bill.new(books: Ledger) -> Bill {
+  claim is_nearest_cent(result.total, books.exact_total())
+  claim result.adds_up()
+  claim result.unassigned.idle >= 0 and result.unassigned.shared >= 0
+  claim every statement in result.statements { statement.has_no_credit() }
+
+  // Each team gets a statement, for less than a cent more or less than its account.
+  claim result.statements.size == books.accounts.size
+  claim every statement in result.statements {
+    any account in books.accounts.values() { statement.settles(account) }
+  }
+
+  // Sorting comes before rounding, so that the order of the input can't decide a tie.
+  accounts = books.accounts.values().sorted_by(account => account.team[..])
+  var costs = accounts.map(account => account.total())
+  prove accounts.sum(each => each.exact_total())
+    == books.accounts.values().sum(each => each.exact_total())
+  prove costs.sum() == accounts.sum(each => each.exact_total())
+  costs.push(books.unassigned.idle + books.unassigned.shared)
+  prove costs.sum() == books.exact_total()
+  total = money.round(costs.sum())
+  amounts = round_parts(costs, total)
+
+  var statements = List<Statement>()
+  for at, account in accounts {
+    invariant statements.sum(statement => statement.total) == amounts[..at].sum()
+    invariant every statement in statements { statement.adds_up() and statement.has_no_credit() }
+    invariant statements.size == at and every i in 0..at { statements[i].settles(accounts[i]) }
+
+    statements.push(statement_for(account, amounts[at]))
+  }
+
+  prove every i in 0..accounts.size {
+    any account in books.accounts.values() { identical(account, accounts[i]) }
+  }
+
+  Bill { total, statements, unassigned: remainder_for(books.unassigned, amounts[accounts.size]) }
+}
+
+fn remainder_for(overhead: Overhead, total: Money) -> Remainder {
+  proved require is_within_a_cent(total, overhead.idle + overhead.shared)
+  claim result.total == total and result.idle + result.shared == total
+  claim result.idle >= 0 and result.shared >= 0
+
+  amounts = round_parts([overhead.idle, overhead.shared], total)
+  Remainder { total, idle: amounts[0], shared: amounts[1] }
+}
+
+fn statement_for(account: Account, total: Money) -> Statement {
+  proved require is_within_a_cent(total, account.exact_total())
+  claim result.team == account.team and result.total == total
+  claim result.adds_up() and result.has_no_credit()
+
+  entries = account.workloads.entry_list().sorted_by(entry => entry.key[..])
+  used = entries.map(entry => (entry.value.processor.used, entry.value.memory.used))
+  unused = entries.map(entry => (entry.value.processor.unused, entry.value.memory.unused))
+  used_cost = used.sum(pair => pair.0 + pair.1)
+  unused_cost = unused.sum(pair => pair.0 + pair.1)
+  prove entries.sum(entry => entry.value.exact_total()) == account.exact_charges()
+  prove used_cost + unused_cost == account.exact_charges()
+  headings =
+    round_parts([used_cost, unused_cost, account.overhead.idle, account.overhead.shared], total)
+  used_lines = round_pairs(used, headings[0])
+  unused_lines = round_pairs(unused, headings[1])
+
+  Statement {
+    team: account.team,
+    total,
+    used: headings[0],
+    unused: headings[1],
+    idle: headings[2],
+    shared: headings[3],
+    workloads: List.filled_by(entries.size, at => {
+      Workload { name: entries[at].key, used: used_lines[at], unused: unused_lines[at] }
+    }),
+  }
+}
+
+// Rounds each workload's costs for processor and memory, so that they all add up to `total`.
+fn round_pairs(pairs: [(Cost, Cost)], total: Money) -> List<ByResource> {
+  proved require is_within_a_cent(total, pairs.sum(pair => pair.0 + pair.1))
+  claim result.size == pairs.size and result.sum(line => line.processor + line.memory) == total
+
+  costs = pairs.map(pair => Cost(pair.0 + pair.1))
+  prove costs.sum() == pairs.sum(pair => pair.0 + pair.1)
+  subtotals = round_parts(costs, total)
+  List.filled_by(pairs.size, at => round_pair(pairs[at].0, pairs[at].1, subtotals[at]))
+}
+
+fn round_pair(processor: Cost, memory: Cost, total: Money) -> ByResource {
+  proved require is_within_a_cent(total, processor + memory)
+  claim result.processor + result.memory == total
+
+  amounts = round_parts([processor, memory], total)
+  ByResource { processor: amounts[0], memory: amounts[1] }
+}

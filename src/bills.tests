@@ -1,0 +1,37 @@
+import ./inputs { Machine, Record }
+import ./samples { machine, record }
+
+fn bill_for(only: Machine, records: [Record]) -> Bill {
+  Bill(Ledger([only], records, :gib_per_core(8)))
+}
+
+test "a statement shows the cost of reserving too much" {
+  bill = bill_for(machine("a", 0, 2, 12), [record("web", 0, 2, cores: (3, 1), gib: (8, 6))])
+  app = Workload {
+    name: "app",
+    used: ByResource { processor: 4, memory: 3 },
+    unused: ByResource { processor: 8, memory: 1 },
+  }
+
+  expect bill.statements == [
+    Statement { team: "web", total: 16, used: 7, unused: 9, idle: 0, shared: 0, workloads: [app] },
+  ]
+  expect bill.unassigned == Remainder { total: 8, idle: 8, shared: 0 }
+  expect bill.total == 24
+}
+
+test "among equal teams, the spare cent goes to the first by name" {
+  records = ["c", "a", "b"].map(team => record(team, 0, 1, cores: (4, 4), gib: (16, 16)))
+  bill = bill_for(machine("a", 0, 1, 1), records)
+  expect bill.statements.map(each => "{each.team} {each.total}") == ["a 0.34", "b 0.33", "c 0.33"]
+  expect bill.unassigned.total == 0
+}
+
+test "many workloads that each cost less than a cent don't skew the headings" {
+  jobs = List.filled_by(1000, at => {
+    Record { ..record("ci", at, at + 1, cores: (4, 3), gib: (16, 12)), workload: "job {at}" }
+  })
+
+  statement = bill_for(machine("a", 0, 1000, 0.01), jobs).statements[0]
+  expect statement.used == 7.50 and statement.unused == 2.50
+}
