@@ -84,3 +84,15 @@ fn Ledger.add_record(edit self, record: Record, charges: Charges) {
   edit account = @accounts.get_or_insert_by(record.team, () => Account { team: record.team })
   account.workloads.get_or_insert(record.workload, Charges {}).add(charges)
 }
+
+// Moves some of the unassigned costs to a team that has an account.
+pub fn Ledger.assign(edit self, team: Name, idle: Cost, shared: Cost) {
+  require @accounts.has(team), idle <= @unassigned.idle, shared <= @unassigned.shared
+  claim @exact_total() == (old self).exact_total()
+
+  @unassigned.idle -= idle
+  @unassigned.shared -= shared
+  edit overhead = @accounts[team].overhead
+  overhead.idle += idle
+  overhead.shared += shared
+}

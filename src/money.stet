@@ -62,3 +62,24 @@ pub fn round_parts(parts: [Cost], total: Money) -> List<Money> {
 
   amounts
 }
+
+// Divides `cost` in proportion to the weights. If they're all 0, so are the shares. What doesn't
+// divide, which is far less than a cent, goes to the first that has any weight.
+pub fn shares(cost: Cost, weights: [i128]) -> List<Cost> {
+  require every weight in weights { weight >= 0 }
+  spec whole = weights.sum()
+  claim result.size == weights.size
+  claim if whole > 0 { result.sum() == cost }
+  claim every i, weight in weights {
+    if weight == 0 { result[i] == 0 } else { (result[i] + 1) * whole > cost * weight }
+  }
+
+  first = weights.find_where(weight => weight > 0) else return List.filled(weights.size, Cost(0))
+  total_weight = weights.sum()
+  var parts = weights.map(weight => {
+    Cost(cost.mul_div(weight, total_weight, :floor) else panic("a share is at most the whole"))
+  })
+
+  parts[first] += Cost(cost - parts.sum())
+  parts
+}

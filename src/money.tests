@@ -29,3 +29,11 @@ test "there are always enough fractions to reach the total" (tenths: List<u8>, r
   total = Money.units(if rounds_up { tenths.sum().ceil_div(10) } else { tenths.sum() / 10 })
   expect round_parts(parts, total).sum() == total
 }
+
+test "shares follow the weights, and what doesn't divide goes to the first payer" {
+  expect shares(100, [0, 1, 1, 1]) == [0, 34, 33, 33]
+  expect shares(100, [0, 0]) == [0, 0]
+
+  largest = max_bill.units * cent
+  expect shares(largest, [largest / 4, largest / 4 * 3]) == [largest / 4, largest / 4 * 3]
+}

@@ -1,5 +1,5 @@
 // The reasons to refuse a bill. Carrying on past any of them would charge somebody wrongly.
-import ./inputs { Machine, Record }
+import ./inputs { Machine, Name, Record }
 import ./money
 
 pub type Problem =
@@ -8,6 +8,8 @@ pub type Problem =
   | recorded_twice(Record)
   | unknown_machine(Record)
   | bill_too_large
+  | team_has_no_weight(Name)
+  | system_team_has_weight(Name)
 
 pub Problem is Shown {
   fn text(self) -> Text {
@@ -17,6 +19,8 @@ pub Problem is Shown {
       :recorded_twice(record) => "{describe(record)}: it overlaps another record of that workload"
       :unknown_machine(record) => "{describe(record)}: there's no such machine"
       :bill_too_large => "the machines cost more than {money.max_bill.text().with_commas()}"
+      :team_has_no_weight(team) => "team {team} needs a weight in the policy, even if it's 0"
+      :system_team_has_weight(team) => "{team} is a system team, so it can't have a weight"
     }
   }
 }

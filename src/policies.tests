@@ -1,0 +1,56 @@
+import ./bills { Bill }
+import ./inputs { Record }
+import ./samples { machine, record }
+
+// Returns "team idle shared" for each statement, and then the same for the remainder.
+fn overheads(policy: Policy, records: [Record]) -> List<Text> {
+  var books = Ledger([machine("a", 0, 2, 12)], records, :gib_per_core(8))
+  policy.apply(edit books)
+  bill = Bill(books)
+  bill.statements.map(each => "{each.team} {each.idle} {each.shared}")
+    + ["nobody {bill.unassigned.idle} {bill.unassigned.shared}"]
+}
+
+// Of the 24 that the machine costs, web is charged 6, data 2 and system 4, and 12 is idle.
+fn busy() -> List<Record> {
+  [
+    record("web", 0, 1, cores: (3, 1)),
+    record("data", 1, 2, cores: (1, 1)),
+    record("system", 0, 2, cores: (1, 0)),
+  ]
+}
+
+fn spreading(idle: Spread, shared: Spread, weights: [(Name, Weight)] = []) -> Policy {
+  Policy { system_teams: ["system"], idle, shared, weights: Map.of_pairs(weights) }
+}
+
+test "idle capacity and shared services each follow their own policy" {
+  expect overheads(spreading(:by_charges, :evenly), busy())
+    == ["data 3.00 2.00", "web 9.00 2.00", "nobody 0.00 0.00"]
+  expect overheads(spreading(:unassigned, :by_charges), busy())
+    == ["data 0.00 1.00", "web 0.00 3.00", "nobody 12.00 0.00"]
+}
+
+test "weights can exempt a team, or bill one that ran nothing" {
+  expect overheads(
+    spreading(:by_weights, :unassigned, [("web", 0), ("data", 1), ("lab", 2)]),
+    busy(),
+  ) == ["data 4.00 0.00", "lab 8.00 0.00", "web 0.00 0.00", "nobody 0.00 4.00"]
+}
+
+test "with nobody to pay, the costs stay unassigned" {
+  only_system = [record("system", 0, 2, cores: (1, 0))]
+  expect overheads(spreading(:evenly, :by_charges), only_system) == ["nobody 20.00 4.00"]
+  expect overheads(Policy {}, [record("web", 0, 2)]) == ["web 0.00 0.00", "nobody 24.00 0.00"]
+}
+
+test "weights have to name every team but the system's" {
+  expect overheads(
+    spreading(:by_weights, :evenly, [("web", 1), ("dta", 1)]),
+    busy(),
+  ) fails :team_has_no_weight("data")
+  expect overheads(
+    spreading(:evenly, :evenly, [("system", 1)]),
+    busy(),
+  ) fails :system_team_has_weight("system")
+}
