@@ -1,12 +1,15 @@
 // Rounds a ledger into statements. It works from the top down: the cluster's bill, each team's
 // total, its four headings, and then its workloads. So every level adds up, and no subtotal gathers
 // the rounding of the lines below it.
+import json { Json }
 import ./inputs { Name }
 import ./ledger { Account, Ledger, Overhead }
 import ./money { Cost, Money, is_nearest_cent, is_within_a_cent, round_parts }
 
 // Statements are in the order of their teams' names.
 pub data Bill { total: Money, statements: List<Statement>, unassigned: Remainder }
+
+Bill is Json
 
 // What the policy gave to no team.
 pub data Remainder { total: Money, idle: Money, shared: Money }

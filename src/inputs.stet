@@ -1,4 +1,5 @@
 // What an operator supplies: the prices of machines, and records of what ran on them.
+import csv
 
 // Names are compared exactly, so a stray space would otherwise make a second team.
 pub type Name = Text where is_name(it), "can't be empty, or start or end with a space"
@@ -23,6 +24,8 @@ pub data Machine {
   hourly_price: Price,
 } where start <= end, "it ends before it starts"
 
+Machine is csv.Csv { name as "machine" }
+
 // What one workload reserved from `start` until `end`, and what it used on average in that time.
 pub data Record {
   team: Name,
@@ -35,3 +38,5 @@ pub data Record {
   mib_reserved: Quantity,
   mib_used: Quantity,
 } where start <= end, "it ends before it starts"
+
+Record is csv.Csv

@@ -1,4 +1,5 @@
 // How idle capacity and system services are passed on to teams.
+import json { Json }
 import ./inputs { Name }
 import ./ledger { Account, Ledger }
 import ./money { Cost }
@@ -24,6 +25,8 @@ pub data Policy {
   // A team that's named here gets a statement even if it ran nothing.
   weights: Map<Name, Weight> = Map(),
 }
+
+Policy is Json
 
 pub fn Policy.apply(self, edit books: Ledger) {
   // A policy only moves money.
