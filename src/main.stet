@@ -1,16 +1,18 @@
-// chargeback MACHINES RECORDS [--policy FILE]
+// chargeback MACHINES RECORDS [--policy FILE] [--json]
 import cli
 import csv
 import io
 import json
 import system
 import ./chargeback { Machine, Policy, Record }
+import ./report
 
 // Turns machine prices and workload records into team bills.
 data Options {
   machines: cli.File,  // CSV with each machine's size and hourly price
   records: cli.File,   // CSV with what each workload reserved and used
   policy: cli.File?,   // JSON that says how to split prices and spread overheads
+  json: Bool,          // write the bill as JSON
 }
 
 Options is cli.Cli { machines as "MACHINES", records as "RECORDS" }
@@ -45,7 +47,7 @@ fn run(options: Options) {
   machines = read_rows<Machine>(options.machines)
   records = read_rows<Record>(options.records)
   bill = chargeback.bill(machines, records, policy) catch e { fail Failure.invalid_input("{e}") }
-  output = "{json.encode(bill)}\n"
+  output = if options.json { "{json.encode(bill)}\n" } else { report.bill_text(bill) }
   io.with_stdout(add => add(output)) catch e {
     fail Failure.write_failed("the output is incomplete: {e.text()}")
   }

@@ -4,6 +4,7 @@ import server/scenarios { CommandResult, run_command, start_command, write_file 
 const machines_csv: Str = embed "../example/machines.csv"
 const records_csv: Str = embed "../example/records.csv"
 const policy_json: Str = embed "../example/policy.json"
+const bill_txt: Str = embed "../example/bill.txt"
 
 fn with_tool(scene: fn()) {
   scenarios.run(
@@ -18,6 +19,22 @@ fn refusal(message: Str) -> CommandResult {
   CommandResult { exit_code: 1, stderr: "chargeback: {message}\n" }
 }
 
+test "the example prints a summary and each team's statement" with scenarios {
+  with_tool(() => {
+    expect run_command("machines records --policy policy") == CommandResult { stdout: bill_txt }
+  })
+}
+
+test "a name can't forge a line of the report, or control the terminal" with scenarios {
+  with_tool(() => {
+    forged = "\"x\u{1b}[2J\nForged\""
+    write_file("records", records_csv.replace("web,cache", "{forged},{forged}"))
+    output = run_command("machines records").stdout
+    expect output.contains("Forged")
+    expect not output.contains("\nForged") and not output.contains("\u{1b}")
+  })
+}
+
 test "a bill is written as JSON" with scenarios {
   with_tool(() => {
     write_file("records", records_csv.lines()[..2].join("\r\n"))
@@ -26,7 +43,7 @@ test "a bill is written as JSON" with scenarios {
       + `"unused":64.28,"idle":0.00,"shared":0.00,"workloads":[{"name":"storefront",`
       + `"used":{"processor":16.07,"memory":26.79},"unused":{"processor":55.35,"memory":8.93}}]}],`
       + `"unassigned":{"total":245.76,"idle":245.76,"shared":0.00}}`
-    expect run_command("machines records --policy policy")
+    expect run_command("machines records --policy policy --json")
       == CommandResult { stdout: "{expected}\n" }
   })
 }

@@ -18,7 +18,7 @@ BEGIN {
     printf "team-%d,job-%d,node,%s,%s,%d,%d,%d,%d\n", i % 97, i, stamp(i), stamp(i + 432000), i % 5, i % 7, i % 11, i % 3
 }' > records.csv
 
-timeout 60 "$PROGRAM" machines.csv records.csv > bill.json
+timeout 60 "$PROGRAM" machines.csv records.csv --json > bill.json
 
 # The first total is the cluster's. The others are the 97 teams' and the remainder's, in cents.
 sums=$(grep -o '"total":[0-9.]*' bill.json | tr -dc '0-9\n' |

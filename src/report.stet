@@ -1,0 +1,70 @@
+// Lays out a bill for people to read.
+import printf
+import unicode
+import ./bills { Bill, Statement }
+import ./money { Money }
+
+// Returns the summary, followed by each team's statement.
+pub fn bill_text(bill: Bill) -> Text {
+  var text = summary_text(bill)
+  for statement in bill.statements { text += "\n{statement_text(statement)}" }
+  text
+}
+
+pub fn summary_text(bill: Bill) -> Text {
+  var rows: List<List<Text>> = [["Team", "Used", "Unused", "Idle", "Shared", "Total"]]
+  for each in bill.statements {
+    rows.push(row(each.team, [each.used, each.unused, each.idle, each.shared, each.total]))
+  }
+
+  rest = bill.unassigned
+  rows.push(row("(unassigned)", [none, none, rest.idle, rest.shared, rest.total]))
+  rows.push(row("Cluster bill", [none, none, none, none, bill.total]))
+  columns(rows)
+}
+
+// Returns one team's statement, which shows nothing of the other teams.
+pub fn statement_text(statement: Statement) -> Text {
+  title = "Statement for {printf.replace_control_chars(statement.team)}"
+  headings = columns([
+    row("  Used capacity", [statement.used]),
+    row("  Reserved but unused", [statement.unused]),
+    row("  Share of idle machines", [statement.idle]),
+    row("  Share of shared services", [statement.shared]),
+    row("  Total", [statement.total]),
+  ])
+  if statement.workloads.is_empty() { return "{title}\n{headings}" }
+  "{title}\n{headings}\n{workloads_text(statement)}"
+}
+
+// The workloads with the most to save come first.
+fn workloads_text(statement: Statement) -> Text {
+  var rows: List<List<Text>> = [
+    ["  Workload", "CPU used", "Memory used", "CPU unused", "Memory unused"],
+  ]
+  by_waste = statement.workloads.sorted_by(each => -(each.unused.processor + each.unused.memory))
+  for each in by_waste {
+    rows.push(row("  {each.name}", [
+      each.used.processor,
+      each.used.memory,
+      each.unused.processor,
+      each.unused.memory,
+    ]))
+  }
+
+  columns(rows)
+}
+
+// A none leaves its cell blank.
+fn row(label: Str, amounts: [Money?]) -> List<Text> {
+  var cells: List<Text> = [label]
+  for amount in amounts {
+    cells.push(amount.map(value => value.text().with_commas()) else "")
+  }
+
+  cells
+}
+
+fn columns(rows: [List<Text>]) -> Text {
+  unicode.format_table(rows, [:left, :right, :right, :right, :right, :right])
+}
