@@ -12,3 +12,16 @@
 5. Rounding moves nobody's bill by a whole cent, and whoever owes nothing pays nothing.
 6. Nobody is charged twice for the same time, and no record is silently left out.
 7. The order of the input makes no difference to anyone's bill.
+
+## Other rules
+- The whole bill is refused if a machine has two prices at once, if a record names an unlisted machine or covers time in which its machine has no price, or if two records of one workload overlap on one machine.
+- A workload is known by its team and its name, compared exactly. Replicas that share a machine need different names, or one record for them all. The command trims the spaces around a cell.
+- A period includes its start and not its end. Times are charged to the millisecond, and anything finer is dropped.
+- Idle and shared costs are each pooled over the whole cluster and the whole bill, and then spread. System teams take no share of either, and their unused reservations count as shared.
+- Every other team that has a record or a weight gets a statement, and counts when a cost is spread evenly.
+- To spread by weights, each of those teams needs one, which may be 0. A system team can't have one.
+- A cost stays unassigned if there's no team to pay it, or if all the weights or charges that it would follow are 0.
+- The cluster's bill rounds half a cent up. Below that, spare cents go to the largest fractions. On a tie they go to the first team or workload by name, and to the remainder last.
+- The price of a thousandth of a millicore or a MiB is rounded down to 10^-18 an hour, and what that leaves counts as idle.
+- So that the arithmetic stays that precise, a quantity can be at most 1,000,000,000 and a cluster's bill at most 10,000,000,000,000. More is refused.
+- There's one currency, which has two decimal places and isn't named.
