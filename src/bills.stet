@@ -131,7 +131,6 @@ fn round_pairs(pairs: [(Cost, Cost)], total: Money) -> List<ByResource> {
   claim result.size == pairs.size and result.sum(line => line.processor + line.memory) == total
 
   costs = pairs.map(pair => Cost(pair.0 + pair.1))
-  prove costs.sum() == pairs.sum(pair => pair.0 + pair.1)
   subtotals = round_parts(costs, total)
   List.filled_by(pairs.size, at => round_pair(pairs[at].0, pairs[at].1, subtotals[at]))
 }

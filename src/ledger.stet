@@ -69,6 +69,7 @@ fn Ledger.add_machine(edit self, periods: [Machine], records: [Record], split: P
   charges = timeline.charge(periods, records, split)
   var idle = pricing.total_cost(periods) else panic("a machine costs no more than its cluster")
   for at, record in records {
+    // Whatever a team is charged comes out of the machine's idle cost.
     invariant @exact_total() + idle == (old self).exact_total() + periods.sum(exact_cost)
 
     @add_record(record, charges[at])

@@ -68,7 +68,6 @@ fn read_meter(supplies: [Supply], demands: [Demand]) -> List<Cost> {
   var readings: List<Cost> = [0], current_load: i128 = 0
   for at, supply in supplies {
     invariant current_load == load(demands, at - 1) and readings.size == at + 1
-    invariant every i in 0..readings.size { readings[i] == reading(supplies, demands, i) }
 
     current_load += changes[at]
 

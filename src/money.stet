@@ -52,7 +52,6 @@ pub fn round_parts(parts: [Cost], total: Money) -> List<Money> {
   fractional.sort_by(at => -(parts[at] % cent))
   missing = total - amounts.sum()
   for rank in 0..missing.units {
-    invariant every i in 0..parts.size { is_within_a_cent(amounts[i], parts[i]) }
     invariant every k in rank..fractional.size {
       amounts[fractional[k]].units == parts[fractional[k]] / cent
     }

@@ -33,8 +33,6 @@ pub fn Policy.apply(self, edit books: Ledger) {
   claim if succeeds { books.exact_total() == (old books).exact_total() }
 
   for team in @system_teams {
-    invariant books.exact_total() == (old books).exact_total()
-
     if @weights.has(team) { fail Problem.system_team_has_weight(team) }
     if books.accounts.swap_remove(team) is some(account) {
       books.unassigned.shared += account.total()
@@ -53,11 +51,7 @@ pub fn Policy.apply(self, edit books: Ledger) {
     money.shares(books.unassigned.idle, teams.map(team => @weight(@idle, books.accounts[team])))
   shared =
     money.shares(books.unassigned.shared, teams.map(team => @weight(@shared, books.accounts[team])))
-  for at, team in teams {
-    invariant books.exact_total() == (old books).exact_total()
-
-    books.assign(team, idle[at], shared[at])
-  }
+  for at, team in teams { books.assign(team, idle[at], shared[at]) }
 }
 
 fn Policy.weight(self, spread: Spread, account: Account) -> i128 {

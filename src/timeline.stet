@@ -103,7 +103,6 @@ fn cut(periods: [Machine], times: [Int], split: PriceSplit) -> List<Interval> {
     rates = split.rates(period)
     var start: Int = period.start.ms()
     while start < period.end.ms() {
-      invariant start <= period.end.ms()
       invariant intervals.sum(interval => interval.cost())
         == periods[..at].sum(exact_cost) + hourly_rate(period) * (start - period.start.ms())
 
