@@ -238,3 +238,20 @@ test "any sizes, prices and times are billed or refused, with no panic" (
 test "an empty cluster has an empty bill" {
   expect bill([], []).total == 0 and bill([], []).statements.is_empty()
 }
+
+test "the largest bill is divided on the smallest machine and on the largest" {
+  most: Capacity = 1_000_000_000
+  size: Capacity = each(Capacity.units(1), most)
+  host = Machine { ..machine("a", 0, 10, 1_000_000_000_000), millicores: size, mib: size }
+  records = ["data", "web"].map(team => {
+    Record { ..record(team, 0, 5), millicores_reserved: most, mib_used: most }
+  })
+
+  expect bill([host], records).statements.map(statement => statement.total)
+    == [5_000_000_000_000, 5_000_000_000_000]
+}
+
+test "time is charged to the millisecond" {
+  brief = Record { ..record("web", 0, 0, cores: (4, 4), gib: (16, 16)), end: hour(0) + 2900us }
+  expect bill([machine("a", 0, 1, 3_600_000)], [brief]).statements[0].used == 2
+}

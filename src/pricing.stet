@@ -23,6 +23,13 @@ pub spec fn exact_cost(machine: Machine) -> Int {
   hourly_rate(machine) * (machine.end.ms() - machine.start.ms())
 }
 
+// The other claims share their units with the code, so this one ties them to real money.
+claim every machine: Machine {
+  if machine.hourly_price == 0.01 and machine.end.ms() - machine.start.ms() == 60 * 60 * 1000 {
+    exact_cost(machine) == money.cent
+  }
+}
+
 // Returns what the machines cost together, or none if that's more than `money.max_bill`.
 pub fn total_cost(machines: [Machine]) -> Cost? {
   claim if result is some(total) { total == machines.sum(exact_cost) }
