@@ -255,3 +255,9 @@ test "time is charged to the millisecond" {
   brief = Record { ..record("web", 0, 0, cores: (4, 4), gib: (16, 16)), end: hour(0) + 2900us }
   expect bill([machine("a", 0, 1, 3_600_000)], [brief]).statements[0].used == 2
 }
+
+test "by default, a core costs as much as 7.5 GiB" {
+  job = record("web", 0, 1, cores: (1, 1), gib: (1, 1))
+  used = bill([machine("a", 0, 1, 46)], [job]).statements[0].workloads[0].used
+  expect used.processor == 7.50 and used.memory == 1
+}

@@ -94,3 +94,13 @@ test "a reader that goes away ends the tool with 141" with scenarios {
     expect process.wait_for_exit(1m) == 141
   })
 }
+
+test "no policy, an empty one and the README's defaults give the same bill" with scenarios {
+  with_tool(() => {
+    defaults = `{"price_split": {"gib_per_core": 7.5}, "system_teams": [], "weights": {}, `
+      + `"idle": "by_charges", "shared": "by_charges"}`
+    write_file("policy", each(`{}`, defaults[..]))
+    expect run_command("machines records --policy policy")
+      == CommandResult { stdout: run_command("machines records").stdout }
+  })
+}

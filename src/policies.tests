@@ -54,3 +54,20 @@ test "weights have to name every team but the system's" {
     busy(),
   ) fails :system_team_has_weight("system")
 }
+
+test "every system team's workloads are shared, however the teams are listed" {
+  system_teams: List<Name> = ["absent", "system", "system", "data"]
+  expect overheads(Policy { system_teams }, busy()) == ["web 12.00 6.00", "nobody 0.00 0.00"]
+}
+
+test "a weight counts to its last decimal place" {
+  (web, data) = each((500, 1500), (1, 3))
+  weights: List<(Name, Weight)> = [("web", Weight.units(web)), ("data", Weight.units(data))]
+  expect overheads(spreading(:by_weights, :by_weights, weights), busy())
+    == ["data 9.00 3.00", "web 3.00 1.00", "nobody 0.00 0.00"]
+}
+
+test "by default, idle capacity and shared services both follow the teams' charges" {
+  expect overheads(Policy { system_teams: ["system"] }, busy())
+    == ["data 3.00 1.00", "web 9.00 3.00", "nobody 0.00 0.00"]
+}

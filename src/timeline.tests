@@ -54,3 +54,18 @@ test "a workload's records may touch, but not overlap" {
     record("web", 0, 3),
   ]) fails :recorded_twice(_)
 }
+
+test "sizes, reservations and uses count to their last decimal place" {
+  tiny = Machine { ..machine("a", 0, 1, 5002), millicores: 2.501, mib: 2.501 }
+  job = Record {
+    ..record("web", 0, 1),
+    millicores_reserved: 1.502,
+    millicores_used: 0.403,
+    mib_reserved: 2.304,
+    mib_used: 1.205,
+  }
+
+  [only] = charge([tiny], [job], :processor_percent(50)) else panic("there's one record")
+  expect [only.processor.used, only.processor.unused].map(money.round) == [403, 1502 - 403]
+  expect [only.memory.used, only.memory.unused].map(money.round) == [1205, 2304 - 1205]
+}
