@@ -27,6 +27,16 @@ test "among equal teams, the spare cent goes to the first by name" {
   expect bill.unassigned.total == 0
 }
 
+test "teams tie even if one pays for processor and another for memory" {
+  records = [
+    record("a", 0, 1, cores: (2, 2)),
+    record("b", 0, 1, gib: (16, 16)),
+    record("c", 0, 1, cores: (2, 1)),
+  ]
+  bill = bill_for(machine("a", 0, 1, 1), records)
+  expect bill.statements.map(each => "{each.team} {each.total}") == ["a 0.34", "b 0.33", "c 0.33"]
+}
+
 test "many workloads that each cost less than a cent don't skew the headings" {
   jobs = List.filled_by(1000, at => {
     Record { ..record("ci", at, at + 1, cores: (4, 3), gib: (16, 12)), workload: "job {at}" }

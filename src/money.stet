@@ -31,6 +31,10 @@ pub fn round(cost: Cost) -> Money {
   Money.units(Int((cost + cent / 2) / cent))
 }
 
+// Fractions are compared in steps of about a billionth of a cent, so that costs which differ only
+// by earlier rounding still tie. As it's a power of two, round amounts aren't on a step's edge.
+const tie_step: Cost = 1 << 45
+
 // Rounds each part up or down so that together they make `total`, which is their sum as it has
 // already been rounded. The parts with the largest fractions of a cent go up, and of two equal
 // fractions the earlier does.
@@ -49,7 +53,7 @@ pub fn round_parts(parts: [Cost], total: Money) -> List<Money> {
     if part % cent > 0 { fractional.push(at) }
   }
 
-  fractional.sort_by(at => -(parts[at] % cent))
+  fractional.sort_by(at => -(parts[at] % cent / tie_step))
   missing = total - amounts.sum()
   for rank in 0..missing.units {
     invariant every k in rank..fractional.size {

@@ -15,6 +15,12 @@ test "the largest fractions get the spare cents, and a tie goes to the earlier p
   expect rounded([]).is_empty()
 }
 
+test "earlier rounding doesn't break a tie, but a billionth of a cent does" {
+  fraction = Cost(cent / each(2, 3, 4))
+  expect round_parts([fraction - 1, fraction], 0.01) == [0.01, 0]
+  expect round_parts([fraction - cent / 1_000_000_000, fraction], 0.01) == [0, 0.01]
+}
+
 test "a part that is a whole number of cents stays as it is" {
   expect rounded([0, 20, 4, 4]) == [0, 0.02, 0.01, 0]
 }
