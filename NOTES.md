@@ -22,6 +22,6 @@
 - To spread by weights, each of those teams needs one, which may be 0. A system team can't have one.
 - A cost stays unassigned if there's no team to pay it, or if all the weights or charges that it would follow are 0.
 - The cluster's bill rounds half a cent up. Below that, spare cents go to the largest fractions, which are compared to about a billionth of a cent. On a tie they go to the first team or workload by name, and to the remainder last.
-- The price of a thousandth of a millicore or a MiB is rounded down to 10^-18 an hour, and what that leaves counts as idle.
+- The processor's part of a price is rounded down to 10^-18 an hour, and memory gets the rest. The price of a thousandth of a millicore or a MiB is rounded down to about 10^-36 an hour, and a record's charge to about 10^-22 of a cent. What that leaves counts as idle.
 - So that the arithmetic stays that precise, a quantity can be at most 1,000,000,000 and a cluster's bill at most 10,000,000,000,000. More is refused.
 - There's one currency, which has two decimal places and isn't named.

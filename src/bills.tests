@@ -28,11 +28,11 @@ test "among equal teams, the spare cent goes to the first by name" {
 }
 
 test "teams tie even if one pays for processor and another for memory" {
-  records = [
-    record("a", 0, 1, cores: (2, 2)),
-    record("b", 0, 1, gib: (16, 16)),
-    record("c", 0, 1, cores: (2, 1)),
-  ]
+  on_memory = each("a", "b", "c")
+  records = ["a", "b", "c"].map(team => {
+    if team == on_memory { record(team, 0, 1, gib: (16, 16)) } else { record(team, 0, 1, (2, 1)) }
+  })
+
   bill = bill_for(machine("a", 0, 1, 1), records)
   expect bill.statements.map(each => "{each.team} {each.total}") == ["a 0.34", "b 0.33", "c 0.33"]
 }

@@ -261,3 +261,33 @@ test "by default, a core costs as much as 7.5 GiB" {
   used = bill([machine("a", 0, 1, 46)], [job]).statements[0].workloads[0].used
   expect used.processor == 7.50 and used.memory == 1
 }
+
+test "a workload that fills a machine pays for all of it, whatever its size, price and age" {
+  size: Capacity = each(1_000_000_000, 999_999_999.999, 3, 0.001)
+  hours = each(17_544, 150_000_000)  // These are two years, and 17,000.
+  price: Price = each(1, 0.07)
+  host = Machine { ..machine("a", 0, hours, price), millicores: size, mib: size }
+  job = Record {
+    ..record("web", 0, hours),
+    millicores_reserved: size,
+    millicores_used: size,
+    mib_reserved: size,
+    mib_used: size,
+  }
+
+  actual = bill([host], [job], Policy { idle: :unassigned })
+  expect actual.statements[0].used.units == price.units * hours / 10_000
+  expect actual.unassigned.total == 0
+}
+
+test "a machine that's overcommitted a thousand times has no idle cost" {
+  most: Capacity = 1_000_000_000
+  host = Machine { ..machine("a", 0, 100_000_000, 0.000003), millicores: most, mib: most }
+  jobs = List.filled_by(1000, at => {
+    Record { ..record("team {at}", 0, 100_000_000), millicores_reserved: most, mib_used: most }
+  })
+
+  actual = bill([host], jobs, Policy { idle: :unassigned })
+  expect actual.statements.all(statement => statement.total == 0.30)
+  expect actual.unassigned.total == 0
+}

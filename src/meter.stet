@@ -18,6 +18,41 @@ pub fn Charge.add(edit self, other: Charge) {
   @unused += other.unused
 }
 
+// A unit's price is multiplied by up to 10^12, and so is whatever rounding takes from it. So it's
+// counted in parts that are this much finer than a Cost.
+pub const parts_per_cost = 1 << 60
+
+// The price of one unit. It takes two numbers, since it can have more parts than an i128 holds.
+data UnitPrice { whole: Cost = 0, parts: i128 = 0 } where parts >= 0
+
+spec fn UnitPrice.in_parts(self) -> Int { @whole * parts_per_cost + @parts }
+
+// What one unit costs if `units` of them pay for the supply.
+fn UnitPrice.new(supply: Supply, units: i128) -> UnitPrice {
+  require units > 0
+  claim result.in_parts() == supply.rate * parts_per_cost / units * supply.ms
+
+  whole = supply.rate / units
+  parts = (supply.rate - whole * units).mul_div(parts_per_cost, units, :floor)
+    else panic("a remainder is less than its divisor")
+  UnitPrice { whole: whole * supply.ms, parts: parts * supply.ms }
+}
+
+fn UnitPrice.plus(self, other: UnitPrice) -> UnitPrice {
+  UnitPrice { whole: @whole + other.whole, parts: @parts + other.parts }
+}
+
+fn UnitPrice.minus(self, other: UnitPrice) -> UnitPrice {
+  UnitPrice { whole: @whole - other.whole, parts: @parts - other.parts }
+}
+
+fn UnitPrice.times(self, quantity: Size) -> Cost {
+  claim result == quantity * @in_parts() / parts_per_cost
+
+  whole = @whole + @parts / parts_per_cost
+  quantity * whole + quantity * (@parts % parts_per_cost) / parts_per_cost
+}
+
 fn Demand.weight(self) -> Size { max(@reserved, @used) }
 
 // The combined weight of the workloads in interval `at`.
@@ -27,11 +62,11 @@ spec fn load(demands: [Demand], at: Int) -> Int {
   })
 }
 
-// What one unit costs during the first `count` intervals.
+// What one unit costs during the first `count` intervals, in parts.
 spec fn reading(supplies: [Supply], demands: [Demand], count: Int) -> Int {
   if not (0 < count <= supplies.size) { return 0 }
   supply = supplies[count - 1]
-  unit_rate = supply.rate / max(supply.capacity, load(demands, count - 1))
+  unit_rate = supply.rate * parts_per_cost / max(supply.capacity, load(demands, count - 1))
   reading(supplies, demands, count - 1) + unit_rate * supply.ms
 }
 
@@ -43,8 +78,9 @@ pub fn charge(supplies: [Supply], demands: [Demand]) -> List<Charge> {
   // A workload pays for the greater of its reservation and its use, and its use is shown apart.
   claim every i, demand in demands {
     price = reading(supplies, demands, demand.end) - reading(supplies, demands, demand.first)
-    result[i].used == demand.used * price
-      and result[i].used + result[i].unused == max(demand.reserved, demand.used) * price
+    result[i].used == demand.used * price / parts_per_cost
+      and result[i].used + result[i].unused
+        == max(demand.reserved, demand.used) * price / parts_per_cost
   }
 
   // The charges never exceed what the resource cost.
@@ -52,28 +88,32 @@ pub fn charge(supplies: [Supply], demands: [Demand]) -> List<Charge> {
 
   proof never_overcharged(supplies, demands, supplies.size)
   readings = read_meter(supplies, demands)
-  demands.map(demand => {
-    price = readings[demand.end] - readings[demand.first]
-    Charge { used: demand.used * price, unused: (demand.weight() - demand.used) * price }
+  charges = demands.map(demand => {
+    price = readings[demand.end].minus(readings[demand.first])
+    used = price.times(demand.used)
+    Charge { used, unused: price.times(demand.weight()) - used }
   })
+
+  proof rounded_down(supplies, demands, demands, charges)
+  charges
 }
 
 // Returns the reading before each interval, and the one after the last.
-fn read_meter(supplies: [Supply], demands: [Demand]) -> List<Cost> {
+fn read_meter(supplies: [Supply], demands: [Demand]) -> List<UnitPrice> {
   proved require every demand in demands { demand.end <= supplies.size }
   claim result.size == supplies.size + 1
-  claim every i in 0..result.size { result[i] == reading(supplies, demands, i) }
+  claim every i in 0..result.size { result[i].in_parts() == reading(supplies, demands, i) }
 
   changes = load_changes(demands, supplies.size)
-  var readings: List<Cost> = [0], current_load: i128 = 0
+  var readings: List<UnitPrice> = [UnitPrice {}], current_load: i128 = 0
   for at, supply in supplies {
     invariant current_load == load(demands, at - 1) and readings.size == at + 1
 
     current_load += changes[at]
 
     // Dividing by the load is what scales down the charges on an overcommitted machine.
-    unit_rate = supply.rate / max(i128(supply.capacity), current_load)
-    readings.push(readings[at] + unit_rate * supply.ms)
+    price = UnitPrice(supply, max(i128(supply.capacity), current_load))
+    readings.push(readings[at].plus(price))
   }
 
   readings
@@ -98,7 +138,7 @@ fn load_changes(demands: [Demand], interval_count: Size) -> List<i128> {
   changes
 }
 
-// What `payers`, who are some of `demands`, owe for the first `count` intervals.
+// What `payers`, who are some of `demands`, owe for the first `count` intervals, in parts.
 spec fn owed(supplies: [Supply], demands: [Demand], payers: [Demand], count: Int) -> Int {
   payers.sum(payer => {
     at_start = reading(supplies, demands, min(payer.first, count))
@@ -117,13 +157,36 @@ proof fn interval_adds_its_load(supplies: [Supply], demands: [Demand], payers: [
   }
 }
 
+proof fn interval_is_not_overcharged(supply: Supply, units: Int) {
+  spec price = supply.rate * parts_per_cost / max(supply.capacity, units) * supply.ms
+  claim units * price <= supply.rate * supply.ms * parts_per_cost
+}
+
 proof fn never_overcharged(supplies: [Supply], demands: [Demand], count: Int) {
   require 0 <= count <= supplies.size
   claim owed(supplies, demands, demands, count)
-    <= supplies[..count].sum(each => each.rate * each.ms)
+    <= supplies[..count].sum(each => each.rate * each.ms) * parts_per_cost
 
   if count > 0 {
     never_overcharged(supplies, demands, count - 1)
     interval_adds_its_load(supplies, demands, demands, count - 1)
+    interval_is_not_overcharged(supplies[count - 1], load(demands, count - 1))
+  }
+}
+
+proof fn rounded_down(supplies: [Supply], demands: [Demand], payers: [Demand], charges: [Charge]) {
+  require charges.size == payers.size
+  require every i, payer in payers {
+    price = reading(supplies, demands, payer.end) - reading(supplies, demands, payer.first)
+    payer.end <= supplies.size
+      and charges[i].used + charges[i].unused
+        == max(payer.reserved, payer.used) * price / parts_per_cost
+  }
+
+  claim charges.sum(each => each.used + each.unused) * parts_per_cost
+    <= owed(supplies, demands, payers, supplies.size)
+
+  if payers.size > 0 {
+    rounded_down(supplies, demands, payers[..payers.size - 1], charges[..payers.size - 1])
   }
 }
