@@ -1,23 +1,25 @@
-// Compares the library with a model that follows the spec's words, an hour at a time, in floats.
-import ./inputs { Capacity, Name, Price }
+// Compares the library with a model that follows the spec's words, a tick at a time, in exact
+// fractions.
+import ./fractions { Fraction, sum_of }
+import ./inputs { Capacity, Name, Price, Quantity }
 import ./policies { Weight }
 import ./samples { hour, machine, record }
 
 // The generated cluster is small, so that workloads often meet and machines are often
 // overcommitted.
 type Host = a | b
-type Team = data | system | web
+type Team = data | logging | system | web
 type App = api | jobs
-type Hour = Int where 0 <= it <= 5
+type Ticks = Int where 0 <= it <= 5
 type Amount = Int where 0 <= it <= 6
 type MachineSize = Int where 1 <= it <= 8
 
 data Period {
   host: Host,
-  start: Hour,
-  hours: Hour,
-  cores: MachineSize,
-  gib: MachineSize,
+  start: Ticks,
+  ticks: Ticks,
+  processor: MachineSize,
+  memory: MachineSize,
   price: u8,
 }
 
@@ -25,45 +27,94 @@ data Job {
   team: Team,
   app: App,
   host: Host,
-  start: Hour,
-  hours: Hour,
-  cores: (Amount, Amount),
-  gib: (Amount, Amount),
+  start: Ticks,
+  ticks: Ticks,
+  processor: (Amount, Amount),
+  memory: (Amount, Amount),
 }
 
-data Choices { by_percent: Bool, idle: Spread, shared: Spread, weights: (Amount, Amount) }
+// A Scale stretches those small numbers, as far as the limits of time, size and price.
+data Scale { tick: Tick, machines: Step, jobs: Step, prices: Prices }
 
-fn Period.machine(self) -> Machine {
+// `dearest` is the step of price that can come close to the largest bill.
+table Tick    | ms: Int            | dearest: Price {
+  hour        | 3_600_000          | 1_900_000_000.000001
+  millisecond | 1                  | 30_000_000_000.000001
+  millennium  | 31_557_600_000_000 | 220.000001
+}
+
+table Step | millicores: Quantity | mib: Quantity {
+  ordinary | 1000                 | 1024
+  smallest | 0.001                | 0.001
+  largest  | 125_000_000          | 124_999_999.999
+}
+
+type Prices = ordinary | cheapest | dearest
+
+fn Scale.time(self, ticks: Int) -> Moment { Moment.from_ms((ticks - 3) * @tick.ms) }
+
+// Returns the start of each tick from `start` until `end`.
+fn Scale.ticks(self, start: Moment, end: Moment) -> List<Moment> {
+  List.filled_by(10, at => @time(at)).filter(time => start <= time < end)
+}
+
+fn Scale.machine(self, period: Period) -> Machine {
+  price_step: Price = match @prices {
+    :ordinary => 7.654321
+    :cheapest => 0.000001
+    :dearest => @tick.dearest
+  }
+
   Machine {
-    ..machine(@host.name, @start, @start + @hours, Price.units(Int(@price) * 7_654_321)),
-    millicores: Capacity(@cores * 1000),
-    mib: Capacity(@gib * 1024),
+    name: period.host.name,
+    start: @time(period.start),
+    end: @time(period.start + period.ticks),
+    millicores: Capacity.units(period.processor * @machines.millicores.units),
+    mib: Capacity.units(period.memory * @machines.mib.units),
+    hourly_price: Price.units(Int(period.price) * price_step.units),
   }
 }
 
-fn Job.record(self) -> Record {
+fn Scale.record(self, job: Job) -> Record {
   Record {
-    ..record(@team.name, @start, @start + @hours, @cores, @gib),
-    workload: @app.name,
-    machine: @host.name,
+    team: job.team.name,
+    workload: job.app.name,
+    machine: job.host.name,
+    start: @time(job.start),
+    end: @time(job.start + job.ticks),
+    millicores_reserved: Quantity.units(job.processor.0 * @jobs.millicores.units),
+    millicores_used: Quantity.units(job.processor.1 * @jobs.millicores.units),
+    mib_reserved: Quantity.units(job.memory.0 * @jobs.mib.units),
+    mib_used: Quantity.units(job.memory.1 * @jobs.mib.units),
   }
 }
+
+table Split      | value: PriceSplit {
+  usual          | :gib_per_core(7.5)
+  cheap_cores    | :gib_per_core(0.001)
+  five_eighths   | :processor_percent(62.5)
+  about_a_third  | :processor_percent(33.33)
+  only_processor | :processor_percent(100)
+}
+
+// The weights are web's and data's.
+data Choices { split: Split, idle: Spread, shared: Spread, weights: (Amount, Amount)? }
 
 fn Choices.policy(self) -> Policy {
   var weights = Map<Name, Weight>()
-  weights["web"] = Weight(@weights.0)
-  weights["data"] = Weight(@weights.1)
+  if @weights is not none or @idle == :by_weights or @shared == :by_weights {
+    (web, data) = @weights else (1, 2)
+    weights["web"] = Weight.units(web * 333)
+    weights["data"] = Weight.units(data * 333)
+  }
+
   Policy {
-    price_split: if @by_percent { :processor_percent(62.5) } else { :gib_per_core(7.5) },
-    system_teams: ["system"],
+    price_split: @split.value,
+    system_teams: ["system", "logging"],
     idle: @idle,
     shared: @shared,
     weights,
   }
-}
-
-fn hours_of(start: Moment, end: Moment) -> List<Moment> {
-  List.filled_by(10, hour).filter(time => start <= time < end)
 }
 
 fn priced_at(machines: [Machine], name: Str, time: Moment) -> List<Machine> {
@@ -74,33 +125,34 @@ fn running_at(records: [Record], name: Str, time: Moment) -> List<Record> {
   records.filter(each => each.machine == name and each.start <= time < each.end)
 }
 
-fn can_add_machine(machines: [Machine], next: Machine) -> Bool {
-  hours_of(next.start, next.end).all(time => priced_at(machines, next.name, time).is_empty())
+fn can_add_machine(scale: Scale, machines: [Machine], next: Machine) -> Bool {
+  scale.ticks(next.start, next.end).all(time => priced_at(machines, next.name, time).is_empty())
 }
 
-fn can_add_record(machines: [Machine], records: [Record], next: Record) -> Bool {
+fn can_add_record(scale: Scale, machines: [Machine], records: [Record], next: Record) -> Bool {
   own = records.filter(each => each.team == next.team and each.workload == next.workload)
-  machines.any(each => each.name == next.machine) and hours_of(next.start, next.end).all(time => {
-    priced_at(machines, next.machine, time).size == 1
-      and running_at(own, next.machine, time).is_empty()
-  })
+  machines.any(each => each.name == next.machine)
+    and scale.ticks(next.start, next.end).all(time => {
+      priced_at(machines, next.machine, time).size == 1
+        and running_at(own, next.machine, time).is_empty()
+    })
 }
 
 // Builds a valid cluster, and expects the library to refuse each row that had to be left out.
-fn cluster(periods: [Period], jobs: [Job]) -> (List<Machine>, List<Record>) {
+fn cluster(scale: Scale, periods: [Period], jobs: [Job]) -> (List<Machine>, List<Record>) {
   var machines = List<Machine>(), records = List<Record>()
-  for next in periods.map(period => period.machine()) {
-    if can_add_machine(machines, next) {
+  for next in periods.map(period => scale.machine(period)) {
+    if can_add_machine(scale, machines, next) {
       machines.push(next)
     } else {
       expect bill(machines + [next], []) fails :priced_twice(_)
     }
   }
 
-  for next in jobs.map(job => job.record()) {
-    if can_add_record(machines, records, next) {
+  for next in jobs.map(job => scale.record(job)) {
+    if can_add_record(scale, machines, records, next) {
       records.push(next)
-    } else if can_add_record(machines, [], next) {
+    } else if can_add_record(scale, machines, [], next) {
       expect bill(machines, records + [next]) fails :recorded_twice(_)
     } else if machines.any(each => each.name == next.machine) {
       expect bill(machines, [next]) fails :unpriced_time(_)
@@ -113,117 +165,168 @@ fn cluster(periods: [Period], jobs: [Job]) -> (List<Machine>, List<Record>) {
 }
 
 // Returns the capacity, the reservation and the use of resource 0, processor, or 1, memory.
-fn measures(host: Machine, job: Record, resource: Int) -> (F64, F64, F64) {
+fn measures(host: Machine, job: Record, resource: Int) -> (Int, Int, Int) {
   if resource == 0 {
-    (F64(host.millicores), F64(job.millicores_reserved), F64(job.millicores_used))
+    (host.millicores.units, job.millicores_reserved.units, job.millicores_used.units)
   } else {
-    (F64(host.mib), F64(job.mib_reserved), F64(job.mib_used))
+    (host.mib.units, job.mib_reserved.units, job.mib_used.units)
   }
 }
 
-data Model { machines: List<Machine>, records: List<Record>, choices: Choices }
+// What the machine costs for one tick.
+fn Scale.cost(self, host: Machine) -> Fraction {
+  Fraction(host.hourly_price.units, 1_000_000).times(Fraction(@tick.ms, 3_600_000))
+}
 
-// Returns what these records are charged for a resource: the used part, and the unused part.
-fn Model.charge(self, jobs: [Record], resource: Int) -> (F64, F64) {
-  var used_cost = 0.0, unused_cost = 0.0
-  for job in jobs {
-    for time in hours_of(job.start, job.end) {
-      host = priced_at(@machines, job.machine, time)[0]
-      cores = F64(host.millicores) / 1000
-      share = if @choices.by_percent {
-        0.625
-      } else {
-        cores * 7.5 / (cores * 7.5 + F64(host.mib) / 1024)
-      }
-
-      price = F64(host.hourly_price) * if resource == 0 { share } else { 1 - share }
-      load = running_at(@records, job.machine, time).sum(other => {
-        max(measures(host, other, resource).1, measures(host, other, resource).2)
-      })
-
-      (capacity, reserved, used) = measures(host, job, resource)
-      scale = if load > capacity { capacity / load } else { 1.0 }
-      used_cost += price * used / capacity * scale
-      if reserved > used { unused_cost += price * (reserved - used) / capacity * scale }
+fn resource_share(split: PriceSplit, host: Machine, resource: Int) -> Fraction {
+  processor = match split {
+    :processor_percent(percent) => Fraction(percent.units, 100 * 100)
+    :gib_per_core(gib) => {
+      cores_as_gib = Fraction(host.millicores.units, 1000 * 1000).times(Fraction(gib.units, 1000))
+      cores_as_gib.over(cores_as_gib.plus(Fraction(host.mib.units, 1000 * 1024)))
     }
   }
 
-  (used_cost, unused_cost)
+  if resource == 0 { processor } else { Fraction(1).minus(processor) }
 }
 
-fn Model.team_charges(self, team: Str) -> F64 {
-  jobs = @records.filter(job => job.team == team)
-  [0, 1].sum(resource => @charge(jobs, resource).0 + @charge(jobs, resource).1)
+// What one record owes for one resource in one tick.
+data Debt { team: Name, workload: Name, resource: Int, used: Fraction, unused: Fraction }
+
+data Model { total: Fraction, debts: List<Debt>, teams: List<Name>, policy: Policy }
+
+fn Model.new(scale: Scale, machines: [Machine], records: [Record], policy: Policy) -> Model {
+  var debts = List<Debt>()
+  for job in records {
+    for time in scale.ticks(job.start, job.end) {
+      host = priced_at(machines, job.machine, time)[0]
+      for resource in 0..2 {
+        price = scale.cost(host).times(resource_share(policy.price_split, host, resource))
+        load = running_at(records, job.machine, time).sum(other => {
+          max(measures(host, other, resource).1, measures(host, other, resource).2)
+        })
+
+        (capacity, reserved, used) = measures(host, job, resource)
+        scaled = if load > capacity { price.times(Fraction(capacity, load)) } else { price }
+        debts.push(Debt {
+          team: job.team,
+          workload: job.workload,
+          resource,
+          used: scaled.times(Fraction(used, capacity)),
+          unused: scaled.times(Fraction(max(reserved - used, 0), capacity)),
+        })
+      }
+    }
+  }
+
+  total = sum_of(machines, host => {
+    scale.cost(host).times(Fraction(scale.ticks(host.start, host.end).size))
+  })
+
+  named = Set.of(records.map(job => job.team) + policy.weights.keys()).keys().sorted()
+  Model { total, debts, teams: named.filter(team => not policy.system_teams.has(team)), policy }
+}
+
+fn Model.charges(self, teams: [Name]) -> Fraction {
+  sum_of(@debts.filter(debt => teams.has(debt.team)), debt => debt.used.plus(debt.unused))
+}
+
+fn Model.weight(self, spread: Spread, team: Name) -> Fraction {
+  match spread {
+    :unassigned => Fraction(0)
+    :evenly => Fraction(1)
+    :by_charges => @charges([team])
+    :by_weights => Fraction(@policy.weights[team].units, 1000)
+  }
 }
 
 // Returns the part of a cost that the team pays.
-fn Model.share(self, spread: Spread, team: Str) -> F64 {
-  (web, data) = match spread {
-    :unassigned => (0.0, 0.0)
-    :evenly => (1.0, 1.0)
-    :by_charges => (@team_charges("web"), @team_charges("data"))
-    :by_weights => (F64(@choices.weights.0), F64(@choices.weights.1))
-  }
-
-  own = if team == "web" { web } else { data }
-  if own == 0 { 0.0 } else { own / (web + data) }
+fn Model.share(self, cost: Fraction, spread: Spread, team: Name) -> Fraction {
+  own = @weight(spread, team)
+  if own.is_zero() { return own }
+  cost.times(own).over(sum_of(@teams, other => @weight(spread, other)))
 }
 
-fn is_rounded(amount: Money, exact: F64) -> Bool {
-  if exact == 0 { amount == 0 } else { amount >= 0 and (F64(amount) - exact).abs() < 0.01 }
+fn is_rounded(amount: Money, exact: Fraction) -> Bool {
+  amount >= 0
+    and exact.is_below(Fraction(amount.units + 1, 100))
+    and Fraction(amount.units, 100).is_below(exact.plus(Fraction(1, 100)))
 }
 
 fn Model.expect_workloads(self, statement: Statement) {
-  own = @records.filter(job => job.team == statement.team)
-  expect statement.workloads.map(each => each.name)
-    == Set.of(own.map(job => job.workload)).keys().sorted()
-  expect is_rounded(statement.used, @charge(own, 0).0 + @charge(own, 1).0)
-  expect is_rounded(statement.unused, @charge(own, 0).1 + @charge(own, 1).1)
+  own = @debts.filter(debt => debt.team == statement.team)
+  expect is_rounded(statement.used, sum_of(own, debt => debt.used))
+  expect is_rounded(statement.unused, sum_of(own, debt => debt.unused))
   for workload in statement.workloads {
-    jobs = own.filter(job => job.workload == workload.name)
-    expect is_rounded(workload.used.processor, @charge(jobs, 0).0)
-    expect is_rounded(workload.unused.processor, @charge(jobs, 0).1)
-    expect is_rounded(workload.used.memory, @charge(jobs, 1).0)
-    expect is_rounded(workload.unused.memory, @charge(jobs, 1).1)
+    processor = own.filter(debt => debt.workload == workload.name and debt.resource == 0)
+    memory = own.filter(debt => debt.workload == workload.name and debt.resource == 1)
+    expect is_rounded(workload.used.processor, sum_of(processor, debt => debt.used))
+    expect is_rounded(workload.unused.processor, sum_of(processor, debt => debt.unused))
+    expect is_rounded(workload.used.memory, sum_of(memory, debt => debt.used))
+    expect is_rounded(workload.unused.memory, sum_of(memory, debt => debt.unused))
   }
 }
 
-test "every amount is the model's, rounded" (
+fn Model.expect_amounts(self, actual: Bill) {
+  shared = @charges(@policy.system_teams)
+  idle = @total.minus(shared).minus(@charges(@teams))
+  var idle_left = idle, shared_left = shared
+  for statement in actual.statements {
+    own_idle = @share(idle, @policy.idle, statement.team)
+    own_shared = @share(shared, @policy.shared, statement.team)
+    expect is_rounded(statement.idle, own_idle) and is_rounded(statement.shared, own_shared)
+    expect is_rounded(statement.total, @charges([statement.team]).plus(own_idle).plus(own_shared))
+    @expect_workloads(statement)
+    idle_left = idle_left.minus(own_idle)
+    shared_left = shared_left.minus(own_shared)
+  }
+
+  expect is_rounded(actual.unassigned.idle, idle_left)
+  expect is_rounded(actual.unassigned.shared, shared_left)
+  expect is_rounded(actual.unassigned.total, idle_left.plus(shared_left))
+  expect is_rounded(actual.total, @total)
+}
+
+test "every amount is less than a cent from the model's" (
+  scale: Scale,
   periods: [Period; 5],
   jobs: [Job; 16],
   choices: Choices,
 ) {
-  (machines, records) = cluster(periods, jobs)
-  model = Model { machines, records, choices }
-  total = machines.sum(each => F64(each.hourly_price) * F64(hours_of(each.start, each.end).size))
-  shared = model.team_charges("system")
-  idle = total - shared - model.team_charges("web") - model.team_charges("data")
-
+  (machines, records) = cluster(scale, periods, jobs)
+  model = Model(scale, machines, records, choices.policy())
   actual = bill(machines, records, choices.policy())
-  expect is_rounded(actual.total, total)
-  expect actual.statements.map(statement => statement.team) == ["data", "web"]
+  expect actual.statements.map(statement => statement.team) == model.teams
   for statement in actual.statements {
-    own_idle = idle * model.share(choices.idle, statement.team)
-    own_shared = shared * model.share(choices.shared, statement.team)
-    expect is_rounded(statement.idle, own_idle) and is_rounded(statement.shared, own_shared)
-    expect is_rounded(statement.total, model.team_charges(statement.team) + own_idle + own_shared)
-    model.expect_workloads(statement)
+    own = records.filter(job => job.team == statement.team)
+    expect statement.workloads.map(each => each.name)
+      == Set.of(own.map(job => job.workload)).keys().sorted()
   }
+
+  model.expect_amounts(actual)
 }
 
 test "the order of the input, and how finely it's sampled, change nothing" (
+  scale: Scale,
   periods: [Period; 5],
   jobs: [Job; 16],
   choices: Choices,
 ) {
-  (machines, records) = cluster(periods, jobs)
-  hourly = records.flat_map(job => {
-    hours_of(job.start, job.end).map(time => Record { ..job, start: time, end: time + 1h })
-      + [Record { ..job, end: job.start }]  // This keeps a workload that ran for no time.
+  (machines, records) = cluster(scale, periods, jobs)
+  sampled = records.flat_map(job => {
+    scale.ticks(job.start, job.end).map(time => {
+      Record { ..job, start: time, end: time + Duration.from_ms(scale.tick.ms) }
+    }) + [Record { ..job, end: job.start }]  // This keeps a workload that ran for no time.
   })
 
-  expect bill(machines.reversed(), hourly.reversed(), choices.policy())
-    == bill(machines, records, choices.policy())
+  policy = choices.policy()
+  reordered = Policy {
+    ..policy,
+    system_teams: policy.system_teams.reversed(),
+    weights: Map.of(policy.weights.entry_list().reversed(), entry => (entry.key, entry.value)),
+  }
+
+  expect bill(machines.reversed(), sampled.reversed(), reordered) == bill(machines, records, policy)
 }
 
 test "any sizes, prices and times are billed or refused, with no panic" (
