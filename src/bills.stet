@@ -34,8 +34,14 @@ pub spec fn Statement.adds_up(self) -> Bool {
 }
 
 pub spec fn Statement.has_no_credit(self) -> Bool {
-  @used >= 0 and @unused >= 0 and @idle >= 0 and @shared >= 0
+  @used >= 0
+    and @unused >= 0
+    and @idle >= 0
+    and @shared >= 0
+    and every each in @workloads { each.used.has_no_credit() and each.unused.has_no_credit() }
 }
+
+spec fn ByResource.has_no_credit(self) -> Bool { @processor >= 0 and @memory >= 0 }
 
 spec fn Statement.settles(self, account: Account) -> Bool {
   @team == account.team and is_within_a_cent(@total, account.exact_total())
@@ -129,6 +135,7 @@ fn statement_for(account: Account, total: Money) -> Statement {
 fn round_pairs(pairs: [(Cost, Cost)], total: Money) -> List<ByResource> {
   proved require is_within_a_cent(total, pairs.sum(pair => pair.0 + pair.1))
   claim result.size == pairs.size and result.sum(line => line.processor + line.memory) == total
+  claim every line in result { line.has_no_credit() }
 
   costs = pairs.map(pair => Cost(pair.0 + pair.1))
   subtotals = round_parts(costs, total)
@@ -137,7 +144,7 @@ fn round_pairs(pairs: [(Cost, Cost)], total: Money) -> List<ByResource> {
 
 fn round_pair(processor: Cost, memory: Cost, total: Money) -> ByResource {
   proved require is_within_a_cent(total, processor + memory)
-  claim result.processor + result.memory == total
+  claim result.processor + result.memory == total and result.has_no_credit()
 
   amounts = round_parts([processor, memory], total)
   ByResource { processor: amounts[0], memory: amounts[1] }

@@ -30,9 +30,14 @@ pub fn bill(machines: [Machine], records: [Record], policy: Policy = Policy {}) 
   // Team bills plus the unassigned remainder equal it to the cent, and every statement adds up.
   claim if succeeds { result.adds_up() }
 
-  // The teams never pay more than the cluster cost, and none is paid for using it.
+  // The teams never pay more than the cluster cost.
   claim if succeeds {
     result.statements.sum(statement => statement.total) <= result.total
+  }
+
+  // No amount is negative.
+  claim if succeeds {
+    result.unassigned.idle >= 0 and result.unassigned.shared >= 0
   }
 
   claim if succeeds {
