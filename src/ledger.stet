@@ -4,6 +4,7 @@ import ./money { Cost }
 import ./pricing { PriceSplit, exact_cost }
 import ./problems { Problem }
 import ./timeline { Charges }
+import ./validity { is_one_machine }
 
 // The costs that no team's own workloads account for.
 pub data Overhead { idle: Cost = 0, shared: Cost = 0 }
@@ -54,6 +55,10 @@ pub fn Ledger.new(machines: [Machine], records: [Record], split: PriceSplit) -> 
 
   var records_by_machine = records.group_by(record => record.machine), ledger = Ledger {}
   for name, periods in periods_by_name {
+    invariant every other, group in records_by_machine {
+      identical(group, records.filter(record => record.machine == other))
+    }
+
     ledger.add_machine(periods, records_by_machine.swap_remove(name) else [], split)
   }
 
@@ -62,6 +67,7 @@ pub fn Ledger.new(machines: [Machine], records: [Record], split: PriceSplit) -> 
 }
 
 fn Ledger.add_machine(edit self, periods: [Machine], records: [Record], split: PriceSplit) {
+  proved require is_one_machine(periods, records)
   claim if succeeds {
     @exact_total() == (old self).exact_total() + periods.sum(exact_cost)
   }

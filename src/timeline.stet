@@ -3,8 +3,10 @@
 import ./inputs { Machine, Record }
 import ./meter { Charge, Demand, Supply }
 import ./money { Cost }
+import ./overlaps
 import ./pricing { PriceSplit, exact_cost, hourly_rate }
 import ./problems { Problem }
+import ./validity { is_one_machine, is_priced_once, is_recorded_once }
 
 pub data Charges { processor: Charge = Charge {}, memory: Charge = Charge {} }
 
@@ -30,17 +32,19 @@ data Interval { start: Int, processor: Supply, memory: Supply }
 
 spec fn Interval.cost(self) -> Int { @processor.rate * @processor.ms + @memory.rate * @memory.ms }
 
-// Returns the charges for each record. All the periods and records are of the same machine.
+// Returns the charges for each record.
 pub fn charge(periods: [Machine], records: [Record], split: PriceSplit) -> List<Charges> {
+  proved require is_one_machine(periods, records)
   claim if succeeds { result.size == records.size }
+  claim if succeeds { is_priced_once(periods) and is_recorded_once(records) }
 
   // The workloads on a machine are never charged more than it cost.
   claim if succeeds {
     result.sum(each => each.exact_total()) <= periods.sum(exact_cost)
   }
 
-  check_priced_once(periods)
-  check_recorded_once(records)
+  overlaps.check_priced_once(periods)
+  overlaps.check_recorded_once(records)
   intervals = cut(periods.sorted_by(period => period.start), boundaries(records), split)
   (for_processor, for_memory) = demands(intervals, records)
   processor = meter.charge(intervals.map(interval => interval.processor), for_processor)
@@ -59,28 +63,6 @@ pub fn charge(periods: [Machine], records: [Record], split: PriceSplit) -> List<
   }
 
   charges
-}
-
-fn check_priced_once(periods: [Machine]) {
-  var lasting = periods.filter(period => period.start < period.end)
-  lasting.sort_by(period => period.start)
-  for at in 1..lasting.size {
-    if lasting[at].start < lasting[at - 1].end { fail Problem.priced_twice(lasting[at]) }
-  }
-}
-
-fn check_recorded_once(records: [Record]) {
-  var lasting = records.filter(record => record.start < record.end)
-  lasting.sort_by(record => (record.team[..], record.workload[..], record.start))
-  for at in 1..lasting.size {
-    earlier = lasting[at - 1]
-    later = lasting[at]
-    if later.team == earlier.team
-        and later.workload == earlier.workload
-        and later.start < earlier.end {
-      fail Problem.recorded_twice(later)
-    }
-  }
 }
 
 // Returns the times at which a record starts or ends, in order.

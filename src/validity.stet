@@ -1,0 +1,33 @@
+// What input has to be like to be billed. Only claims use this, and the code has its own checks.
+import ./inputs { Machine, Record }
+
+pub spec fn prices_at(machines: [Machine], name: Str, time: Moment) -> Int {
+  machines.count(each => each.name == name and each.start <= time < each.end)
+}
+
+// How many records say that this one's workload was on its machine at `time`.
+pub spec fn records_at(records: [Record], record: Record, time: Moment) -> Int {
+  records.count(each => is_same_workload(each, record) and each.start <= time < each.end)
+}
+
+pub spec fn is_same_workload(a: Record, b: Record) -> Bool {
+  a.machine == b.machine and a.team == b.team and a.workload == b.workload
+}
+
+pub spec fn is_priced_once(machines: [Machine]) -> Bool {
+  every machine in machines {
+    every time: Moment { prices_at(machines, machine.name, time) <= 1 }
+  }
+}
+
+pub spec fn is_recorded_once(records: [Record]) -> Bool {
+  every record in records {
+    every time: Moment { records_at(records, record, time) <= 1 }
+  }
+}
+
+pub spec fn is_one_machine(periods: [Machine], records: [Record]) -> Bool {
+  periods.size > 0
+    and (every period in periods { period.name == periods[0].name })
+    and every record in records { record.machine == periods[0].name }
+}
