@@ -48,8 +48,31 @@ pub fn total_cost(machines: [Machine]) -> Cost? {
   sum * rate_per_price_unit
 }
 
+// The processor's part of the machine's hourly rate, rounded down.
+pub spec fn PriceSplit.processor_rate(self, machine: Machine) -> Int {
+  claim 0 <= result <= hourly_rate(machine)
+
+  match self {
+    :gib_per_core(gib) => {
+      // These are both in billionths of a MiB.
+      cores_as_memory = machine.millicores.units * gib.units * 1024
+      memory = machine.mib.units * 1_000_000
+      hourly_rate(machine) * cores_as_memory / (cores_as_memory + memory)
+    }
+    :processor_percent(percent) => hourly_rate(machine) * percent.units / 10_000
+  }
+}
+
+// This ties those factors to real units: a core costs the same as the GiB that it's said to.
+claim every machine: Machine {
+  if machine.millicores == 1000 and machine.mib == 7680 {
+    PriceSplit.gib_per_core(7.5).processor_rate(machine) * 2 == hourly_rate(machine)
+  }
+}
+
 pub fn PriceSplit.rates(self, machine: Machine) -> Rates {
   claim result.processor + result.memory == hourly_rate(machine)
+  claim result.processor == @processor_rate(machine)
 
   (processor_worth, memory_worth) = @worth(machine)
   whole = i128(machine.hourly_price.units) * rate_per_price_unit

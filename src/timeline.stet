@@ -1,12 +1,16 @@
 // Charges the workloads of one machine. Its life is cut into intervals wherever its price changes
 // or a record starts or ends, so that nothing changes within an interval.
+part proofs/timeline
+
+import ./dues { Resource }
 import ./inputs { Machine, Record }
-import ./meter { Charge, Demand, Supply }
+import ./meter { Charge, Demand, Supply, parts_per_cost }
 import ./money { Cost }
 import ./overlaps
 import ./pricing { PriceSplit, exact_cost, hourly_rate }
 import ./problems { Problem }
-import ./validity { is_one_machine, is_priced_once, is_recorded_once }
+import ./proofs/lists { two_match }
+import ./validity { applies_at, is_one_machine, is_priced_once, is_recorded_once, prices_at }
 
 pub data Charges { processor: Charge = Charge {}, memory: Charge = Charge {} }
 
@@ -45,7 +49,7 @@ pub fn charge(periods: [Machine], records: [Record], split: PriceSplit) -> List<
 
   overlaps.check_priced_once(periods)
   overlaps.check_recorded_once(records)
-  intervals = cut(periods.sorted_by(period => period.start), boundaries(records), split)
+  intervals = intervals_of(periods, records, split)
   (for_processor, for_memory) = demands(intervals, records)
   processor = meter.charge(intervals.map(interval => interval.processor), for_processor)
   memory = meter.charge(intervals.map(interval => interval.memory), for_memory)
@@ -65,40 +69,104 @@ pub fn charge(periods: [Machine], records: [Record], split: PriceSplit) -> List<
   charges
 }
 
+// Cuts the machine's life wherever a record starts or ends.
+fn intervals_of(periods: [Machine], records: [Record], split: PriceSplit) -> List<Interval> {
+  proved require is_one_machine(periods, records) and is_priced_once(periods)
+  claim result.sum(interval => interval.cost()) == periods.sum(exact_cost)
+  claim follows(result, periods, split)
+  claim is_cut_for(result, records)
+
+  in_order = periods.sorted_by(period => period.start)
+  proof sorted_periods_are_apart(periods, in_order)
+  prove every probe: Probe {
+    probe.of_periods(in_order, split) == probe.of_periods(periods, split)
+  }
+
+  cut(in_order, boundaries(records), split)
+}
+
 // Returns the times at which a record starts or ends, in order.
 fn boundaries(records: [Record]) -> List<Int> {
+  claim every j in 0..result.size {
+    every i in 0..j { result[i] <= result[j] }
+  }
+
+  claim every record in records {
+    result.has(record.start.ms()) and result.has(record.end.ms())
+  }
+
   var times = List<Int>()
-  for record in records { times.extend([record.start.ms(), record.end.ms()]) }
+  for at, record in records {
+    invariant every done in records[..at] {
+      times.has(done.start.ms()) and times.has(done.end.ms())
+    }
+
+    times.extend([record.start.ms(), record.end.ms()])
+  }
+
   times.sort()
   times.dedup()
   times
 }
 
-// Cuts the periods at each of the times. Both have to be in order.
+// Cuts the periods at each of the times.
 fn cut(periods: [Machine], times: [Int], split: PriceSplit) -> List<Interval> {
-  claim result.sum(interval => interval.cost()) == periods.sum(exact_cost)
+  proved require is_one_after_another(periods)
+  proved require every j in 0..times.size {
+    every i in 0..j { times[i] <= times[j] }
+  }
 
-  var intervals = List<Interval>(), next = 0
+  claim result.sum(interval => interval.cost()) == periods.sum(exact_cost)
+  claim follows(result, periods, split)
+  claim is_in_order(result) and every time in times { is_cut_at(result, time) }
+
+  var intervals = List<Interval>()
   for at, period in periods {
     invariant intervals.sum(interval => interval.cost()) == periods[..at].sum(exact_cost)
-
-    rates = split.rates(period)
-    var start: Int = period.start.ms()
-    while start < period.end.ms() {
-      invariant intervals.sum(interval => interval.cost())
-        == periods[..at].sum(exact_cost) + hourly_rate(period) * (start - period.start.ms())
-
-      while next < times.size and times[next] <= start { next += 1 }
-      end = if next < times.size { min(times[next], period.end.ms()) } else { period.end.ms() }
-      ms = end - start
-      intervals.push(Interval {
-        start,
-        processor: Supply { capacity: period.millicores.units, rate: rates.processor, ms },
-        memory: Supply { capacity: period.mib.units, rate: rates.memory, ms },
-      })
-
-      start = end
+    invariant follows(intervals, periods[..at], split)
+    invariant is_in_order(intervals) and every time in times { is_cut_at(intervals, time) }
+    invariant every interval in intervals {
+      every j in at..periods.size {
+        periods[j].start == periods[j].end or interval.end() <= periods[j].start.ms()
+      }
     }
+
+    intervals.append(cut_period(period, times, split))
+  }
+
+  intervals
+}
+
+fn cut_period(period: Machine, times: [Int], split: PriceSplit) -> List<Interval> {
+  proved require every j in 0..times.size {
+    every i in 0..j { times[i] <= times[j] }
+  }
+
+  claim result.sum(interval => interval.cost()) == exact_cost(period)
+  claim fills(result, period, split, period.end.ms())
+  claim is_in_order(result) and every time in times { is_cut_at(result, time) }
+
+  rates = split.rates(period)
+  var intervals = List<Interval>(), start: Int = period.start.ms()
+  var next = times.partition_point(time => time <= start)
+  while start < period.end.ms() {
+    invariant intervals.sum(interval => interval.cost())
+      == hourly_rate(period) * (start - period.start.ms())
+    invariant period.start.ms() <= start <= period.end.ms()
+    invariant fills(intervals, period, split, start)
+    invariant is_in_order(intervals) and every time in times { is_cut_at(intervals, time) }
+    invariant 0 <= next <= times.size and every i in 0..next { times[i] <= start }
+
+    while next < times.size and times[next] <= start { next += 1 }
+    end = if next < times.size { min(times[next], period.end.ms()) } else { period.end.ms() }
+    ms = end - start
+    intervals.push(Interval {
+      start,
+      processor: Supply { capacity: period.millicores.units, rate: rates.processor, ms },
+      memory: Supply { capacity: period.mib.units, rate: rates.memory, ms },
+    })
+
+    start = end
   }
 
   intervals

@@ -31,3 +31,7 @@ pub spec fn is_one_machine(periods: [Machine], records: [Record]) -> Bool {
     and (every period in periods { period.name == periods[0].name })
     and every record in records { record.machine == periods[0].name }
 }
+
+pub spec fn applies_at(period: Machine, ms: Int) -> Bool {
+  period.start.ms() <= ms < period.end.ms()
+}
