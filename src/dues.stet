@@ -9,6 +9,9 @@ import ./validity { applies_at }
 pub type Resource = processor | memory
 pub type Heading = used | unused
 
+// One of the four amounts on a workload's line.
+pub data Column { resource: Resource, heading: Heading }
+
 pub spec fn capacity(machine: Machine, resource: Resource) -> Int {
   match resource {
     :processor => machine.millicores.units
@@ -66,9 +69,11 @@ pub spec fn Host.price_for(self, record: Record, resource: Resource) -> Int {
   range_list(record.start.ms(), record.end.ms()).sum(ms => @price_at(resource, ms))
 }
 
-// What the record is charged for a resource under a heading, as a Cost.
-pub spec fn Host.due(self, record: Record, resource: Resource, heading: Heading) -> Int {
+// What the record is charged in that column, as a Cost.
+pub spec fn Host.due(self, record: Record, column: Column) -> Int {
   opaque
+
+  Column { resource, heading } = column
   price = @price_for(record, resource)
   for_use = used(record, resource) * price / parts_per_cost
   match heading {

@@ -56,32 +56,34 @@ fn UnitPrice.times(self, quantity: Size) -> Cost {
 fn Demand.weight(self) -> Size { max(@reserved, @used) }
 
 // The combined weight of the workloads in interval `at`.
-spec fn load(demands: [Demand], at: Int) -> Int {
+pub spec fn load(demands: [Demand], at: Int) -> Int {
   demands.sum(demand => {
     if demand.first <= at < demand.end { max(demand.reserved, demand.used) } else { 0 }
   })
 }
 
 // What one unit costs during the first `count` intervals, in parts.
-spec fn reading(supplies: [Supply], demands: [Demand], count: Int) -> Int {
+pub spec fn reading(supplies: [Supply], demands: [Demand], count: Int) -> Int {
   if not (0 < count <= supplies.size) { return 0 }
   supply = supplies[count - 1]
   unit_rate = supply.rate * parts_per_cost / max(supply.capacity, load(demands, count - 1))
   reading(supplies, demands, count - 1) + unit_rate * supply.ms
 }
 
+// A workload pays for the greater of its reservation and its use, and its use is shown apart.
+pub spec fn are_charges(charges: [Charge], supplies: [Supply], demands: [Demand]) -> Bool {
+  charges.size == demands.size and every i, demand in demands {
+    price = reading(supplies, demands, demand.end) - reading(supplies, demands, demand.first)
+    charges[i].used == demand.used * price / parts_per_cost
+      and charges[i].used + charges[i].unused
+        == max(demand.reserved, demand.used) * price / parts_per_cost
+  }
+}
+
 // Returns a charge for each demand.
 pub fn charge(supplies: [Supply], demands: [Demand]) -> List<Charge> {
   require every demand in demands { demand.end <= supplies.size }
-  claim result.size == demands.size
-
-  // A workload pays for the greater of its reservation and its use, and its use is shown apart.
-  claim every i, demand in demands {
-    price = reading(supplies, demands, demand.end) - reading(supplies, demands, demand.first)
-    result[i].used == demand.used * price / parts_per_cost
-      and result[i].used + result[i].unused
-        == max(demand.reserved, demand.used) * price / parts_per_cost
-  }
+  claim are_charges(result, supplies, demands)
 
   // The charges never exceed what the resource cost.
   claim result.sum(each => each.used + each.unused) <= supplies.sum(each => each.rate * each.ms)

@@ -2,20 +2,31 @@
 // or a record starts or ends, so that nothing changes within an interval.
 part proofs/timeline
 
-import ./dues { Resource }
+import ./dues { Column, Host, Resource }
 import ./inputs { Machine, Record }
 import ./meter { Charge, Demand, Supply, parts_per_cost }
 import ./money { Cost }
 import ./overlaps
 import ./pricing { PriceSplit, exact_cost, hourly_rate }
 import ./problems { Problem }
-import ./proofs/lists { two_match }
-import ./validity { applies_at, is_one_machine, is_priced_once, is_recorded_once, prices_at }
+import ./proofs/lists { all_are_one, at_most_one_matches, two_match }
+import ./validity {
+  applies_at, is_one_machine, is_priced, is_priced_once, is_recorded_once, prices_at,
+}
 
 pub data Charges { processor: Charge = Charge {}, memory: Charge = Charge {} }
 
 pub spec fn Charges.exact_total(self) -> Int {
   @processor.used + @processor.unused + @memory.used + @memory.unused
+}
+
+pub spec fn Charges.part(self, column: Column) -> Int {
+  match (column.resource, column.heading) {
+    (:processor, :used) => @processor.used
+    (:processor, :unused) => @processor.unused
+    (:memory, :used) => @memory.used
+    (:memory, :unused) => @memory.unused
+  }
 }
 
 pub fn Charges.total(self) -> Cost {
@@ -40,7 +51,18 @@ spec fn Interval.cost(self) -> Int { @processor.rate * @processor.ms + @memory.r
 pub fn charge(periods: [Machine], records: [Record], split: PriceSplit) -> List<Charges> {
   proved require is_one_machine(periods, records)
   claim if succeeds { result.size == records.size }
-  claim if succeeds { is_priced_once(periods) and is_recorded_once(records) }
+  claim succeeds
+    == (is_priced_once(periods)
+      and is_recorded_once(records)
+      and every record in records { is_priced(periods, record) })
+
+  // Each record is charged exactly what it's due.
+  spec host = Host { periods, records, split }
+  claim if succeeds {
+    every i, record in records {
+      every column: Column { result[i].part(column) == host.due(record, column) }
+    }
+  }
 
   // The workloads on a machine are never charged more than it cost.
   claim if succeeds {
@@ -50,9 +72,15 @@ pub fn charge(periods: [Machine], records: [Record], split: PriceSplit) -> List<
   overlaps.check_priced_once(periods)
   overlaps.check_recorded_once(records)
   intervals = intervals_of(periods, records, split)
+  prove every record in records { is_covered(intervals, record) == is_priced(periods, record) } by {
+    covered_if_priced(host, intervals, record)
+  }
+
   (for_processor, for_memory) = demands(intervals, records)
   processor = meter.charge(intervals.map(interval => interval.processor), for_processor)
   memory = meter.charge(intervals.map(interval => interval.memory), for_memory)
+  proof meter_charges_dues(host, intervals, :processor, for_processor, processor)
+  proof meter_charges_dues(host, intervals, :memory, for_memory, memory)
   prove intervals.sum(interval => interval.cost()) == periods.sum(exact_cost)
   prove processor.sum(each => each.used + each.unused) + memory.sum(each => each.used + each.unused)
     <= intervals.sum(interval => interval.cost())
@@ -62,6 +90,9 @@ pub fn charge(periods: [Machine], records: [Record], split: PriceSplit) -> List<
     invariant charges.sum(each => each.exact_total())
       == processor[..at].sum(each => each.used + each.unused)
         + memory[..at].sum(each => each.used + each.unused)
+    invariant charges.size == at and every i in 0..at {
+      charges[i].processor == processor[i] and charges[i].memory == memory[i]
+    }
 
     charges.push(Charges { processor: processor[at], memory: memory[at] })
   }
@@ -174,15 +205,31 @@ fn cut_period(period: Machine, times: [Int], split: PriceSplit) -> List<Interval
 
 // Returns each record's demand for processor, and its demand for memory.
 fn demands(intervals: [Interval], records: [Record]) -> (List<Demand>, List<Demand>) {
+  proved require is_in_order(intervals)
+  claim succeeds == every record in records { is_covered(intervals, record) }
+  claim if succeeds { are_demands(result.0, intervals, records, :processor) }
+  claim if succeeds { are_demands(result.1, intervals, records, :memory) }
+
   var priced_ms_before: List<Int> = [0]
   for at, interval in intervals {
+    invariant priced_ms_before.size == at + 1
+    invariant every i in 0..at + 1 {
+      priced_ms_before[i] == intervals[..i].sum(each => each.processor.ms)
+    }
+
     priced_ms_before.push(priced_ms_before[at] + interval.processor.ms)
   }
 
   var processor = List<Demand>(), memory = List<Demand>()
-  for record in records {
+  for at, record in records {
+    invariant every i in 0..at { is_covered(intervals, records[i]) }
+    invariant are_demands(processor, intervals, records[..at], :processor)
+    invariant are_demands(memory, intervals, records[..at], :memory)
+
     first = intervals.partition_point(interval => interval.start < record.start.ms())
     end = intervals.partition_point(interval => interval.start < record.end.ms())
+    prove is_span_of(first, end, intervals, record)
+    proof sum_of_span(intervals, record, first, end, each => each.processor.ms)
     if priced_ms_before[end] - priced_ms_before[first] < record.end.ms() - record.start.ms() {
       fail Problem.unpriced_time(record)
     }

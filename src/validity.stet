@@ -35,3 +35,10 @@ pub spec fn is_one_machine(periods: [Machine], records: [Record]) -> Bool {
 pub spec fn applies_at(period: Machine, ms: Int) -> Bool {
   period.start.ms() <= ms < period.end.ms()
 }
+
+// True if the record's machine has a price for all of its time.
+pub spec fn is_priced(machines: [Machine], record: Record) -> Bool {
+  every ms in record.start.ms()..record.end.ms() {
+    machines.count(each => each.name == record.machine and applies_at(each, ms)) > 0
+  }
+}
