@@ -1,9 +1,9 @@
 // What each record should be charged, stated a millisecond at a time and straight from the input.
 // Only claims use this. It has no intervals or meters, and mustn't come to share them with the
 // code.
-import ./inputs { Machine, Record }
+import ./inputs { Machine, Name, Record }
 import ./meter { parts_per_cost }
-import ./pricing { PriceSplit, hourly_rate }
+import ./pricing { PriceSplit, exact_cost, hourly_rate }
 import ./validity { applies_at }
 
 pub type Resource = processor | memory
@@ -80,4 +80,46 @@ pub spec fn Host.due(self, record: Record, column: Column) -> Int {
     :used => for_use
     :unused => weight(record, resource) * price / parts_per_cost - for_use
   }
+}
+
+// What the record is charged in all four columns.
+pub spec fn Host.total_due(self, record: Record) -> Int {
+  @due(record, Column { resource: :processor, heading: :used })
+    + @due(record, Column { resource: :processor, heading: :unused })
+    + @due(record, Column { resource: :memory, heading: :used })
+    + @due(record, Column { resource: :memory, heading: :unused })
+}
+
+pub spec data Cluster { machines: List<Machine>, records: List<Record>, split: PriceSplit }
+
+pub spec fn Cluster.host(self, name: Name) -> Host {
+  Host {
+    periods: @machines.filter(machine => machine.name == name),
+    records: @records.filter(record => record.machine == name),
+    split: @split,
+  }
+}
+
+// One of a team's workloads, or all of them.
+pub data Payer { team: Name, workload: Name? = none }
+
+pub spec fn Payer.owns(self, record: Record) -> Bool {
+  record.team == @team and (@workload is none or @workload == record.workload)
+}
+
+pub spec fn Cluster.has_record(self, payer: Payer) -> Bool {
+  @records.count(record => payer.owns(record)) > 0
+}
+
+pub spec fn Cluster.due(self, payer: Payer, column: Column) -> Int {
+  @records.sum(record => if payer.owns(record) {
+    @host(record.machine).due(record, column)
+  } else {
+    0
+  })
+}
+
+// What no record is charged for.
+pub spec fn Cluster.idle(self) -> Int {
+  @machines.sum(exact_cost) - @records.sum(record => @host(record.machine).total_due(record))
 }

@@ -1,4 +1,7 @@
 // Where all of a cluster's cost has gone, before anything is rounded to cents.
+part proofs/ledger
+
+import ./dues { Cluster, Column, Host, Payer }
 import ./inputs { Machine, Name, Record }
 import ./money { Cost }
 import ./pricing { PriceSplit, exact_cost }
@@ -23,6 +26,16 @@ pub spec fn Account.exact_total(self) -> Int {
   @exact_charges() + @overhead.idle + @overhead.shared
 }
 
+// What one workload was charged in a column, or what all of them were.
+pub spec fn Account.amount(self, workload: Name?, column: Column) -> Int {
+  name = workload else return @workloads.values().sum(each => each.part(column))
+  if @workloads.get(name) is some(charges) { charges.part(column) } else { 0 }
+}
+
+pub spec fn Account.lists(self, workload: Name?) -> Bool {
+  if workload is some(name) { @workloads.has(name) } else { true }
+}
+
 // What the team's own workloads were charged.
 pub fn Account.charges(self) -> Cost {
   claim result == @exact_charges()
@@ -42,9 +55,39 @@ pub spec fn Ledger.exact_total(self) -> Int {
   @accounts.values().sum(account => account.exact_total()) + @unassigned.idle + @unassigned.shared
 }
 
+pub spec fn Ledger.amount(self, payer: Payer, column: Column) -> Int {
+  if @accounts.get(payer.team) is some(account) {
+    account.amount(payer.workload, column)
+  } else {
+    0
+  }
+}
+
+pub spec fn Ledger.lists(self, payer: Payer) -> Bool {
+  @accounts.get(payer.team) is some(account) and account.lists(payer.workload)
+}
+
+// True if each account is under its team's name, and has no share of any overhead yet.
+pub spec fn Ledger.is_unspread(self) -> Bool {
+  every team, account in @accounts { account.team == team and account.overhead == Overhead {} }
+}
+
+// True if the books hold every record's due, under its own team, workload and column, and nothing
+// else but the idle cost.
+pub spec fn Ledger.holds_dues(self, cluster: Cluster) -> Bool {
+  @unassigned.idle == cluster.idle()
+    and @unassigned.shared == 0
+    and (every payer: Payer { @lists(payer) == cluster.has_record(payer) })
+    and every payer: Payer {
+      every column: Column { @amount(payer, column) == cluster.due(payer, column) }
+    }
+}
+
 // Charges every record to its team. What's left of each machine is idle, and is still unassigned.
 pub fn Ledger.new(machines: [Machine], records: [Record], split: PriceSplit) -> Ledger {
+  spec cluster = Cluster { machines, records, split }
   claim if succeeds { result.exact_total() == machines.sum(exact_cost) }
+  claim if succeeds { result.is_unspread() and result.holds_dues(cluster) }
 
   if pricing.total_cost(machines) is none { fail Problem.bill_too_large }
 
@@ -54,14 +97,32 @@ pub fn Ledger.new(machines: [Machine], records: [Record], split: PriceSplit) -> 
   }
 
   var records_by_machine = records.group_by(record => record.machine), ledger = Ledger {}
+  spec var done: List<Name> = []
   for name, periods in periods_by_name {
     invariant every other, group in records_by_machine {
       identical(group, records.filter(record => record.machine == other))
     }
 
-    ledger.add_machine(periods, records_by_machine.swap_remove(name) else [], split)
+    invariant every record in records {
+      if _rest.has(record.machine) { records_by_machine.has(record.machine) }
+    }
+
+    invariant done.size + _rest.size() == periods_by_name.size
+    invariant every other, _ in periods_by_name { done.has(other) == not _rest.has(other) }
+    invariant ledger.exact_total()
+      == periods_by_name.entry_list()[..done.size].sum(entry => entry.value.sum(exact_cost))
+    invariant ledger.is_unspread() and ledger.holds_dues_on(done, cluster)
+
+    own = records_by_machine.swap_remove(name) else []
+    prove identical(own, cluster.host(name).records)
+      and identical(periods, cluster.host(name).periods)
+    spec before = ledger
+    ledger.add_machine(periods, own, split)
+    proof one_more_machine(before, ledger, cluster, done, name)
+    spec done = done + [name]
   }
 
+  proof all_machines(ledger, cluster, done)
   proof sum_by_groups(machines, machine => machine.name, periods_by_name, exact_cost)
   ledger
 }
@@ -72,12 +133,19 @@ fn Ledger.add_machine(edit self, periods: [Machine], records: [Record], split: P
     @exact_total() == (old self).exact_total() + periods.sum(exact_cost)
   }
 
+  spec host = Host { periods, records, split }
+  claim if succeeds { @adds_dues(old self, host, records) }
+  claim if (old self).is_unspread() { @is_unspread() }
+
   charges = timeline.charge(periods, records, split)
   var idle = pricing.total_cost(periods) else panic("a machine costs no more than its cluster")
   for at, record in records {
     // Whatever a team is charged comes out of the machine's idle cost.
     invariant @exact_total() + idle == (old self).exact_total() + periods.sum(exact_cost)
+    invariant @adds_dues(old self, host, records[..at])
+    invariant if (old self).is_unspread() { @is_unspread() }
 
+    prove charges[at].exact_total() == host.total_due(record)
     @add_record(record, charges[at])
     idle -= charges[at].total()
   }
@@ -87,9 +155,39 @@ fn Ledger.add_machine(edit self, periods: [Machine], records: [Record], split: P
 
 fn Ledger.add_record(edit self, record: Record, charges: Charges) {
   claim @exact_total() == (old self).exact_total() + charges.exact_total()
+  claim @unassigned == old @unassigned
+  claim if (old self).is_unspread() { @is_unspread() }
+  claim every payer: Payer {
+    @lists(payer) == ((old self).lists(payer) or payer.owns(record))
+  }
+
+  claim every payer: Payer {
+    every column: Column {
+      @amount(payer, column)
+        == (old self).amount(payer, column)
+          + if payer.owns(record) { charges.part(column) } else { 0 }
+    }
+  }
 
   edit account = @accounts.get_or_insert_by(record.team, () => Account { team: record.team })
-  account.workloads.get_or_insert(record.workload, Charges {}).add(charges)
+  account.add(record.workload, charges)
+}
+
+fn Account.add(edit self, workload: Name, charges: Charges) {
+  claim @team == old @team and @overhead == old @overhead
+  claim @exact_charges() == (old self).exact_charges() + charges.exact_total()
+  claim every name: Name {
+    @workloads.has(name) == (name == workload or (old @workloads).has(name))
+  }
+
+  claim every name: Name? {
+    every column: Column {
+      added = if name is none or name == workload { charges.part(column) } else { 0 }
+      @amount(name, column) == (old self).amount(name, column) + added
+    }
+  }
+
+  @workloads.get_or_insert(workload, Charges {}).add(charges)
 }
 
 // Moves some of the unassigned costs to a team that has an account.

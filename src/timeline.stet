@@ -37,6 +37,9 @@ pub fn Charges.total(self) -> Cost {
 
 pub fn Charges.add(edit self, other: Charges) {
   claim @exact_total() == (old self).exact_total() + other.exact_total()
+  claim every column: Column {
+    @part(column) == (old self).part(column) + other.part(column)
+  }
 
   @processor.add(other.processor)
   @memory.add(other.memory)
