@@ -2,6 +2,7 @@
 // total, its four headings, and then its workloads. So every level adds up, and no subtotal gathers
 // the rounding of the lines below it.
 import json { Json }
+import ./dues { Column }
 import ./inputs { Name }
 import ./ledger { Account, Ledger, Overhead }
 import ./money { Cost, Money, is_nearest_cent, is_within_a_cent, round_parts }
@@ -43,8 +44,45 @@ pub spec fn Statement.has_no_credit(self) -> Bool {
 
 spec fn ByResource.has_no_credit(self) -> Bool { @processor >= 0 and @memory >= 0 }
 
-spec fn Statement.settles(self, account: Account) -> Bool {
-  @team == account.team and is_within_a_cent(@total, account.exact_total())
+pub spec fn Workload.amount(self, column: Column) -> Money {
+  pair = match column.heading {
+    :used => @used
+    :unused => @unused
+  }
+
+  match column.resource {
+    :processor => pair.processor
+    :memory => pair.memory
+  }
+}
+
+pub spec fn Statement.names(self) -> List<Name> { @workloads.map(workload => workload.name) }
+pub spec fn Bill.teams(self) -> List<Name> { @statements.map(statement => statement.team) }
+
+// True if each amount in the statement is the same amount in the account, rounded up or down.
+pub spec fn Statement.settles(self, account: Account) -> Bool {
+  @team == account.team
+    and is_within_a_cent(@total, account.exact_total())
+    and is_within_a_cent(@used, account.under(:used))
+    and is_within_a_cent(@unused, account.under(:unused))
+    and is_within_a_cent(@idle, account.overhead.idle)
+    and is_within_a_cent(@shared, account.overhead.shared)
+    and is_permutation(@names(), account.workloads.keys())
+    and every workload in @workloads {
+      every column: Column {
+        is_within_a_cent(workload.amount(column), account.amount(workload.name, column))
+      }
+    }
+}
+
+// True if each account has one statement, which settles it, and the remainder is the books' too.
+pub spec fn Bill.settles(self, books: Ledger) -> Bool {
+  is_permutation(@teams(), books.accounts.keys())
+    and is_within_a_cent(@unassigned.idle, books.unassigned.idle)
+    and is_within_a_cent(@unassigned.shared, books.unassigned.shared)
+    and every statement in @statements {
+      books.accounts.get(statement.team) is some(account) and statement.settles(account)
+    }
 }
 
 pub spec fn Bill.adds_up(self) -> Bool {
@@ -54,16 +92,13 @@ pub spec fn Bill.adds_up(self) -> Bool {
 }
 
 pub fn Bill.new(books: Ledger) -> Bill {
+  proved require books.is_filed_by_team()
   claim is_nearest_cent(result.total, books.exact_total())
   claim result.adds_up()
   claim result.unassigned.idle >= 0 and result.unassigned.shared >= 0
   claim every statement in result.statements { statement.has_no_credit() }
 
-  // Each team gets a statement, for less than a cent more or less than its account.
-  claim result.statements.size == books.accounts.size
-  claim every statement in result.statements {
-    any account in books.accounts.values() { statement.settles(account) }
-  }
+  claim result.settles(books)
 
   // Sorting comes before rounding, so that the order of the input can't decide a tie.
   accounts = books.accounts.values().sorted_by(account => account.team[..])
@@ -89,6 +124,11 @@ pub fn Bill.new(books: Ledger) -> Bill {
     any account in books.accounts.values() { identical(account, accounts[i]) }
   }
 
+  prove every account in accounts { identical(books.accounts.get(account.team), some(account)) }
+  proof permutation_map(accounts, books.accounts.values(), account => account.team)
+  prove books.accounts.values().map(account => account.team) == books.accounts.keys()
+  prove statements.map(statement => statement.team) == accounts.map(account => account.team)
+
   Bill { total, statements, unassigned: remainder_for(books.unassigned, amounts[accounts.size]) }
 }
 
@@ -96,6 +136,8 @@ fn remainder_for(overhead: Overhead, total: Money) -> Remainder {
   proved require is_within_a_cent(total, overhead.idle + overhead.shared)
   claim result.total == total and result.idle + result.shared == total
   claim result.idle >= 0 and result.shared >= 0
+  claim is_within_a_cent(result.idle, overhead.idle)
+  claim is_within_a_cent(result.shared, overhead.shared)
 
   amounts = round_parts([overhead.idle, overhead.shared], total)
   Remainder { total, idle: amounts[0], shared: amounts[1] }
@@ -103,7 +145,7 @@ fn remainder_for(overhead: Overhead, total: Money) -> Remainder {
 
 fn statement_for(account: Account, total: Money) -> Statement {
   proved require is_within_a_cent(total, account.exact_total())
-  claim result.team == account.team and result.total == total
+  claim result.settles(account) and result.total == total
   claim result.adds_up() and result.has_no_credit()
 
   entries = account.workloads.entry_list().sorted_by(entry => entry.key[..])
@@ -113,10 +155,22 @@ fn statement_for(account: Account, total: Money) -> Statement {
   unused_cost = unused.sum(pair => pair.0 + pair.1)
   prove entries.sum(entry => entry.value.exact_total()) == account.exact_charges()
   prove used_cost + unused_cost == account.exact_charges()
+  prove entries.sum(entry => entry.value.processor.used + entry.value.memory.used)
+    == account.under(:used)
+  prove entries.sum(entry => entry.value.processor.unused + entry.value.memory.unused)
+    == account.under(:unused)
+  prove used_cost == account.under(:used) and unused_cost == account.under(:unused)
   headings =
     round_parts([used_cost, unused_cost, account.overhead.idle, account.overhead.shared], total)
   used_lines = round_pairs(used, headings[0])
   unused_lines = round_pairs(unused, headings[1])
+  workloads = List.filled_by(entries.size, at => {
+    Workload { name: entries[at].key, used: used_lines[at], unused: unused_lines[at] }
+  })
+
+  prove every entry in entries { account.workloads.get(entry.key) == entry.value }
+  proof permutation_map(entries, account.workloads.entry_list(), entry => entry.key)
+  prove workloads.map(workload => workload.name) == entries.map(entry => entry.key)
 
   Statement {
     team: account.team,
@@ -125,9 +179,7 @@ fn statement_for(account: Account, total: Money) -> Statement {
     unused: headings[1],
     idle: headings[2],
     shared: headings[3],
-    workloads: List.filled_by(entries.size, at => {
-      Workload { name: entries[at].key, used: used_lines[at], unused: unused_lines[at] }
-    }),
+    workloads,
   }
 }
 
@@ -136,6 +188,9 @@ fn round_pairs(pairs: [(Cost, Cost)], total: Money) -> List<ByResource> {
   proved require is_within_a_cent(total, pairs.sum(pair => pair.0 + pair.1))
   claim result.size == pairs.size and result.sum(line => line.processor + line.memory) == total
   claim every line in result { line.has_no_credit() }
+  claim every i, pair in pairs {
+    is_within_a_cent(result[i].processor, pair.0) and is_within_a_cent(result[i].memory, pair.1)
+  }
 
   costs = pairs.map(pair => Cost(pair.0 + pair.1))
   subtotals = round_parts(costs, total)
@@ -145,6 +200,7 @@ fn round_pairs(pairs: [(Cost, Cost)], total: Money) -> List<ByResource> {
 fn round_pair(processor: Cost, memory: Cost, total: Money) -> ByResource {
   proved require is_within_a_cent(total, processor + memory)
   claim result.processor + result.memory == total and result.has_no_credit()
+  claim is_within_a_cent(result.processor, processor) and is_within_a_cent(result.memory, memory)
 
   amounts = round_parts([processor, memory], total)
   ByResource { processor: amounts[0], memory: amounts[1] }

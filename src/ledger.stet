@@ -1,7 +1,7 @@
 // Where all of a cluster's cost has gone, before anything is rounded to cents.
 part proofs/ledger
 
-import ./dues { Cluster, Column, Host, Payer }
+import ./dues { Cluster, Column, Heading, Host, Payer }
 import ./inputs { Machine, Name, Record }
 import ./money { Cost }
 import ./pricing { PriceSplit, exact_cost }
@@ -30,6 +30,11 @@ pub spec fn Account.exact_total(self) -> Int {
 pub spec fn Account.amount(self, workload: Name?, column: Column) -> Int {
   name = workload else return @workloads.values().sum(each => each.part(column))
   if @workloads.get(name) is some(charges) { charges.part(column) } else { 0 }
+}
+
+pub spec fn Account.under(self, heading: Heading) -> Int {
+  @amount(none, Column { resource: :processor, heading })
+    + @amount(none, Column { resource: :memory, heading })
 }
 
 pub spec fn Account.lists(self, workload: Name?) -> Bool {
@@ -67,9 +72,13 @@ pub spec fn Ledger.lists(self, payer: Payer) -> Bool {
   @accounts.get(payer.team) is some(account) and account.lists(payer.workload)
 }
 
-// True if each account is under its team's name, and has no share of any overhead yet.
+pub spec fn Ledger.is_filed_by_team(self) -> Bool {
+  every team, account in @accounts { account.team == team }
+}
+
+// True if no account has a share of any overhead yet.
 pub spec fn Ledger.is_unspread(self) -> Bool {
-  every team, account in @accounts { account.team == team and account.overhead == Overhead {} }
+  @is_filed_by_team() and every _, account in @accounts { account.overhead == Overhead {} }
 }
 
 // True if the books hold every record's due, under its own team, workload and column, and nothing
