@@ -2,6 +2,7 @@
 //
 //     bill = chargeback.bill(machines, records, chargeback.Policy { idle: :evenly })
 import ./bills
+import ./dues { Cluster }
 import ./inputs
 import ./ledger { Ledger }
 import ./money
@@ -22,6 +23,8 @@ pub type Problem = problems.Problem
 // Bills all the time that the machines have a price for. Both lists may be in any order.
 pub fn bill(machines: [Machine], records: [Record], policy: Policy = Policy {}) -> Bill
     fails Problem uses nothing {
+  spec cluster = Cluster { machines, records, split: policy.price_split }
+
   // The cluster's bill is what its machines cost.
   claim if succeeds {
     money.is_nearest_cent(result.total, machines.sum(pricing.exact_cost))
@@ -45,6 +48,6 @@ pub fn bill(machines: [Machine], records: [Record], policy: Policy = Policy {}) 
   }
 
   var books = Ledger(machines, records, policy.price_split)
-  policy.apply(edit books)
+  policy.apply(edit books, proof_only(cluster))
   bills.Bill(books)
 }

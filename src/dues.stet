@@ -119,6 +119,20 @@ pub spec fn Cluster.due(self, payer: Payer, column: Column) -> Int {
   })
 }
 
+pub spec fn Cluster.under(self, team: Name, heading: Heading) -> Int {
+  @due(Payer { team }, Column { resource: :processor, heading })
+    + @due(Payer { team }, Column { resource: :memory, heading })
+}
+
+// What those teams' own workloads are charged together.
+pub spec fn Cluster.charges(self, teams: [Name]) -> Int {
+  @records.sum(record => if teams.has(record.team) {
+    @host(record.machine).total_due(record)
+  } else {
+    0
+  })
+}
+
 // What no record is charged for.
 pub spec fn Cluster.idle(self) -> Int {
   @machines.sum(exact_cost) - @records.sum(record => @host(record.machine).total_due(record))

@@ -41,6 +41,19 @@ pub spec fn Account.lists(self, workload: Name?) -> Bool {
   if workload is some(name) { @workloads.has(name) } else { true }
 }
 
+// True if the account has its team's workloads and no others, each charged its due.
+pub spec fn Account.holds_dues(self, cluster: Cluster) -> Bool {
+  @exact_charges() == cluster.charges([@team])
+    and (every name: Name {
+      @workloads.has(name) == cluster.has_record(Payer { team: @team, workload: name })
+    })
+    and every workload: Name? {
+      every column: Column {
+        @amount(workload, column) == cluster.due(Payer { team: @team, workload }, column)
+      }
+    }
+}
+
 // What the team's own workloads were charged.
 pub fn Account.charges(self) -> Cost {
   claim result == @exact_charges()
@@ -203,6 +216,18 @@ fn Account.add(edit self, workload: Name, charges: Charges) {
 pub fn Ledger.assign(edit self, team: Name, idle: Cost, shared: Cost) {
   require @accounts.has(team), idle <= @unassigned.idle, shared <= @unassigned.shared
   claim @exact_total() == (old self).exact_total()
+  claim @accounts.keys() == (old @accounts).keys()
+  claim @unassigned.idle == (old @unassigned).idle - idle
+  claim @unassigned.shared == (old @unassigned).shared - shared
+  claim every other: Name {
+    other == team or identical(@accounts.get(other), (old @accounts).get(other))
+  }
+
+  spec before = (old @accounts)[team]
+  claim @accounts[team].team == before.team
+    and identical(@accounts[team].workloads, before.workloads)
+  claim @accounts[team].overhead.idle == before.overhead.idle + idle
+  claim @accounts[team].overhead.shared == before.overhead.shared + shared
 
   @unassigned.idle -= idle
   @unassigned.shared -= shared

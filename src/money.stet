@@ -77,12 +77,27 @@ pub fn shares(cost: Cost, weights: [i128]) -> List<Cost> {
     if weight == 0 { result[i] == 0 } else { (result[i] + 1) * whole > cost * weight }
   }
 
+  claim every i, weight in weights {
+    if weight > 0 { result[i] <= cost * weight / whole + min(weights.size, cost) }
+  }
+
   first = weights.find_where(weight => weight > 0) else return List.filled(weights.size, Cost(0))
   total_weight = weights.sum()
   var parts = weights.map(weight => {
     Cost(cost.mul_div(weight, total_weight, :floor) else panic("a share is at most the whole"))
   })
 
+  proof little_is_left(cost, weights, whole)
+  prove parts.sum() == weights.sum(weight => cost * weight / whole)
+  prove cost - parts.sum() <= weights.size
   parts[first] += Cost(cost - parts.sum())
   parts
+}
+
+proof fn little_is_left(cost: Int, weights: [i128], whole: Int) {
+  require whole > 0
+  claim (weights.sum(weight => cost * weight / whole) + weights.size) * whole
+    >= cost * weights.sum()
+
+  if weights.size > 0 { little_is_left(cost, weights[..weights.size - 1], whole) }
 }

@@ -1,12 +1,11 @@
-import ./bills { Bill }
+import ./chargeback
 import ./inputs { Record }
 import ./samples { machine, record }
 
 // Returns "team idle shared" for each statement, and then the same for the remainder.
 fn overheads(policy: Policy, records: [Record]) -> List<Text> {
-  var books = Ledger([machine("a", 0, 2, 12)], records, :gib_per_core(8))
-  policy.apply(edit books)
-  bill = Bill(books)
+  eight_gib = Policy { ..policy, price_split: :gib_per_core(8) }
+  bill = chargeback.bill([machine("a", 0, 2, 12)], records, eight_gib)
   bill.statements.map(each => "{each.team} {each.idle} {each.shared}")
     + ["nobody {bill.unassigned.idle} {bill.unassigned.shared}"]
 }

@@ -111,3 +111,28 @@ proof fn all_machines(books: Ledger, cluster: Cluster, done: [Name]) {
     every record in cluster.records { done.has(record.machine) }
   claim if books.exact_total() == cluster.machines.sum(exact_cost) { books.holds_dues(cluster) }
 }
+
+// A team that ran nothing is due nothing, so an empty account is right for it.
+pub proof fn account_holds_dues(books: Ledger, cluster: Cluster, team: Name) {
+  require books.is_filed_by_team(), books.holds_dues(cluster)
+
+  spec account = books.accounts.get(team) else Account { team }
+  claim account.holds_dues(cluster)
+
+  prove every name: Name {
+    account.workloads.has(name) == books.lists(Payer { team, workload: name })
+  }
+
+  prove every workload: Name? {
+    every column: Column {
+      account.amount(workload, column) == books.amount(Payer { team, workload }, column)
+    }
+  }
+
+  prove account.exact_charges() == account.under(:used) + account.under(:unused)
+  headings_add_up(cluster, team)
+}
+
+proof fn headings_add_up(cluster: Cluster, team: Name) {
+  claim cluster.charges([team]) == cluster.under(team, :used) + cluster.under(team, :unused)
+}

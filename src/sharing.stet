@@ -1,0 +1,66 @@
+// What a policy should pass on to each team, stated straight from the input. Only claims use this.
+import ./dues { Cluster, Payer }
+import ./inputs { Name }
+import ./policies { Policy, Spread }
+
+pub type Pool = idle | shared
+
+pub spec fn gets_statement(team: Name, cluster: Cluster, policy: Policy) -> Bool {
+  not policy.system_teams.has(team)
+    and (cluster.has_record(Payer { team }) or policy.weights.has(team))
+}
+
+// `teams` are those that get a statement.
+pub spec data Sharing { cluster: Cluster, policy: Policy, teams: List<Name> }
+
+pub spec fn Sharing.has_right_teams(self) -> Bool {
+  @teams.all_distinct(team => team)
+    and every team: Name { @teams.has(team) == gets_statement(team, @cluster, @policy) }
+}
+
+pub spec fn Sharing.cost(self, pool: Pool) -> Int {
+  match pool {
+    :idle => @cluster.idle()
+    :shared => @cluster.charges(@policy.system_teams)
+  }
+}
+
+pub spec fn Sharing.spread(self, pool: Pool) -> Spread {
+  match pool {
+    :idle => @policy.idle
+    :shared => @policy.shared
+  }
+}
+
+pub spec fn Sharing.weight(self, pool: Pool, team: Name) -> Int {
+  match @spread(pool) {
+    :unassigned => 0
+    :evenly => 1
+    :by_charges => @cluster.charges([team])
+    :by_weights => if @policy.weights.get(team) is some(weight) { weight.units } else { 0 }
+  }
+}
+
+pub spec fn Sharing.total_weight(self, pool: Pool) -> Int {
+  @teams.sum(team => @weight(pool, team))
+}
+
+// The team's part of the pool, as a Cost, rounded down.
+pub spec fn Sharing.share(self, pool: Pool, team: Name) -> Int {
+  whole = @total_weight(pool)
+  if whole > 0 { @cost(pool) * @weight(pool, team) / whole } else { 0 }
+}
+
+// What doesn't divide goes to a team that has a share, so it may pay up to this much more. That's
+// under 10^-22 of a cent for each team.
+pub spec fn Sharing.slack(self, pool: Pool, team: Name) -> Int {
+  if @cost(pool) == 0 or @weight(pool, team) == 0 { 0 } else { @teams.size }
+}
+
+pub spec fn Sharing.is_share(self, cost: Int, pool: Pool, team: Name) -> Bool {
+  @share(pool, team) <= cost <= @share(pool, team) + @slack(pool, team)
+}
+
+pub spec fn Sharing.unassigned(self, pool: Pool) -> Int {
+  if @total_weight(pool) > 0 { 0 } else { @cost(pool) }
+}
