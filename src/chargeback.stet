@@ -1,14 +1,17 @@
 // Turns machine prices and workload records into team bills. This is the module to import.
 //
 //     bill = chargeback.bill(machines, records, chargeback.Policy { idle: :evenly })
+part proofs/chargeback
+
 import ./bills
-import ./dues { Cluster }
-import ./inputs
+import ./dues { Cluster, Column, Payer }
+import ./inputs { Name }
 import ./ledger { Ledger }
-import ./money
+import ./money { is_rounded_from, is_within_a_cent }
 import ./policies
 import ./pricing
 import ./problems
+import ./sharing { Pool, Sharing }
 
 pub type Machine = inputs.Machine
 pub type Record = inputs.Record
@@ -47,7 +50,58 @@ pub fn bill(machines: [Machine], records: [Record], policy: Policy = Policy {}) 
     every statement in result.statements { statement.has_no_credit() }
   }
 
+  // Each team but the system's gets one statement, if it has a record or a weight.
+  claim if succeeds {
+    Sharing { cluster, policy, teams: result.teams() }.has_right_teams()
+  }
+
+  // Each charge reaches its own team, workload and heading.
+  claim if succeeds {
+    every statement in result.statements { shows_dues(statement, cluster) }
+  }
+
+  // Idle capacity and shared services are spread as the policy says.
+  claim if succeeds {
+    plan = Sharing { cluster, policy, teams: result.teams() }
+    is_within_a_cent(result.unassigned.idle, plan.unassigned(:idle))
+      and is_within_a_cent(result.unassigned.shared, plan.unassigned(:shared))
+      and every statement in result.statements { shows_shares(statement, plan) }
+  }
+
   var books = Ledger(machines, records, policy.price_split)
   policy.apply(edit books, proof_only(cluster))
-  bills.Bill(books)
+  rounded = bills.Bill(books)
+  proof bill_shows_plan(rounded, books, cluster, policy)
+  rounded
+}
+
+// True if the statement has one line for each of its team's workloads, and its used and unused
+// amounts are what their records are due, rounded up or down.
+pub spec fn shows_dues(statement: Statement, cluster: Cluster) -> Bool {
+  team = statement.team
+  is_within_a_cent(statement.used, cluster.under(team, :used))
+    and is_within_a_cent(statement.unused, cluster.under(team, :unused))
+    and statement.names().all_distinct(name => name)
+    and (every name: Name {
+      statement.names().has(name) == cluster.has_record(Payer { team, workload: name })
+    })
+    and every line in statement.workloads {
+      every column: Column {
+        is_within_a_cent(
+          line.amount(column),
+          cluster.due(Payer { team, workload: line.name }, column),
+        )
+      }
+    }
+}
+
+pub spec fn shows_shares(statement: Statement, plan: Sharing) -> Bool {
+  team = statement.team
+  is_rounded_from(statement.idle, plan.share(:idle, team), plan.slack(:idle, team))
+    and is_rounded_from(statement.shared, plan.share(:shared, team), plan.slack(:shared, team))
+    and is_rounded_from(
+      statement.total,
+      plan.total(team),
+      plan.slack(:idle, team) + plan.slack(:shared, team),
+    )
 }

@@ -20,6 +20,11 @@ pub spec fn is_within_a_cent(amount: Money, cost: Int) -> Bool {
   cost - cent < amount.units * cent < cost + cent
 }
 
+// The same, for some cost from `low` to `low + slack`.
+pub spec fn is_rounded_from(amount: Money, low: Int, slack: Int) -> Bool {
+  low - cent < amount.units * cent < low + slack + cent
+}
+
 // True if `amount` is `cost` rounded to the nearest cent, with half a cent going up.
 pub spec fn is_nearest_cent(amount: Money, cost: Int) -> Bool {
   2 * cost - cent < 2 * amount.units * cent <= 2 * cost + cent

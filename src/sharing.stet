@@ -64,3 +64,8 @@ pub spec fn Sharing.is_share(self, cost: Int, pool: Pool, team: Name) -> Bool {
 pub spec fn Sharing.unassigned(self, pool: Pool) -> Int {
   if @total_weight(pool) > 0 { 0 } else { @cost(pool) }
 }
+
+// All that the team owes: its own workloads, and both of its shares.
+pub spec fn Sharing.total(self, team: Name) -> Int {
+  @cluster.charges([team]) + @share(:idle, team) + @share(:shared, team)
+}

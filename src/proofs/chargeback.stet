@@ -1,0 +1,47 @@
+// Joins what's proved of the books to what's proved of rounding them.
+part of chargeback
+
+proof fn bill_shows_plan(rounded: Bill, books: Ledger, cluster: Cluster, policy: Policy) {
+  require rounded.settles(books)
+  require policies.is_applied(books, Sharing { cluster, policy, teams: books.accounts.keys() })
+
+  spec plan = Sharing { cluster, policy, teams: rounded.teams() }
+  claim policies.is_applied(books, plan)
+  claim every statement in rounded.statements {
+    shows_dues(statement, cluster) and shows_shares(statement, plan)
+  }
+
+  order_of_teams_is_ignored(books, plan)
+  prove every statement in rounded.statements {
+    shows_dues(statement, cluster) and shows_shares(statement, plan)
+  } by {
+    statement_shows_account(statement, books.accounts[statement.team], plan)
+  }
+}
+
+proof fn order_of_teams_is_ignored(books: Ledger, plan: Sharing) {
+  spec unsorted = Sharing { ..plan, teams: books.accounts.keys() }
+
+  require is_permutation(plan.teams, unsorted.teams), policies.is_applied(books, unsorted)
+
+  claim policies.is_applied(books, plan)
+
+  prove every pool: Pool { plan.total_weight(pool) == unsorted.total_weight(pool) } by {
+    permutation_sum(plan.teams, unsorted.teams, team => plan.weight(pool, team))
+  }
+
+  prove every pool: Pool {
+    every team: Name {
+      plan.share(pool, team) == unsorted.share(pool, team)
+        and plan.slack(pool, team) == unsorted.slack(pool, team)
+    }
+  }
+}
+
+proof fn statement_shows_account(statement: Statement, account: ledger.Account, plan: Sharing) {
+  require statement.settles(account), account.holds_dues(plan.cluster)
+  require plan.is_share(account.overhead.idle, :idle, account.team)
+  require plan.is_share(account.overhead.shared, :shared, account.team)
+  claim shows_dues(statement, plan.cluster)
+  claim shows_shares(statement, plan)
+}
