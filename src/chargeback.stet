@@ -12,6 +12,7 @@ import ./policies
 import ./pricing
 import ./problems
 import ./sharing { Pool, Sharing }
+import ./validity
 
 pub type Machine = inputs.Machine
 pub type Record = inputs.Record
@@ -28,6 +29,10 @@ pub fn bill(machines: [Machine], records: [Record], policy: Policy = Policy {}) 
     fails Problem uses nothing {
   spec cluster = Cluster { machines, records, split: policy.price_split }
 
+  // All valid input is billed, and nothing else is.
+  claim succeeds
+    == (validity.can_be_charged(machines, records) and sharing.has_right_weights(policy, cluster))
+
   // The cluster's bill is what its machines cost.
   claim if succeeds {
     money.is_nearest_cent(result.total, machines.sum(pricing.exact_cost))
@@ -39,6 +44,11 @@ pub fn bill(machines: [Machine], records: [Record], policy: Policy = Policy {}) 
   // The teams never pay more than the cluster cost.
   claim if succeeds {
     result.statements.sum(statement => statement.total) <= result.total
+  }
+
+  // The workloads on a machine are never due more than it cost.
+  claim if succeeds {
+    every machine in machines { cluster.host(machine.name).is_within_cost() }
   }
 
   // No amount is negative.

@@ -90,6 +90,10 @@ pub spec fn Host.total_due(self, record: Record) -> Int {
     + @due(record, Column { resource: :memory, heading: :unused })
 }
 
+pub spec fn Host.is_within_cost(self) -> Bool {
+  @records.sum(record => @total_due(record)) <= @periods.sum(exact_cost)
+}
+
 pub spec data Cluster { machines: List<Machine>, records: List<Record>, split: PriceSplit }
 
 pub spec fn Cluster.host(self, name: Name) -> Host {

@@ -7,7 +7,7 @@ import ./money { Cost }
 import ./pricing { PriceSplit, exact_cost }
 import ./problems { Problem }
 import ./timeline { Charges }
-import ./validity { is_one_machine }
+import ./validity { can_be_charged, is_consistent, is_one_machine }
 
 // The costs that no team's own workloads account for.
 pub data Overhead { idle: Cost = 0, shared: Cost = 0 }
@@ -110,6 +110,11 @@ pub fn Ledger.new(machines: [Machine], records: [Record], split: PriceSplit) -> 
   spec cluster = Cluster { machines, records, split }
   claim if succeeds { result.exact_total() == machines.sum(exact_cost) }
   claim if succeeds { result.is_unspread() and result.holds_dues(cluster) }
+  claim if succeeds {
+    every machine in machines { cluster.host(machine.name).is_within_cost() }
+  }
+
+  claim succeeds == can_be_charged(machines, records)
 
   if pricing.total_cost(machines) is none { fail Problem.bill_too_large }
 
@@ -134,16 +139,21 @@ pub fn Ledger.new(machines: [Machine], records: [Record], split: PriceSplit) -> 
     invariant ledger.exact_total()
       == periods_by_name.entry_list()[..done.size].sum(entry => entry.value.sum(exact_cost))
     invariant ledger.is_unspread() and ledger.holds_dues_on(done, cluster)
+    invariant every other in done {
+      is_consistent_on(cluster, other) and cluster.host(other).is_within_cost()
+    }
 
     own = records_by_machine.swap_remove(name) else []
     prove identical(own, cluster.host(name).records)
       and identical(periods, cluster.host(name).periods)
+    proof consistent_on_each(cluster, name)
     spec before = ledger
     ledger.add_machine(periods, own, split)
     proof one_more_machine(before, ledger, cluster, done, name)
     spec done = done + [name]
   }
 
+  proof consistent_on_all(cluster, done)
   proof all_machines(ledger, cluster, done)
   proof sum_by_groups(machines, machine => machine.name, periods_by_name, exact_cost)
   ledger
@@ -156,7 +166,11 @@ fn Ledger.add_machine(edit self, periods: [Machine], records: [Record], split: P
   }
 
   spec host = Host { periods, records, split }
-  claim if succeeds { @adds_dues(old self, host, records) }
+  claim if succeeds {
+    @adds_dues(old self, host, records) and host.is_within_cost()
+  }
+
+  claim succeeds == is_consistent(periods, records)
   claim if (old self).is_unspread() { @is_unspread() }
 
   charges = timeline.charge(periods, records, split)
@@ -164,6 +178,7 @@ fn Ledger.add_machine(edit self, periods: [Machine], records: [Record], split: P
   for at, record in records {
     // Whatever a team is charged comes out of the machine's idle cost.
     invariant @exact_total() + idle == (old self).exact_total() + periods.sum(exact_cost)
+    invariant idle == periods.sum(exact_cost) - records[..at].sum(each => host.total_due(each))
     invariant @adds_dues(old self, host, records[..at])
     invariant if (old self).is_unspread() { @is_unspread() }
 

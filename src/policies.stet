@@ -50,6 +50,7 @@ pub spec fn holds_only_dues(books: Ledger, cluster: Cluster) -> Bool {
 // `cluster` is what the books were made from.
 pub fn Policy.apply(self, edit books: Ledger, cluster: ProofOnly<Cluster>) {
   proved require books.is_unspread() and books.holds_dues(cluster)
+  claim succeeds == sharing.has_right_weights(self, cluster)
 
   // A policy only moves money.
   claim if succeeds { books.exact_total() == (old books).exact_total() }
@@ -143,6 +144,9 @@ fn Policy.spread(self, edit books: Ledger, cluster: ProofOnly<Cluster>) {
   claim books.exact_total() == (old books).exact_total()
   claim books.accounts.keys() == plan.teams
   claim if succeeds { is_applied(books, plan) }
+  claim fails
+    == ((@idle == :by_weights or @shared == :by_weights)
+      and any team in plan.teams { not @weights.has(team) })
 
   // The first team gets what doesn't divide, so the order mustn't depend on the input's.
   teams = books.accounts.keys().sorted()
@@ -187,6 +191,8 @@ fn Policy.shares(
   claim if succeeds {
     every i, team in teams { plan.is_share(result[i], pool, team) }
   }
+
+  claim fails == (plan.spread(pool) == :by_weights and any team in teams { not @weights.has(team) })
 
   (cost, spread) = match pool {
     :idle => (books.unassigned.idle, @idle)

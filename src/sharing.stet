@@ -10,6 +10,16 @@ pub spec fn gets_statement(team: Name, cluster: Cluster, policy: Policy) -> Bool
     and (cluster.has_record(Payer { team }) or policy.weights.has(team))
 }
 
+// No system team may have a weight. To spread by weights, every other team needs one.
+pub spec fn has_right_weights(policy: Policy, cluster: Cluster) -> Bool {
+  (every team in policy.system_teams { not policy.weights.has(team) })
+    and if policy.idle == :by_weights or policy.shared == :by_weights {
+      every team: Name {
+        if gets_statement(team, cluster, policy) { policy.weights.has(team) }
+      }
+    }
+}
+
 // `teams` are those that get a statement.
 pub spec data Sharing { cluster: Cluster, policy: Policy, teams: List<Name> }
 

@@ -54,10 +54,7 @@ spec fn Interval.cost(self) -> Int { @processor.rate * @processor.ms + @memory.r
 pub fn charge(periods: [Machine], records: [Record], split: PriceSplit) -> List<Charges> {
   proved require is_one_machine(periods, records)
   claim if succeeds { result.size == records.size }
-  claim succeeds
-    == (is_priced_once(periods)
-      and is_recorded_once(records)
-      and every record in records { is_priced(periods, record) })
+  claim succeeds == validity.is_consistent(periods, records)
 
   // Each record is charged exactly what it's due.
   spec host = Host { periods, records, split }

@@ -1,5 +1,7 @@
 // What input has to be like to be billed. Only claims use this, and the code has its own checks.
 import ./inputs { Machine, Record }
+import ./money
+import ./pricing { exact_cost }
 
 pub spec fn prices_at(machines: [Machine], name: Str, time: Moment) -> Int {
   machines.count(each => each.name == name and each.start <= time < each.end)
@@ -41,4 +43,19 @@ pub spec fn is_priced(machines: [Machine], record: Record) -> Bool {
   every ms in record.start.ms()..record.end.ms() {
     machines.count(each => each.name == record.machine and applies_at(each, ms)) > 0
   }
+}
+
+// True if nothing is priced or recorded twice, and nothing ran without a price.
+pub spec fn is_consistent(machines: [Machine], records: [Record]) -> Bool {
+  is_priced_once(machines)
+    and is_recorded_once(records)
+    and every record in records { is_priced(machines, record) }
+}
+
+pub spec fn can_be_charged(machines: [Machine], records: [Record]) -> Bool {
+  machines.sum(exact_cost) <= money.max_bill.units * money.cent
+    and is_consistent(machines, records)
+    and every record in records {
+      any machine in machines { machine.name == record.machine }
+    }
 }

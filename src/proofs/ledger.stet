@@ -136,3 +136,67 @@ pub proof fn account_holds_dues(books: Ledger, cluster: Cluster, team: Name) {
 proof fn headings_add_up(cluster: Cluster, team: Name) {
   claim cluster.charges([team]) == cluster.under(team, :used) + cluster.under(team, :unused)
 }
+
+spec fn is_consistent_on(cluster: Cluster, name: Name) -> Bool {
+  opaque
+
+  is_consistent(cluster.host(name).periods, cluster.host(name).records)
+}
+
+// The other machines make no difference to what's priced or recorded on this one.
+proof fn host_counts_the_same(cluster: Cluster, name: Name) {
+  spec host = cluster.host(name)
+  claim every time: Moment {
+    validity.prices_at(host.periods, name, time) == validity.prices_at(cluster.machines, name, time)
+  }
+
+  claim every record in host.records {
+    every time: Moment {
+      validity.records_at(host.records, record, time)
+        == validity.records_at(cluster.records, record, time)
+    }
+  }
+
+  claim every record in host.records {
+    validity.is_priced(host.periods, record) == validity.is_priced(cluster.machines, record)
+  } by {
+    prove every ms in record.start.ms()..record.end.ms() {
+      host.periods.count(each => each.name == record.machine and validity.applies_at(each, ms))
+        == cluster.machines.count(
+          each => each.name == record.machine and validity.applies_at(each, ms)
+        )
+    }
+  }
+}
+
+proof fn consistent_on_each(cluster: Cluster, name: Name) {
+  claim if is_consistent(cluster.machines, cluster.records) { is_consistent_on(cluster, name) }
+
+  host_counts_the_same(cluster, name)
+}
+
+proof fn consistent_on_all(cluster: Cluster, names: [Name]) {
+  require every name in names { is_consistent_on(cluster, name) }
+  require every machine in cluster.machines { names.has(machine.name) }
+  require every record in cluster.records { names.has(record.machine) }
+  claim is_consistent(cluster.machines, cluster.records)
+
+  prove every machine in cluster.machines {
+    every time: Moment {
+      validity.prices_at(cluster.machines, machine.name, time) <= 1
+    }
+  } by {
+    host_counts_the_same(cluster, machine.name)
+    prove is_consistent_on(cluster, machine.name)
+      and cluster.host(machine.name).periods.has(machine)
+  }
+
+  prove every record in cluster.records {
+    validity.is_priced(cluster.machines, record)
+      and every time: Moment { validity.records_at(cluster.records, record, time) <= 1 }
+  } by {
+    host_counts_the_same(cluster, record.machine)
+    prove is_consistent_on(cluster, record.machine)
+      and cluster.host(record.machine).records.has(record)
+  }
+}
