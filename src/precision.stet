@@ -1,0 +1,106 @@
+// Bounds what rounding a unit's price can take from a record's charge.
+import ./dues { Column, Host, Resource }
+import ./inputs { Machine, Record }
+import ./meter { parts_per_cost }
+import ./money { cent }
+import ./proofs/lists { at_most_one_matches, two_match }
+import ./validity { applies_at, is_one_machine, is_priced_once }
+
+// The quantity's fraction of the resource's price for one millisecond. This multiplies before it
+// divides, so whatever the sizes, it's less than one Cost (under 10^-22 of a cent) from exact.
+pub spec fn fraction_at(host: Host, resource: Resource, quantity: Int, ms: Int) -> Int {
+  host.periods.sum(period => {
+    units = max(dues.capacity(period, resource), dues.load(host.records, resource, ms))
+    if applies_at(period, ms) {
+      dues.rate(period, host.split, resource) * quantity / units
+    } else {
+      0
+    }
+  })
+}
+
+// A record's dues differ from those fractions by about one Cost for each millisecond, which is
+// 10^-18 an hour. Even on the longest record, that's less than a ten-millionth of a cent.
+pub proof fn dues_are_precise(host: Host, record: Record, resource: Resource) {
+  require is_one_machine(host.periods, host.records), is_priced_once(host.periods)
+
+  spec times = range_list(record.start.ms(), record.end.ms())
+  spec used = host.due(record, Column { resource, heading: :used })
+  spec unused = host.due(record, Column { resource, heading: :unused })
+  spec for_use = times.sum(ms => fraction_at(host, resource, dues.used(record, resource), ms))
+  spec for_weight = times.sum(ms => fraction_at(host, resource, dues.weight(record, resource), ms))
+  claim for_use - times.size <= used <= for_use + times.size
+  claim for_weight - times.size <= used + unused <= for_weight + times.size
+  claim times.size * 10_000_000 < cent
+
+  over_time(host, resource, dues.used(record, resource), record.start.ms(), record.end.ms())
+  over_time(host, resource, dues.weight(record, resource), record.start.ms(), record.end.ms())
+}
+
+proof fn over_time(host: Host, resource: Resource, quantity: Int, from: Int, to: Int) {
+  require is_one_machine(host.periods, host.records), is_priced_once(host.periods)
+  require 0 <= quantity <= parts_per_cost, from <= to
+  decreases to - from
+  claim is_within(
+    to - from,
+    quantity * range_list(from, to).sum(ms => host.price_at(resource, ms)),
+    range_list(from, to).sum(ms => fraction_at(host, resource, quantity, ms)),
+  )
+
+  if from < to {
+    over_time(host, resource, quantity, from, to - 1)
+    one_price_applies(host.periods, to - 1)
+    in_one_millisecond(host, resource, quantity, to - 1)
+  }
+}
+
+// True if that many parts are at most `error` from `cost`.
+spec fn is_within(error: Int, parts: Int, cost: Int) -> Bool {
+  (cost - error) * parts_per_cost <= parts <= (cost + error) * parts_per_cost
+}
+
+proof fn one_price_applies(periods: [Machine], ms: Int) {
+  require is_priced_once(periods), every period in periods { period.name == periods[0].name }
+  claim periods.count(period => applies_at(period, ms)) <= 1
+
+  prove every j in 0..periods.size {
+    every i in 0..j {
+      not (applies_at(periods[i], ms) and applies_at(periods[j], ms))
+    }
+  } by {
+    time = if periods[i].start < periods[j].start { periods[j].start } else { periods[i].start }
+    if applies_at(periods[i], ms) and applies_at(periods[j], ms) {
+      prove validity.prices_at(periods, periods[0].name, time) <= 1
+      two_match(
+        periods,
+        each => each.name == periods[0].name and each.start <= time < each.end,
+        i,
+        j,
+      )
+    }
+  }
+
+  at_most_one_matches(periods, period => applies_at(period, ms))
+}
+
+proof fn in_one_millisecond(host: Host, resource: Resource, quantity: Int, ms: Int) {
+  require 0 <= quantity <= parts_per_cost
+  decreases host.periods.size
+  claim is_within(
+    host.periods.count(period => applies_at(period, ms)),
+    quantity * host.price_at(resource, ms),
+    fraction_at(host, resource, quantity, ms),
+  )
+
+  if host.periods.last() is some(last) {
+    earlier = Host { ..host, periods: host.periods[..host.periods.size - 1] }
+    in_one_millisecond(earlier, resource, quantity, ms)
+    units = max(dues.capacity(last, resource), dues.load(host.records, resource, ms))
+    at_one_rate(dues.rate(last, host.split, resource), units, quantity)
+  }
+}
+
+proof fn at_one_rate(rate: Int, units: Int, quantity: Int) {
+  require rate >= 0, units > 0, 0 <= quantity <= parts_per_cost
+  claim is_within(1, quantity * (rate * parts_per_cost / units), rate * quantity / units)
+}
