@@ -85,6 +85,13 @@ pub spec fn Bill.settles(self, books: Ledger) -> Bool {
     }
 }
 
+pub spec fn Bill.has_margins(self, books: Ledger) -> Bool {
+  every statement in @statements {
+    books.accounts.get(statement.team) is some(account)
+      and money.has_margin(statement.total, account.exact_total(), money.cent / 500_000)
+  }
+}
+
 pub spec fn Bill.adds_up(self) -> Bool {
   @total == @statements.sum(statement => statement.total) + @unassigned.total
     and @unassigned.total == @unassigned.idle + @unassigned.shared
@@ -99,6 +106,7 @@ pub fn Bill.new(books: Ledger) -> Bill {
   claim every statement in result.statements { statement.has_no_credit() }
 
   claim result.settles(books)
+  claim if result.statements.size < 100_000 { result.has_margins(books) }
 
   // Sorting comes before rounding, so that the order of the input can't decide a tie.
   accounts = books.accounts.values().sorted_by(account => account.team[..])
@@ -110,12 +118,20 @@ pub fn Bill.new(books: Ledger) -> Bill {
   prove costs.sum() == books.exact_total()
   total = money.round(costs.sum())
   amounts = round_parts(costs, total)
+  prove every i in 0..accounts.size {
+    if accounts.size < 100_000 {
+      money.has_margin(amounts[i], accounts[i].exact_total(), money.cent / 500_000)
+    }
+  } by {
+    money.fair_rounding_has_margin(amounts, costs, total, i)
+  }
 
   var statements = List<Statement>()
   for at, account in accounts {
     invariant statements.sum(statement => statement.total) == amounts[..at].sum()
     invariant every statement in statements { statement.adds_up() and statement.has_no_credit() }
     invariant statements.size == at and every i in 0..at { statements[i].settles(accounts[i]) }
+    invariant every i in 0..at { statements[i].total == amounts[i] }
 
     statements.push(statement_for(account, amounts[at]))
   }

@@ -78,6 +78,12 @@ pub fn bill(machines: [Machine], records: [Record], policy: Policy = Policy {}) 
       and every statement in result.statements { shows_shares(statement, plan) }
   }
 
+  // Rounding to cents leaves a millionth of a cent to spare on each team's total. That's room for
+  // what its dues lost earlier, which precision.stet bounds.
+  claim if succeeds and result.statements.size < 100_000 {
+    has_room_to_spare(result, Sharing { cluster, policy, teams: result.teams() })
+  }
+
   var books = Ledger(machines, records, policy.price_split)
   policy.apply(edit books, proof_only(cluster))
   rounded = bills.Bill(books)
@@ -114,4 +120,10 @@ pub spec fn shows_shares(statement: Statement, plan: Sharing) -> Bool {
       plan.total(team),
       plan.slack(:idle, team) + plan.slack(:shared, team),
     )
+}
+
+pub spec fn has_room_to_spare(rounded: Bill, plan: Sharing) -> Bool {
+  every statement in rounded.statements {
+    money.has_margin(statement.total, plan.total(statement.team), money.cent / 1_000_000)
+  }
 }

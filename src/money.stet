@@ -30,6 +30,14 @@ pub spec fn is_nearest_cent(amount: Money, cost: Int) -> Bool {
   2 * cost - cent < 2 * amount.units * cent <= 2 * cost + cent
 }
 
+// How far rounding `cost` to `amount` raised it.
+pub spec fn rise(amount: Money, cost: Int) -> Int { amount.units * cent - cost }
+
+// True if `amount` would be within a cent of `cost` even if that were off by `margin`.
+pub spec fn has_margin(amount: Money, cost: Int, margin: Int) -> Bool {
+  margin - cent < rise(amount, cost) < cent - margin
+}
+
 pub fn round(cost: Cost) -> Money {
   claim is_nearest_cent(result, cost)
 
@@ -40,6 +48,15 @@ pub fn round(cost: Cost) -> Money {
 // by earlier rounding still tie. As it's a power of two, round amounts aren't on a step's edge.
 const tie_step: Cost = 1 << 45
 
+// True if no part went up while one with a larger fraction went down.
+pub spec fn is_fair(amounts: [Money], parts: [Cost]) -> Bool {
+  amounts.size == parts.size and every i in 0..parts.size {
+    every j in 0..parts.size {
+      rise(amounts[i], parts[i]) - rise(amounts[j], parts[j]) <= cent + tie_step
+    }
+  }
+}
+
 // Rounds each part up or down so that together they make `total`, which is their sum as it has
 // already been rounded. The parts with the largest fractions of a cent go up, and of two equal
 // fractions the earlier does.
@@ -47,12 +64,14 @@ pub fn round_parts(parts: [Cost], total: Money) -> List<Money> {
   proved require is_within_a_cent(total, parts.sum())
   claim result.size == parts.size and result.sum() == total
   claim every i in 0..parts.size { is_within_a_cent(result[i], parts[i]) }
+  claim is_fair(result, parts)
 
   var amounts = List<Money>(), fractional = List<Size>()
   for at, part in parts {
     invariant amounts.size == at and every i in 0..at { amounts[i].units == parts[i] / cent }
     invariant every i in fractional { i < at and parts[i] % cent > 0 }
     invariant fractional.all_distinct(i => i)
+    invariant every i in 0..at { parts[i] % cent == 0 or fractional.has(i) }
 
     amounts.push(Money.units(Int(part / cent)))
     if part % cent > 0 { fractional.push(at) }
@@ -61,9 +80,16 @@ pub fn round_parts(parts: [Cost], total: Money) -> List<Money> {
   fractional.sort_by(at => -(parts[at] % cent / tie_step))
   missing = total - amounts.sum()
   for rank in 0..missing.units {
+    invariant rank <= fractional.size
     invariant every k in rank..fractional.size {
       amounts[fractional[k]].units == parts[fractional[k]] / cent
     }
+
+    invariant every i in 0..parts.size {
+      amounts[i].units == parts[i] / cent + if fractional[..rank].has(i) { 1 } else { 0 }
+    }
+
+    invariant is_fair(amounts, parts)
 
     amounts[fractional[rank]] += 0.01
   }
@@ -105,4 +131,35 @@ proof fn little_is_left(cost: Int, weights: [i128], whole: Int) {
     >= cost * weights.sum()
 
   if weights.size > 0 { little_is_left(cost, weights[..weights.size - 1], whole) }
+}
+
+// A part can't be moved by nearly a cent unless the others all move the same way, and then their
+// total wouldn't be the nearest.
+pub proof fn fair_rounding_has_margin(amounts: [Money], parts: [Cost], total: Money, at: Int) {
+  require is_fair(amounts, parts), amounts.sum() == total, is_nearest_cent(total, parts.sum())
+  require 0 <= at < parts.size <= 100_000
+  claim has_margin(amounts[at], parts[at], cent / 500_000)
+
+  own = rise(amounts[at], parts[at])
+  rises_add_up(amounts, parts, at, own)
+}
+
+proof fn rises_add_up(amounts: [Money], parts: [Cost], at: Int, own: Int) {
+  require amounts.size == parts.size, at >= 0
+  require every i in 0..parts.size {
+    own - cent - tie_step <= rise(amounts[i], parts[i]) <= own + cent + tie_step
+  }
+
+  require if at < parts.size { rise(amounts[at], parts[at]) == own }
+
+  spec others = amounts.sum(amount => amount.units) * cent
+    - parts.sum()
+    - if at < parts.size { own } else { 0 }
+  spec most = parts.size * (cent / 500_000 + tie_step)
+  claim if own >= cent - cent / 500_000 { others >= -most }
+  claim if own <= cent / 500_000 - cent { others <= most }
+
+  if parts.size > 0 {
+    rises_add_up(amounts[..parts.size - 1], parts[..parts.size - 1], at, own)
+  }
 }

@@ -7,6 +7,10 @@ proof fn bill_shows_plan(rounded: Bill, books: Ledger, cluster: Cluster, policy:
 
   spec plan = Sharing { cluster, policy, teams: rounded.teams() }
   claim policies.is_applied(books, plan)
+  claim if rounded.statements.size < 100_000 and rounded.has_margins(books) {
+    has_room_to_spare(rounded, plan)
+  }
+
   claim every statement in rounded.statements {
     shows_dues(statement, cluster) and shows_shares(statement, plan)
   }
