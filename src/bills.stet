@@ -44,15 +44,14 @@ pub spec fn Statement.has_no_credit(self) -> Bool {
 
 spec fn ByResource.has_no_credit(self) -> Bool { @processor >= 0 and @memory >= 0 }
 
-pub spec fn Workload.amount(self, column: Column) -> Money {
-  pair = match column.heading {
-    :used => @used
-    :unused => @unused
-  }
-
-  match column.resource {
-    :processor => pair.processor
-    :memory => pair.memory
+// True if the line has that cost in that column, rounded up or down, or has no such column.
+pub spec fn Workload.shows(self, column: Column, cost: Int) -> Bool {
+  match (column.heading, column.resource) {
+    (:used, :processor) => is_within_a_cent(@used.processor, cost)
+    (:used, :memory) => is_within_a_cent(@used.memory, cost)
+    (:unused, :processor) => is_within_a_cent(@unused.processor, cost)
+    (:unused, :memory) => is_within_a_cent(@unused.memory, cost)
+    (:rounded_off, _) => true
   }
 }
 
@@ -70,7 +69,7 @@ pub spec fn Statement.settles(self, account: Account) -> Bool {
     and is_permutation(@names(), account.workloads.keys())
     and every workload in @workloads {
       every column: Column {
-        is_within_a_cent(workload.amount(column), account.amount(workload.name, column))
+        workload.shows(column, account.amount(workload.name, column))
       }
     }
 }

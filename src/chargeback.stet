@@ -103,10 +103,7 @@ pub spec fn shows_dues(statement: Statement, cluster: Cluster) -> Bool {
     })
     and every line in statement.workloads {
       every column: Column {
-        is_within_a_cent(
-          line.amount(column),
-          cluster.due(Payer { team, workload: line.name }, column),
-        )
+        line.shows(column, cluster.due(Payer { team, workload: line.name }, column))
       }
     }
 }

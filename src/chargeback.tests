@@ -394,3 +394,14 @@ test "a machine that's overcommitted a thousand times has no idle cost" {
   expect actual.statements.all(statement => statement.total == 0.30)
   expect actual.unassigned.total == 0
 }
+
+test "idle cost follows charges exactly, even if they're a minute part of a cent" {
+  most: Capacity = 1_000_000_000
+  host = Machine { ..machine("a", 0, 1_000_000, each(1, 0.000001)), millicores: most, mib: most }
+  jobs = [("a", 1), ("b", 3)].map(((team, steps)) => {
+    Record { ..record(team, 0, 0), end: hour(0) + 1ms, mib_used: Quantity.units(steps) }
+  })
+
+  actual = bill([host], jobs)
+  expect actual.statements.map(statement => statement.idle * 4) == [actual.total, actual.total * 3]
+}

@@ -7,9 +7,11 @@ import ./pricing { PriceSplit, exact_cost, hourly_rate }
 import ./validity { applies_at }
 
 pub type Resource = processor | memory
-pub type Heading = used | unused
 
-// One of the four amounts on a workload's line.
+// No bill shows `rounded_off`. It's what rounding took from the other two, in parts of a Cost.
+pub type Heading = used | unused | rounded_off
+
+// One of the amounts that are kept for each workload.
 pub data Column { resource: Resource, heading: Heading }
 
 pub spec fn capacity(machine: Machine, resource: Resource) -> Int {
@@ -69,7 +71,7 @@ pub spec fn Host.price_for(self, record: Record, resource: Resource) -> Int {
   range_list(record.start.ms(), record.end.ms()).sum(ms => @price_at(resource, ms))
 }
 
-// What the record is charged in that column, as a Cost.
+// What the record is charged in that column.
 pub spec fn Host.due(self, record: Record, column: Column) -> Int {
   opaque
 
@@ -79,10 +81,11 @@ pub spec fn Host.due(self, record: Record, column: Column) -> Int {
   match heading {
     :used => for_use
     :unused => weight(record, resource) * price / parts_per_cost - for_use
+    :rounded_off => weight(record, resource) * price % parts_per_cost
   }
 }
 
-// What the record is charged in all four columns.
+// What the record is charged for both resources, used and unused.
 pub spec fn Host.total_due(self, record: Record) -> Int {
   @due(record, Column { resource: :processor, heading: :used })
     + @due(record, Column { resource: :processor, heading: :unused })

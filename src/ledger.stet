@@ -1,8 +1,10 @@
 // Where all of a cluster's cost has gone, before anything is rounded to cents.
 part proofs/ledger
 
+import big { Integer }
 import ./dues { Cluster, Column, Heading, Host, Payer }
 import ./inputs { Machine, Name, Record }
+import ./meter { parts_per_cost }
 import ./money { Cost }
 import ./pricing { PriceSplit, exact_cost }
 import ./problems { Problem }
@@ -59,6 +61,15 @@ pub fn Account.charges(self) -> Cost {
   claim result == @exact_charges()
 
   @workloads.values().sum(each => each.total())
+}
+
+// The same before it was rounded, in parts of a Cost.
+pub fn Account.unrounded_charges(self) -> Integer {
+  claim result.value() == @exact_charges() * parts_per_cost + @under(:rounded_off)
+
+  rounded_off =
+    @workloads.values().sum(each => each.processor.rounded_off + each.memory.rounded_off)
+  Integer.from_i128(@charges()).mul_int(parts_per_cost).add(Integer.from_i128(rounded_off))
 }
 
 pub fn Account.total(self) -> Cost {

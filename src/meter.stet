@@ -11,19 +11,29 @@ pub data Supply { capacity: Size, rate: Rate, ms: Size } where capacity > 0
 // What a workload asks for during the intervals `first..end`.
 pub data Demand { first: Size, end: Size, reserved: Size, used: Size } where first <= end
 
-pub data Charge { used: Cost = 0, unused: Cost = 0 }
+pub data Charge {
+  used: Cost = 0,
+  unused: Cost = 0,
+
+  // What rounding took from their sum. Nobody pays it, but it counts when a cost is spread by
+  // charges, which would otherwise multiply the error.
+  rounded_off: Parts = 0,
+}
 
 pub fn Charge.add(edit self, other: Charge) {
   @used += other.used
   @unused += other.unused
+  @rounded_off += other.rounded_off
 }
 
 // A unit's price is multiplied by up to 10^12, and so is whatever rounding takes from it. So it's
 // counted in parts that are this much finer than a Cost.
 pub const parts_per_cost = 1 << 60
 
+pub type Parts = i128 where it >= 0
+
 // The price of one unit. It takes two numbers, since it can have more parts than an i128 holds.
-data UnitPrice { whole: Cost = 0, parts: i128 = 0 } where parts >= 0
+data UnitPrice { whole: Cost = 0, parts: Parts = 0 }
 
 spec fn UnitPrice.in_parts(self) -> Int { @whole * parts_per_cost + @parts }
 
@@ -46,11 +56,14 @@ fn UnitPrice.minus(self, other: UnitPrice) -> UnitPrice {
   UnitPrice { whole: @whole - other.whole, parts: @parts - other.parts }
 }
 
-fn UnitPrice.times(self, quantity: Size) -> Cost {
-  claim result == quantity * @in_parts() / parts_per_cost
+// Returns what that many units cost, and the parts that are left over.
+fn UnitPrice.times(self, quantity: Size) -> (Cost, Parts) {
+  claim result.0 == quantity * @in_parts() / parts_per_cost
+  claim result.1 == quantity * @in_parts() % parts_per_cost
 
-  whole = @whole + @parts / parts_per_cost
-  quantity * whole + quantity * (@parts % parts_per_cost) / parts_per_cost
+  whole = quantity * (@whole + @parts / parts_per_cost)
+  parts = quantity * (@parts % parts_per_cost)
+  (whole + parts / parts_per_cost, parts % parts_per_cost)
 }
 
 fn Demand.weight(self) -> Size { max(@reserved, @used) }
@@ -74,9 +87,10 @@ pub spec fn reading(supplies: [Supply], demands: [Demand], count: Int) -> Int {
 pub spec fn are_charges(charges: [Charge], supplies: [Supply], demands: [Demand]) -> Bool {
   charges.size == demands.size and every i, demand in demands {
     price = reading(supplies, demands, demand.end) - reading(supplies, demands, demand.first)
+    weight = max(demand.reserved, demand.used)
     charges[i].used == demand.used * price / parts_per_cost
-      and charges[i].used + charges[i].unused
-        == max(demand.reserved, demand.used) * price / parts_per_cost
+      and charges[i].used + charges[i].unused == weight * price / parts_per_cost
+      and charges[i].rounded_off == weight * price % parts_per_cost
   }
 }
 
@@ -92,8 +106,9 @@ pub fn charge(supplies: [Supply], demands: [Demand]) -> List<Charge> {
   readings = read_meter(supplies, demands)
   charges = demands.map(demand => {
     price = readings[demand.end].minus(readings[demand.first])
-    used = price.times(demand.used)
-    Charge { used, unused: price.times(demand.weight()) - used }
+    (used, _) = price.times(demand.used)
+    (total, rounded_off) = price.times(demand.weight())
+    Charge { used, unused: total - used, rounded_off }
   })
 
   proof rounded_down(supplies, demands, demands, charges)

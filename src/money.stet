@@ -1,5 +1,6 @@
 // Money as people see it, the much finer unit that costs are worked out in, and the rounding that
 // leads from one to the other without losing a cent.
+import big { Integer }
 
 pub type Money = Decimal(2)
 
@@ -99,36 +100,55 @@ pub fn round_parts(parts: [Cost], total: Money) -> List<Money> {
 
 // Divides `cost` in proportion to the weights. If they're all 0, so are the shares. What doesn't
 // divide, which is far less than a cent, goes to the first that has any weight.
-pub fn shares(cost: Cost, weights: [i128]) -> List<Cost> {
-  require every weight in weights { weight >= 0 }
-  spec whole = weights.sum()
+pub fn shares(cost: Cost, weights: [Integer]) -> List<Cost> {
+  require every weight in weights { not weight.negative }
+  spec whole = weights.sum(weight => weight.value())
   claim result.size == weights.size
   claim if whole > 0 { result.sum() == cost }
   claim every i, weight in weights {
-    if weight == 0 { result[i] == 0 } else { (result[i] + 1) * whole > cost * weight }
+    if weight.value() == 0 {
+      result[i] == 0
+    } else {
+      (result[i] + 1) * whole > cost * weight.value()
+    }
   }
 
   claim every i, weight in weights {
-    if weight > 0 { result[i] <= cost * weight / whole + min(weights.size, cost) }
+    if weight.value() > 0 {
+      result[i] <= cost * weight.value() / whole + min(weights.size, cost)
+    }
   }
 
-  first = weights.find_where(weight => weight > 0) else return List.filled(weights.size, Cost(0))
-  total_weight = weights.sum()
-  var parts = weights.map(weight => {
-    Cost(cost.mul_div(weight, total_weight, :floor) else panic("a share is at most the whole"))
-  })
+  first = weights.find_where(weight => not weight.is_zero())
+    else return List.filled(weights.size, Cost(0))
+  var total_weight = Integer.from_int(0)
+  for at, weight in weights {
+    invariant total_weight.value() == weights[..at].sum(each => each.value())
 
+    total_weight = total_weight.add(weight)
+  }
+
+  var parts = weights.map(weight => share(cost, weight, total_weight))
   proof little_is_left(cost, weights, whole)
-  prove parts.sum() == weights.sum(weight => cost * weight / whole)
+  prove parts.sum() == weights.sum(weight => cost * weight.value() / whole)
   prove cost - parts.sum() <= weights.size
   parts[first] += Cost(cost - parts.sum())
   parts
 }
 
-proof fn little_is_left(cost: Int, weights: [i128], whole: Int) {
+fn share(cost: Cost, weight: Integer, total_weight: Integer) -> Cost {
+  proved require weight.value() >= 0 and total_weight.value() > 0
+  claim result == cost * weight.value() / total_weight.value()
+
+  division = Integer.from_i128(cost).mul(weight).div_rem_floor(total_weight)
+    else panic("the total weight isn't 0")
+  Cost(division.quotient.to_i128() else panic("a share is at most the whole"))
+}
+
+proof fn little_is_left(cost: Int, weights: [Integer], whole: Int) {
   require whole > 0
-  claim (weights.sum(weight => cost * weight / whole) + weights.size) * whole
-    >= cost * weights.sum()
+  claim (weights.sum(weight => cost * weight.value() / whole) + weights.size) * whole
+    >= cost * weights.sum(weight => weight.value())
 
   if weights.size > 0 { little_is_left(cost, weights[..weights.size - 1], whole) }
 }

@@ -36,10 +36,14 @@ test "there are always enough fractions to reach the total" (tenths: List<u8>, r
   expect round_parts(parts, total).sum() == total
 }
 
+fn divided(cost: Cost, weights: [i128]) -> List<Cost> {
+  shares(cost, weights.map(weight => Integer.from_i128(weight)))
+}
+
 test "shares follow the weights, and what doesn't divide goes to the first payer" {
-  expect shares(100, [0, 1, 1, 1]) == [0, 34, 33, 33]
-  expect shares(100, [0, 0]) == [0, 0]
+  expect divided(100, [0, 1, 1, 1]) == [0, 34, 33, 33]
+  expect divided(100, [0, 0]) == [0, 0]
 
   largest = max_bill.units * cent
-  expect shares(largest, [largest / 4, largest / 4 * 3]) == [largest / 4, largest / 4 * 3]
+  expect divided(largest, [largest / 4, largest / 4 * 3]) == [largest / 4, largest / 4 * 3]
 }

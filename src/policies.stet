@@ -1,4 +1,5 @@
 // How idle capacity and system services are passed on to teams.
+import big { Integer }
 import json { Json }
 import ./dues { Cluster, Payer }
 import ./inputs { Name }
@@ -200,19 +201,21 @@ fn Policy.shares(
   }
 
   weights = teams.map(team => @weight(spread, books.accounts[team]))
-  prove every i, team in teams { weights[i] == plan.weight(pool, team) }
-  prove weights.sum() == teams.sum(team => plan.weight(pool, team))
-  prove weights.sum() == plan.total_weight(pool)
+  prove every i, team in teams { weights[i].value() == plan.weight(pool, team) }
+  prove weights.sum(weight => weight.value()) == teams.sum(team => plan.weight(pool, team))
+  prove weights.sum(weight => weight.value()) == plan.total_weight(pool)
   money.shares(cost, weights)
 }
 
-fn Policy.weight(self, spread: Spread, account: Account) -> i128 {
+fn Policy.weight(self, spread: Spread, account: Account) -> Integer {
   match spread {
-    :unassigned => 0
-    :evenly => 1
-    :by_charges => account.charges()
-    :by_weights =>
-      (@weights.get(account.team) else fail Problem.team_has_no_weight(account.team)).units
+    :unassigned => Integer.from_int(0)
+    :evenly => Integer.from_int(1)
+    :by_charges => account.unrounded_charges()
+    :by_weights => {
+      weight = @weights.get(account.team) else fail Problem.team_has_no_weight(account.team)
+      Integer.from_int(weight.units)
+    }
   }
 }
 

@@ -24,8 +24,10 @@ pub spec fn Charges.part(self, column: Column) -> Int {
   match (column.resource, column.heading) {
     (:processor, :used) => @processor.used
     (:processor, :unused) => @processor.unused
+    (:processor, :rounded_off) => @processor.rounded_off
     (:memory, :used) => @memory.used
     (:memory, :unused) => @memory.unused
+    (:memory, :rounded_off) => @memory.rounded_off
   }
 }
 

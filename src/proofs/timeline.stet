@@ -323,6 +323,7 @@ proof fn meter_charges_dues(
   claim every i, record in host.records {
     charges[i].used == host.due(record, Column { resource, heading: :used })
       and charges[i].unused == host.due(record, Column { resource, heading: :unused })
+      and charges[i].rounded_off == host.due(record, Column { resource, heading: :rounded_off })
   } by {
     readings_give_price(host, intervals, resource, asked, i)
   }
