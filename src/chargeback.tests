@@ -173,9 +173,8 @@ fn measures(host: Machine, job: Record, resource: Int) -> (Int, Int, Int) {
   }
 }
 
-// What the machine costs for one tick.
-fn Scale.cost(self, host: Machine) -> Fraction {
-  Fraction(host.hourly_price.units, 1_000_000).times(Fraction(@tick.ms, 3_600_000))
+fn cost_for(host: Machine, ms: Int) -> Fraction {
+  Fraction(host.hourly_price.units, 1_000_000).times(Fraction(ms, 3_600_000))
 }
 
 fn resource_share(split: PriceSplit, host: Machine, resource: Int) -> Fraction {
@@ -201,7 +200,8 @@ fn Model.new(scale: Scale, machines: [Machine], records: [Record], policy: Polic
     for time in scale.ticks(job.start, job.end) {
       host = priced_at(machines, job.machine, time)[0]
       for resource in 0..2 {
-        price = scale.cost(host).times(resource_share(policy.price_split, host, resource))
+        price =
+          cost_for(host, scale.tick.ms).times(resource_share(policy.price_split, host, resource))
         load = running_at(records, job.machine, time).sum(other => {
           max(measures(host, other, resource).1, measures(host, other, resource).2)
         })
@@ -219,9 +219,7 @@ fn Model.new(scale: Scale, machines: [Machine], records: [Record], policy: Polic
     }
   }
 
-  total = sum_of(machines, host => {
-    scale.cost(host).times(Fraction(scale.ticks(host.start, host.end).size))
-  })
+  total = sum_of(machines, host => { cost_for(host, host.end.ms() - host.start.ms()) })
 
   named = Set.of(records.map(job => job.team) + policy.weights.keys()).keys().sorted()
   Model { total, debts, teams: named.filter(team => not policy.system_teams.has(team)), policy }
@@ -304,6 +302,20 @@ test "every amount is less than a cent from the model's" (
   }
 
   model.expect_amounts(actual)
+}
+
+test "an idle cost that dwarfs the teams' charges is spread as precisely" (
+  drawn: Scale,
+  periods: [Period; 5],
+  jobs: [Job; 16],
+  choices: Choices,
+) {
+  // The dearest machines would leave no room in the bill for the spare one.
+  scale = Scale { ..drawn, prices: if drawn.prices == :dearest { :ordinary } else { drawn.prices } }
+  (busy, records) = cluster(scale, periods, jobs)
+  machines = busy + [machine("spare", 0, 100_000_000, busy[0].hourly_price)]
+  policy = Policy { ..choices.policy(), idle: :by_charges }
+  Model(scale, machines, records, policy).expect_amounts(bill(machines, records, policy))
 }
 
 test "the order of the input, and how finely it's sampled, change nothing" (

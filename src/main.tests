@@ -73,6 +73,79 @@ test "a record that the library refuses is named" with scenarios {
   })
 }
 
+test "each other refusal names what's at fault" with scenarios {
+  reports = "data/reports on node-1 from 2027-01-25T00:00:00.000Z to 2027-02-28T00:00:00.000Z"
+  training = "data/training on spot-2 from 2027-01-10T06:00:00.000Z to 2027-01-19T18:00:00.000Z"
+  (file, contents, message): (Str, Text, Text) = each(
+    (
+      "machines",
+      machines_csv.replace("1,2027-01-15", "1,2027-01-14"),
+      "machine spot-1 has two prices at 2027-01-14T00:00:00.000Z",
+    ),
+    (
+      "machines",
+      machines_csv.replace("0.384", "20000000000"),
+      "the machines cost more than 10,000,000,000,000.00",
+    ),
+    (
+      "records",
+      records_csv.replace("01-28", "02-28"),
+      "{reports}: the machine has no price for some of that time",
+    ),
+    ("records", records_csv.replace("spot-1", "spot-2"), "{training}: there's no such machine"),
+    (
+      "policy",
+      policy_json.replace("data", "lab"),
+      "team data needs a weight in the policy, even if it's 0",
+    ),
+    (
+      "policy",
+      policy_json.replace("data", "kube-system"),
+      "kube-system is a system team, so it can't have a weight",
+    ),
+  )
+
+  with_tool(() => {
+    write_file(file, contents)
+    expect run_command("machines records --policy policy") == refusal(message)
+  })
+}
+
+test "columns are found by name, and the spaces around a cell are trimmed" with scenarios {
+  with_tool(() => {
+    rows = records_csv.lines().map(row => "note, " + row.split(',').list().reversed().join(" , "))
+    write_file("records", rows.join("\n"))
+    expect run_command("machines records --policy policy") == CommandResult { stdout: bill_txt }
+  })
+}
+
+test "a team that ran nothing gets a statement with no workloads" with scenarios {
+  with_tool(() => {
+    write_file("records", records_csv.lines()[0])
+    write_file("policy", `{"idle": "by_weights", "weights": {"lab": 0.5}}`)
+    statement = """
+      Statement for lab
+        Used capacity               0.00
+        Reserved but unused         0.00
+        Share of idle machines    352.90
+        Share of shared services    0.00
+        Total                     352.90
+      """
+    expect run_command("machines records --policy policy").stdout.ends_with("\n\n{statement}\n")
+  })
+}
+
+test "the summary shows what's unassigned under its own headings" with scenarios {
+  with_tool(() => {
+    write_file(
+      "policy",
+      `{"system_teams": ["kube-system"], "idle": "unassigned", "shared": "unassigned"}`,
+    )
+    expect run_command("machines records --policy policy").stdout.lines()[3]
+      == "(unassigned)                 124.96    7.32  132.28"
+  })
+}
+
 test "a missing file, an empty one and a misspelled policy are refused" with scenarios {
   with_tool(() => {
     expect run_command("machines x")
