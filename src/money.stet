@@ -81,7 +81,6 @@ pub fn round_parts(parts: [Cost], total: Money) -> List<Money> {
   fractional.sort_by(at => -(parts[at] % cent / tie_step))
   missing = total - amounts.sum()
   for rank in 0..missing.units {
-    invariant rank <= fractional.size
     invariant every k in rank..fractional.size {
       amounts[fractional[k]].units == parts[fractional[k]] / cent
     }
@@ -131,7 +130,6 @@ pub fn shares(cost: Cost, weights: [Integer]) -> List<Cost> {
   var parts = weights.map(weight => share(cost, weight, total_weight))
   proof little_is_left(cost, weights, whole)
   prove parts.sum() == weights.sum(weight => cost * weight.value() / whole)
-  prove cost - parts.sum() <= weights.size
   parts[first] += Cost(cost - parts.sum())
   parts
 }

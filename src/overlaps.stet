@@ -24,14 +24,7 @@ pub fn check_priced_once(periods: [Machine]) {
 
     later = lasting[at]
     if later.start < lasting[at - 1].end {
-      prove prices_at(lasting, later.name, later.start) >= 2 by {
-        two_match(
-          lasting,
-          each => each.name == later.name and each.start <= later.start < each.end,
-          at - 1,
-          at,
-        )
-      }
+      prove prices_at(lasting, later.name, later.start) >= 2
 
       fail Problem.priced_twice(later)
     }

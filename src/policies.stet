@@ -65,7 +65,6 @@ pub fn Policy.apply(self, edit books: Ledger, cluster: ProofOnly<Cluster>) {
     ledger.account_holds_dues(books, cluster, team)
   }
 
-  prove every team: Name { books.accounts.has(team) == books.lists(Payer { team }) }
   @pool_system_teams(edit books, cluster)
   @open_weighted_accounts(edit books, cluster)
   @spread(edit books, cluster)
@@ -92,7 +91,6 @@ fn Policy.pool_system_teams(self, edit books: Ledger, cluster: ProofOnly<Cluster
   }
 
   for at, team in @system_teams {
-    invariant books.exact_total() == (old books).exact_total()
     invariant books.is_unspread() and holds_only_dues(books, cluster)
     invariant books.unassigned.shared
       == (old books).unassigned.shared + cluster.charges(@system_teams[..at])

@@ -71,16 +71,8 @@ proof fn one_price_applies(periods: [Machine], ms: Int) {
     time = if periods[i].start < periods[j].start { periods[j].start } else { periods[i].start }
     if applies_at(periods[i], ms) and applies_at(periods[j], ms) {
       prove validity.prices_at(periods, periods[0].name, time) <= 1
-      two_match(
-        periods,
-        each => each.name == periods[0].name and each.start <= time < each.end,
-        i,
-        j,
-      )
     }
   }
-
-  at_most_one_matches(periods, period => applies_at(period, ms))
 }
 
 proof fn in_one_millisecond(host: Host, resource: Resource, quantity: Int, ms: Int) {

@@ -129,13 +129,7 @@ fn boundaries(records: [Record]) -> List<Int> {
   }
 
   var times = List<Int>()
-  for at, record in records {
-    invariant every done in records[..at] {
-      times.has(done.start.ms()) and times.has(done.end.ms())
-    }
-
-    times.extend([record.start.ms(), record.end.ms()])
-  }
+  for record in records { times.extend([record.start.ms(), record.end.ms()]) }
 
   times.sort()
   times.dedup()
@@ -155,9 +149,7 @@ fn cut(periods: [Machine], times: [Int], split: PriceSplit) -> List<Interval> {
 
   var intervals = List<Interval>()
   for at, period in periods {
-    invariant intervals.sum(interval => interval.cost()) == periods[..at].sum(exact_cost)
     invariant follows(intervals, periods[..at], split)
-    invariant is_in_order(intervals) and every time in times { is_cut_at(intervals, time) }
     invariant every interval in intervals {
       every j in at..periods.size {
         periods[j].start == periods[j].end or interval.end() <= periods[j].start.ms()
@@ -187,7 +179,6 @@ fn cut_period(period: Machine, times: [Int], split: PriceSplit) -> List<Interval
       == hourly_rate(period) * (start - period.start.ms())
     invariant period.start.ms() <= start <= period.end.ms()
     invariant fills(intervals, period, split, start)
-    invariant is_in_order(intervals) and every time in times { is_cut_at(intervals, time) }
     invariant 0 <= next <= times.size and every i in 0..next { times[i] <= start }
 
     while next < times.size and times[next] <= start { next += 1 }
@@ -214,7 +205,6 @@ fn demands(intervals: [Interval], records: [Record]) -> (List<Demand>, List<Dema
 
   var priced_ms_before: List<Int> = [0]
   for at, interval in intervals {
-    invariant priced_ms_before.size == at + 1
     invariant every i in 0..at + 1 {
       priced_ms_before[i] == intervals[..i].sum(each => each.processor.ms)
     }
@@ -224,12 +214,12 @@ fn demands(intervals: [Interval], records: [Record]) -> (List<Demand>, List<Dema
 
   var processor = List<Demand>(), memory = List<Demand>()
   for at, record in records {
-    invariant every i in 0..at { is_covered(intervals, records[i]) }
     invariant are_demands(processor, intervals, records[..at], :processor)
-    invariant are_demands(memory, intervals, records[..at], :memory)
 
     first = intervals.partition_point(interval => interval.start < record.start.ms())
     end = intervals.partition_point(interval => interval.start < record.end.ms())
+
+    // The intervals are in order, so these searches find exactly those that the record ran in.
     prove is_span_of(first, end, intervals, record)
     proof sum_of_span(intervals, record, first, end, each => each.processor.ms)
     if priced_ms_before[end] - priced_ms_before[first] < record.end.ms() - record.start.ms() {

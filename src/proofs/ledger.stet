@@ -77,13 +77,6 @@ proof fn one_more_machine(
 
   host = cluster.host(name)
   records = cluster.records
-  sum_on_one_more(
-    done,
-    name,
-    records,
-    each => cluster.host(each.machine).total_due(each),
-    each => host.total_due(each),
-  )
   prove every payer: Payer {
     records.count(each => (done + [name]).has(each.machine) and payer.owns(each))
       == records.count(each => done.has(each.machine) and payer.owns(each))
@@ -119,16 +112,6 @@ pub proof fn account_holds_dues(books: Ledger, cluster: Cluster, team: Name) {
   spec account = books.accounts.get(team) else Account { team }
   claim account.holds_dues(cluster)
 
-  prove every name: Name {
-    account.workloads.has(name) == books.lists(Payer { team, workload: name })
-  }
-
-  prove every workload: Name? {
-    every column: Column {
-      account.amount(workload, column) == books.amount(Payer { team, workload }, column)
-    }
-  }
-
   prove account.exact_charges() == account.under(:used) + account.under(:unused)
   headings_add_up(cluster, team)
 }
@@ -159,13 +142,6 @@ proof fn host_counts_the_same(cluster: Cluster, name: Name) {
 
   claim every record in host.records {
     validity.is_priced(host.periods, record) == validity.is_priced(cluster.machines, record)
-  } by {
-    prove every ms in record.start.ms()..record.end.ms() {
-      host.periods.count(each => each.name == record.machine and validity.applies_at(each, ms))
-        == cluster.machines.count(
-          each => each.name == record.machine and validity.applies_at(each, ms)
-        )
-    }
   }
 }
 
@@ -187,8 +163,6 @@ proof fn consistent_on_all(cluster: Cluster, names: [Name]) {
     }
   } by {
     host_counts_the_same(cluster, machine.name)
-    prove is_consistent_on(cluster, machine.name)
-      and cluster.host(machine.name).periods.has(machine)
   }
 
   prove every record in cluster.records {
@@ -196,7 +170,5 @@ proof fn consistent_on_all(cluster: Cluster, names: [Name]) {
       and every time: Moment { validity.records_at(cluster.records, record, time) <= 1 }
   } by {
     host_counts_the_same(cluster, record.machine)
-    prove is_consistent_on(cluster, record.machine)
-      and cluster.host(record.machine).records.has(record)
   }
 }

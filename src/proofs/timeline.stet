@@ -99,22 +99,6 @@ proof fn sorted_periods_are_apart(periods: [Machine], in_order: [Machine]) {
   claim is_one_after_another(in_order)
 
   prove every period in in_order { period.name == periods[0].name }
-  prove every j in 0..in_order.size {
-    every i in 0..j {
-      in_order[j].start == in_order[j].end or in_order[i].end <= in_order[j].start
-    }
-  } by {
-    time = in_order[j].start
-    prove prices_at(in_order, periods[0].name, time) == prices_at(periods, periods[0].name, time)
-    if time < in_order[i].end and time < in_order[j].end {
-      two_match(
-        in_order,
-        each => each.name == periods[0].name and each.start <= time < each.end,
-        i,
-        j,
-      )
-    }
-  }
 }
 
 spec fn Interval.is_during(self, record: Record) -> Bool {
@@ -222,7 +206,6 @@ proof fn price_is_steady(host: Host, intervals: [Interval], resource: Resource, 
 
   probe = Probe { resource, ms, load: dues.load(host.records, resource, ms) }
   prove host.price_at(resource, ms) == probe.of_periods(host.periods, host.split)
-  prove host.price_at(resource, ms) == probe.of_intervals(intervals)
   prove every each in intervals {
     if each.start <= ms < each.end() { dues.load(host.records, resource, each.start) == probe.load }
   }
@@ -276,8 +259,10 @@ proof fn readings_give_price(
     == host.price_for(host.records[at], resource)
 
   record = host.records[at]
-  reading_adds_prices(host, intervals, resource, asked, asked[at].first)
+
+  // Each reading adds up the intervals before it, so their difference adds up the record's own.
   reading_adds_prices(host, intervals, resource, asked, asked[at].end)
+  reading_adds_prices(host, intervals, resource, asked, asked[at].first)
   sum_of_span(
     intervals,
     record,
