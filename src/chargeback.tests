@@ -410,8 +410,14 @@ test "a machine that's overcommitted a thousand times has no idle cost" {
 test "idle cost follows charges exactly, even if they're a minute part of a cent" {
   most: Capacity = 1_000_000_000
   host = Machine { ..machine("a", 0, 1_000_000, each(1, 0.000001)), millicores: most, mib: most }
+  (processor, memory) = each((1, 0), (0, 1))
   jobs = [("a", 1), ("b", 3)].map(((team, steps)) => {
-    Record { ..record(team, 0, 0), end: hour(0) + 1ms, mib_used: Quantity.units(steps) }
+    Record {
+      ..record(team, 0, 0),
+      end: hour(0) + 1ms,
+      millicores_used: Quantity.units(steps * processor),
+      mib_used: Quantity.units(steps * memory),
+    }
   })
 
   actual = bill([host], jobs)

@@ -43,6 +43,16 @@ test "with nobody to pay, the costs stay unassigned" {
   expect overheads(Policy {}, [record("web", 0, 2)]) == ["web 0.00 0.00", "nobody 24.00 0.00"]
 }
 
+test "what doesn't divide goes to the first team by name, whatever the order of the records" {
+  teams = ["g", "f", "e", "d", "c", "b", "a"]
+  machines = [machine("a", 0, 1, 1)]
+  records = teams.map(team => record(team, 0, 1))
+  policy = Policy { idle: :evenly }
+  var books = Ledger(machines, records, policy.price_split)
+  policy.apply(edit books, proof_only(Cluster { machines, records, split: policy.price_split }))
+  expect books.accounts["a"].overhead.idle > books.accounts["g"].overhead.idle
+}
+
 test "weights have to name every team but the system's" {
   expect overheads(
     spreading(:by_weights, :evenly, [("web", 1), ("dta", 1)]),
