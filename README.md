@@ -56,16 +56,28 @@ fn main() {
 
 ## What's proved, and what's tested
 
-Proved, of every bill that the library returns:
-- The cluster's bill is its machines' prices times their hours, to the nearest cent.
-- Team bills plus the unassigned remainder equal it exactly.
-- Each statement's four headings add up to its total and none is negative, and its workloads add up to its used and unused costs.
+The claims are on `bill`, in [src/chargeback.stet](src/chargeback.stet). They compare its answer with a second statement of the rules, which the code doesn't use: [what input is valid](src/validity.stet), [what each record is due](src/dues.stet), a millisecond at a time, and [what a policy passes on](src/sharing.stet).
 
-Proved of one step each:
-- A machine's processor and memory rates add up to its price.
-- The workloads on a machine are never charged more than it cost over the time billed, before rounding to cents.
-- Given the intervals that a workload ran in, it pays for the greater of its reservation and its use, at the same unit price as the others there. Finding those intervals is only tested.
-- A policy neither makes nor loses money, and a cost is divided in proportion to the weights that it's given. Choosing those weights is only tested.
-- Rounding moves a team's total by less than a cent.
+Proved, of every call that doesn't panic:
+- Input is refused if, and only if, a machine has two prices at once, a workload's records overlap on a machine, a record has an unlisted machine or unpriced time, the bill is over its limit, a system team has a weight, or a team lacks one that the policy needs.
+- The cluster's bill is its machines' prices times their hours, to the nearest cent. Team bills plus the unassigned remainder equal it exactly.
+- Every statement adds up. No amount is negative, down to a workload's lines and the remainder's two parts.
+- Each team with a record or a weight gets one statement, unless it's a system team, and nobody else does. It has one line for each of that team's workloads.
+- A record is due the greater of its reservation and its use, at the price that the split gives each resource, scaled down while that resource is overcommitted. A machine's records are never due more than it cost. That's before rounding to cents.
+- Each used or unused amount, of a team or a workload, is less than a cent from what its own records are due. If they're due nothing, it's 0.
+- The idle cost is what no record is due, and the shared cost is what the system teams' records are. Each is divided by the weights that its policy gives, or stays unassigned if those are all 0. A team's shares and its total are less than a cent from that, give or take 10^-22 of a cent for each team. With no weight, or no cost to share, its share is 0.
 
-Only tested, mostly against an hour-by-hour model on generated clusters: the ratio between processor and memory; that each amount lands on the right team, workload and heading; that no workload's line is negative; that overlapping or unpriced records are refused; and that the order of the input doesn't matter. Reading and writing files are tested by example. Overflow isn't ruled out by proof. It's checked at run time, and tested with extreme inputs.
+Proved of rounding:
+- Given a resource's price, what a record is due for its use, and for its use and reservation together, differs from its exact fraction of that price by at most 2 × 10^-18 an hour, whatever the sizes.
+- With under 100,000 teams, rounding to cents moves a team's total by less than 0.999999 of a cent, which leaves room for that.
+- Spare cents go to the largest fractions, give or take a billionth of a cent.
+
+The proofs stop there. They don't add those small errors up over a team's records, or follow them through a spread. So it's only tested that each amount is less than a cent from what exact arithmetic gives, and [NOTES.md](NOTES.md) has an extreme case in which it isn't. That test uses a model in exact fractions, on generated clusters that reach the limits of size and price, and last from milliseconds to millennia.
+
+Also only tested:
+- that the order of the input and how finely it's sampled don't matter, and who wins a tie
+- the policy's defaults, and the value of the bill's limit
+- which problem a refusal names, and the order of statements and workloads
+- reading the files, writing text or JSON, and the exit codes
+
+Overflow and the code's other internal checks aren't ruled out by proof. They're checked at run time, where one that failed would panic, and tested with extreme inputs.

@@ -3,7 +3,6 @@ import ./dues { Column, Host, Resource }
 import ./inputs { Machine, Record }
 import ./meter { parts_per_cost }
 import ./money { cent }
-import ./proofs/lists { at_most_one_matches, two_match }
 import ./validity { applies_at, is_one_machine, is_priced_once }
 
 // The quantity's fraction of the resource's price for one millisecond. This multiplies before it

@@ -10,9 +10,7 @@ import ./overlaps
 import ./pricing { PriceSplit, exact_cost, hourly_rate }
 import ./problems { Problem }
 import ./proofs/lists { all_are_one, at_most_one_matches, two_match }
-import ./validity {
-  applies_at, is_one_machine, is_priced, is_priced_once, is_recorded_once, prices_at,
-}
+import ./validity { applies_at, is_one_machine, is_priced, is_priced_once }
 
 pub data Charges { processor: Charge = Charge {}, memory: Charge = Charge {} }
 
