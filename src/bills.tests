@@ -37,6 +37,23 @@ test "teams tie even if one pays for processor and another for memory" {
   expect bill.statements.map(each => "{each.team} {each.total}") == ["a 0.34", "b 0.33", "c 0.33"]
 }
 
+test "they still tie after a year on 2,000 machines" {
+  var machines = List<Machine>(), records = List<Record>()
+  for at in 0..2000 {
+    hours = if at == 0 { 8761 } else { 8760 }
+    machines.push(machine("node {at}", 0, hours, 1))
+    thirds = [
+      record("a", 0, hours, cores: (2, 2)),
+      record("b", 0, hours, cores: (2, 2)),
+      record("c", 0, hours, gib: (16, 16)),
+    ]
+    records.append(thirds.map(job => Record { ..job, machine: "node {at}" }))
+  }
+
+  bill = Bill(Ledger(machines, records, :gib_per_core(8)))
+  expect bill.statements.map(each => each.total) == [5_840_000.34, 5_840_000.33, 5_840_000.33]
+}
+
 test "many workloads that each cost less than a cent don't skew the headings" {
   jobs = List.filled_by(1000, at => {
     Record { ..record("ci", at, at + 1, cores: (4, 3), gib: (16, 12)), workload: "job {at}" }

@@ -423,3 +423,22 @@ test "idle cost follows charges exactly, even if they're a minute part of a cent
   actual = bill([host], jobs)
   expect actual.statements.map(statement => statement.idle * 4) == [actual.total, actual.total * 3]
 }
+
+// The processor is less than a hundred-billionth of this machine's price.
+fn lopsided_machine() -> Machine {
+  Machine { ..machine("a", 0, 10, 0.000001), millicores: 0.001, mib: 1_000_000_000 }
+}
+
+test "idle cost follows the price split exactly, however little one resource is worth" {
+  machines = [lopsided_machine(), machine("spare", 0, 10, 100)]
+  data = Record { ..record("data", 0, 10), mib_used: 0.008 }
+  web = Record { ..record("web", 0, 10), millicores_used: 0.001 }  // That's worth 0.00768 MiB.
+  expect bill(machines, [data, web]).statements.map(each => each.idle) == [510.20, 489.80]
+}
+
+test "the only team that's charged anything pays all of the idle cost" {
+  machines = [lopsided_machine(), machine("spare", 0, 10, 100)]
+  web = Record { ..record("web", 0, 10), millicores_used: 0.001 }
+  actual = bill(machines, [web], Policy { price_split: :gib_per_core(0.5) })
+  expect actual.statements[0].idle == 1000 and actual.unassigned.total == 0
+}
