@@ -34,7 +34,10 @@ data Job {
 }
 
 // A Scale stretches those small numbers, as far as the limits of time, size and price.
-data Scale { tick: Tick, machines: Step, jobs: Step, prices: Prices }
+data Scale { tick: Tick, machines: Steps, jobs: Steps, prices: Prices }
+
+// Each resource has its own, so that one can be a minute part of a machine's price.
+data Steps { processor: Step, memory: Step }
 
 // `dearest` is the step of price that can come close to the largest bill.
 table Tick    | ms: Int            | dearest: Price {
@@ -69,8 +72,8 @@ fn Scale.machine(self, period: Period) -> Machine {
     name: period.host.name,
     start: @time(period.start),
     end: @time(period.start + period.ticks),
-    millicores: Capacity.units(period.processor * @machines.millicores.units),
-    mib: Capacity.units(period.memory * @machines.mib.units),
+    millicores: Capacity.units(period.processor * @machines.processor.millicores.units),
+    mib: Capacity.units(period.memory * @machines.memory.mib.units),
     hourly_price: Price.units(Int(period.price) * price_step.units),
   }
 }
@@ -82,16 +85,17 @@ fn Scale.record(self, job: Job) -> Record {
     machine: job.host.name,
     start: @time(job.start),
     end: @time(job.start + job.ticks),
-    millicores_reserved: Quantity.units(job.processor.0 * @jobs.millicores.units),
-    millicores_used: Quantity.units(job.processor.1 * @jobs.millicores.units),
-    mib_reserved: Quantity.units(job.memory.0 * @jobs.mib.units),
-    mib_used: Quantity.units(job.memory.1 * @jobs.mib.units),
+    millicores_reserved: Quantity.units(job.processor.0 * @jobs.processor.millicores.units),
+    millicores_used: Quantity.units(job.processor.1 * @jobs.processor.millicores.units),
+    mib_reserved: Quantity.units(job.memory.0 * @jobs.memory.mib.units),
+    mib_used: Quantity.units(job.memory.1 * @jobs.memory.mib.units),
   }
 }
 
 table Split      | value: PriceSplit {
   usual          | :gib_per_core(7.5)
   cheap_cores    | :gib_per_core(0.001)
+  dearest_cores  | :gib_per_core(9_223_372_036_854_775.807)
   five_eighths   | :processor_percent(62.5)
   about_a_third  | :processor_percent(33.33)
   only_processor | :processor_percent(100)
@@ -309,11 +313,13 @@ test "an idle cost that dwarfs the teams' charges is spread as precisely" (
   periods: [Period; 5],
   jobs: [Job; 16],
   choices: Choices,
+  is_near_largest_bill: Bool,
 ) {
   // The dearest machines would leave no room in the bill for the spare one.
   scale = Scale { ..drawn, prices: if drawn.prices == :dearest { :ordinary } else { drawn.prices } }
   (busy, records) = cluster(scale, periods, jobs)
-  machines = busy + [machine("spare", 0, 100_000_000, busy[0].hourly_price)]
+  spare_price: Price = if is_near_largest_bill { 90_000 } else { busy[0].hourly_price }
+  machines = busy + [machine("spare", 0, 100_000_000, spare_price)]
   policy = Policy { ..choices.policy(), idle: :by_charges }
   Model(scale, machines, records, policy).expect_amounts(bill(machines, records, policy))
 }

@@ -60,11 +60,13 @@ pub spec data Host { periods: List<Machine>, records: List<Record>, split: Price
 
 // What one unit costs during the millisecond `ms`, in parts of a Cost. If the machine is
 // overcommitted, its price is divided by the load in place of its capacity.
+pub spec fn Host.unit_price(self, period: Machine, resource: Resource, ms: Int) -> Int {
+  units = max(capacity(period, resource), load(@records, resource, ms))
+  rate(period, @split, resource) * parts_per_cost / units
+}
+
 pub spec fn Host.price_at(self, resource: Resource, ms: Int) -> Int {
-  @periods.sum(period => {
-    units = max(capacity(period, resource), load(@records, resource, ms))
-    if applies_at(period, ms) { rate(period, @split, resource) * parts_per_cost / units } else { 0 }
-  })
+  @periods.sum(period => if applies_at(period, ms) { @unit_price(period, resource, ms) } else { 0 })
 }
 
 pub spec fn Host.price_for(self, record: Record, resource: Resource) -> Int {

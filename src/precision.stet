@@ -1,9 +1,38 @@
-// Bounds what rounding a unit's price can take from a record's charge.
+// Bounds what rounding can take from a unit's price, and from a record's charge.
 import ./dues { Column, Host, Resource }
 import ./inputs { Machine, Record }
 import ./meter { parts_per_cost }
 import ./money { cent }
+import ./pricing { PriceSplit, hourly_rate }
 import ./validity { applies_at, is_one_machine, is_priced_once }
+
+// What the split says a resource is worth, compared with the machine's other one.
+pub spec fn worth(machine: Machine, split: PriceSplit, resource: Resource) -> Int {
+  match (split, resource) {
+    (:gib_per_core(gib), :processor) => machine.millicores.units * gib.units * 1024
+    (:gib_per_core(_), :memory) => machine.mib.units * 1_000_000
+    (:processor_percent(percent), :processor) => percent.units
+    (:processor_percent(percent), :memory) => 10_000 - percent.units
+  }
+}
+
+// True if they differ by at most one part in 10^30, so that only 0 is close to 0.
+pub spec fn is_close(actual: Int, exact: Int) -> Bool {
+  max(actual - exact, exact - actual) * 1_000_000_000_000_000 * 1_000_000_000_000_000 <= exact
+}
+
+// A spread by charges multiplies any error in them, so a small error isn't enough. It has to be
+// small beside the price itself, however cheap, lopsided or overcommitted the machine is.
+pub proof fn unit_price_is_close(host: Host, period: Machine, resource: Resource, ms: Int) {
+  require host.records.size <= Size.max_items()
+
+  spec units = max(dues.capacity(period, resource), dues.load(host.records, resource, ms))
+  spec whole = worth(period, host.split, :processor) + worth(period, host.split, :memory)
+  claim is_close(
+    host.unit_price(period, resource, ms) * units * whole,
+    hourly_rate(period) * parts_per_cost * worth(period, host.split, resource),
+  )
+}
 
 // The quantity's fraction of the resource's price for one millisecond. This multiplies before it
 // divides, so whatever the sizes, it's less than one Cost (under 10^-22 of a cent) from exact.
