@@ -3,7 +3,6 @@
 ## Open questions
 - **Is the cluster's bill anything but its machines?** The spec has operators supply only machine prices, so the bill is taken to be each price times the time that it applied, added up and then rounded once. Discounts have to be in the prices, and storage or traffic isn't covered.
 - **Should a machine be scaled as a whole when only one resource is overcommitted?** Processor and memory are weighed and scaled separately, so a machine that is short of processor can still have idle memory.
-- **Should there be a lowest price?** Rule 5 can still fail in one extreme case. A price is split between processor and memory to 10^-18 an hour, and spreading `by_charges` multiplies that error. It can reach a cent once the cost that's spread is some 10^16 times the hourly price of the resources that the teams used. If their only machine costs 0.000001 an hour and an idle one costs 30,000,000,000, a share can be 0.02 off. Such input is billed, since refusing it would take a limit that the spec doesn't give.
 
 ## Rules that must always hold
 1. Team bills plus the unassigned remainder equal the cluster's bill to the cent.
@@ -23,6 +22,6 @@
 - To spread by weights, each of those teams needs one, which may be 0. A system team can't have one.
 - A cost stays unassigned if there's no team to pay it, or if all the weights or charges that it would follow are 0.
 - The cluster's bill rounds half a cent up. Below that, spare cents go to the largest fractions, which are compared to about a billionth of a cent. On a tie they go to the first team or workload by name, and to the remainder last.
-- The processor's part of a price is rounded down to 10^-18 an hour, and memory gets the rest. The price of a thousandth of a millicore or a MiB is rounded down to about 10^-36 an hour, and a record's charge to about 10^-22 of a cent. What that leaves counts as idle. A spread by charges follows them as they were before that last rounding.
+- A unit's price is kept to at least 30 significant digits, and a record's charge is rounded down to about 10^-22 of a cent. What that leaves counts as idle. A spread by charges follows them as they were before that last rounding.
 - So that the arithmetic stays that precise, a quantity can be at most 1,000,000,000 and a cluster's bill at most 10,000,000,000,000. More is refused.
 - There's one currency, which has two decimal places and isn't named.

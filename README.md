@@ -68,11 +68,12 @@ Proved, of every call that doesn't panic:
 - The idle cost is what no record is due, and the shared cost is what the system teams' records are. Each is divided by the weights that its policy gives, or stays unassigned if those are all 0. A team's shares and its total are less than a cent from that, give or take 10^-22 of a cent for each team. With no weight, or no cost to share, its share is 0.
 
 Proved of rounding:
+- The price of a millicore or a MiB is within one part in 10^30 of exact, however cheap, lopsided or overcommitted its machine is.
 - Given a resource's price, what a record is due for its use, and for its use and reservation together, differs from its exact fraction of that price by at most 2 × 10^-18 an hour, whatever the sizes.
 - With under 100,000 teams, rounding to cents moves a team's total by less than 0.999999 of a cent, which leaves room for that.
 - Spare cents go to the largest fractions, give or take a billionth of a cent.
 
-The proofs stop there. They don't add those small errors up over a team's records, or follow them through a spread. So it's only tested that each amount is less than a cent from what exact arithmetic gives, and [NOTES.md](NOTES.md) has an extreme case in which it isn't. That test uses a model in exact fractions, on generated clusters that reach the limits of size and price, and last from milliseconds to millennia.
+The proofs stop there. They don't add those small errors up over a team's records, or follow them through a spread. So it's only tested that each amount is less than a cent from what exact arithmetic gives. That test uses a model in exact fractions, on generated clusters that reach the limits of size and price, and last from milliseconds to millennia.
 
 Also only tested:
 - that the order of the input and how finely it's sampled don't matter, and who wins a tie

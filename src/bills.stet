@@ -51,7 +51,7 @@ pub spec fn Workload.shows(self, column: Column, cost: Int) -> Bool {
     (:used, :memory) => is_within_a_cent(@used.memory, cost)
     (:unused, :processor) => is_within_a_cent(@unused.processor, cost)
     (:unused, :memory) => is_within_a_cent(@unused.memory, cost)
-    (:rounded_off, _) => true
+    (:unrounded, _) => true
   }
 }
 

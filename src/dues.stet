@@ -2,14 +2,14 @@
 // Only claims use this. It has no intervals or meters, and mustn't come to share them with the
 // code.
 import ./inputs { Machine, Name, Record }
-import ./meter { parts_per_cost }
+import ./money { parts_per_cost }
 import ./pricing { PriceSplit, exact_cost, hourly_rate }
 import ./validity { applies_at }
 
 pub type Resource = processor | memory
 
-// No bill shows `rounded_off`. It's what rounding took from the other two, in parts of a Cost.
-pub type Heading = used | unused | rounded_off
+// No bill shows `unrounded`. It's the other two together, before rounding and in parts of a Cost.
+pub type Heading = used | unused | unrounded
 
 // One of the amounts that are kept for each workload.
 pub data Column { resource: Resource, heading: Heading }
@@ -24,7 +24,7 @@ pub spec fn capacity(machine: Machine, resource: Resource) -> Int {
 pub spec fn rate(machine: Machine, split: PriceSplit, resource: Resource) -> Int {
   match resource {
     :processor => split.processor_rate(machine)
-    :memory => hourly_rate(machine) - split.processor_rate(machine)
+    :memory => hourly_rate(machine) * parts_per_cost() - split.processor_rate(machine)
   }
 }
 
@@ -62,7 +62,7 @@ pub spec data Host { periods: List<Machine>, records: List<Record>, split: Price
 // overcommitted, its price is divided by the load in place of its capacity.
 pub spec fn Host.unit_price(self, period: Machine, resource: Resource, ms: Int) -> Int {
   units = max(capacity(period, resource), load(@records, resource, ms))
-  rate(period, @split, resource) * parts_per_cost / units
+  rate(period, @split, resource) / units
 }
 
 pub spec fn Host.price_at(self, resource: Resource, ms: Int) -> Int {
@@ -79,11 +79,11 @@ pub spec fn Host.due(self, record: Record, column: Column) -> Int {
 
   Column { resource, heading } = column
   price = @price_for(record, resource)
-  for_use = used(record, resource) * price / parts_per_cost
+  for_use = used(record, resource) * price / parts_per_cost()
   match heading {
     :used => for_use
-    :unused => weight(record, resource) * price / parts_per_cost - for_use
-    :rounded_off => weight(record, resource) * price % parts_per_cost
+    :unused => weight(record, resource) * price / parts_per_cost() - for_use
+    :unrounded => weight(record, resource) * price
   }
 }
 

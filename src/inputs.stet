@@ -8,8 +8,8 @@ fn is_name(text: Str) -> Bool { not text.is_empty() and text.trim() == text }
 
 pub type Price = Decimal(6) where it >= 0
 
-// Millicores or MiB. The limit, a million cores or almost a PiB, keeps the price of the smallest
-// step well above the smallest Rate. It also catches most memory that's given in bytes.
+// Millicores or MiB. The bounds in precision.stet rely on the limit, which is a million cores or
+// almost a PiB. It also catches most memory that's given in bytes.
 pub type Quantity = Decimal(3) where 0 <= it <= 1_000_000_000
 pub type Capacity = Quantity where it > 0
 

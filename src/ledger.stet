@@ -4,7 +4,6 @@ part proofs/ledger
 import big { Integer }
 import ./dues { Cluster, Column, Heading, Host, Payer }
 import ./inputs { Machine, Name, Record }
-import ./meter { parts_per_cost }
 import ./money { Cost }
 import ./pricing { PriceSplit, exact_cost }
 import ./problems { Problem }
@@ -65,11 +64,14 @@ pub fn Account.charges(self) -> Cost {
 
 // The same before it was rounded, in parts of a Cost.
 pub fn Account.unrounded_charges(self) -> Integer {
-  claim result.value() == @exact_charges() * parts_per_cost + @under(:rounded_off)
+  claim result.value() == @under(:unrounded)
 
-  rounded_off =
-    @workloads.values().sum(each => each.processor.rounded_off + each.memory.rounded_off)
-  Integer.from_i128(@charges()).mul_int(parts_per_cost).add(Integer.from_i128(rounded_off))
+  var parts = Integer.from_int(0)
+  for _, each in @workloads {
+    parts = parts.add(each.processor.unrounded).add(each.memory.unrounded)
+  }
+
+  parts
 }
 
 pub fn Account.total(self) -> Cost {

@@ -3,10 +3,11 @@
 // Everyone in an interval pays the same for a unit of the resource. So the price of one unit is
 // added up over time like a meter, and a workload pays for the difference between two readings.
 // That takes linear time, however many intervals each workload runs through.
-import ./money { Cost, Rate }
+import big { Integer }
+import ./money { Cost, Parts, parts_per_cost, whole_cost }
 
 // What the machine offers during one interval. Quantities here are in a Quantity's smallest steps.
-pub data Supply { capacity: Size, rate: Rate, ms: Size } where capacity > 0
+pub data Supply { capacity: Size, rate: Parts, ms: Size } where capacity > 0
 
 // What a workload asks for during the intervals `first..end`.
 pub data Demand { first: Size, end: Size, reserved: Size, used: Size } where first <= end
@@ -15,58 +16,26 @@ pub data Charge {
   used: Cost = 0,
   unused: Cost = 0,
 
-  // What rounding took from their sum. Nobody pays it, but it counts when a cost is spread by
-  // charges, which would otherwise multiply the error.
-  rounded_off: Parts = 0,
+  // Their sum before it was rounded. A spread by charges follows this, since it would otherwise
+  // multiply the error.
+  unrounded: Parts = Integer.from_int(0),
 }
 
 pub fn Charge.add(edit self, other: Charge) {
   @used += other.used
   @unused += other.unused
-  @rounded_off += other.rounded_off
-}
-
-// A unit's price is multiplied by up to 10^12, and so is whatever rounding takes from it. So it's
-// counted in parts that are this much finer than a Cost.
-pub const parts_per_cost = 1 << 60
-
-pub type Parts = i128 where it >= 0
-
-// The price of one unit. It takes two numbers, since it can have more parts than an i128 holds.
-data UnitPrice { whole: Cost = 0, parts: Parts = 0 }
-
-spec fn UnitPrice.in_parts(self) -> Int { @whole * parts_per_cost + @parts }
-
-// What one unit costs if `units` of them pay for the supply.
-fn UnitPrice.new(supply: Supply, units: i128) -> UnitPrice {
-  require units > 0
-  claim result.in_parts() == supply.rate * parts_per_cost / units * supply.ms
-
-  whole = supply.rate / units
-  parts = (supply.rate - whole * units).mul_div(parts_per_cost, units, :floor)
-    else panic("a remainder is less than its divisor")
-  UnitPrice { whole: whole * supply.ms, parts: parts * supply.ms }
-}
-
-fn UnitPrice.plus(self, other: UnitPrice) -> UnitPrice {
-  UnitPrice { whole: @whole + other.whole, parts: @parts + other.parts }
-}
-
-fn UnitPrice.minus(self, other: UnitPrice) -> UnitPrice {
-  UnitPrice { whole: @whole - other.whole, parts: @parts - other.parts }
-}
-
-// Returns what that many units cost, and the parts that are left over.
-fn UnitPrice.times(self, quantity: Size) -> (Cost, Parts) {
-  claim result.0 == quantity * @in_parts() / parts_per_cost
-  claim result.1 == quantity * @in_parts() % parts_per_cost
-
-  whole = quantity * (@whole + @parts / parts_per_cost)
-  parts = quantity * (@parts % parts_per_cost)
-  (whole + parts / parts_per_cost, parts % parts_per_cost)
+  @unrounded = @unrounded.add(other.unrounded)
 }
 
 fn Demand.weight(self) -> Size { max(@reserved, @used) }
+
+fn Demand.charge(self, unit_price: Parts) -> Charge {
+  claim result.is_for(self, unit_price.value())
+
+  used = whole_cost(unit_price.mul_int(@used))
+  unrounded = unit_price.mul_int(@weight())
+  Charge { used, unused: whole_cost(unrounded) - used, unrounded }
+}
 
 // The combined weight of the workloads in interval `at`.
 pub spec fn load(demands: [Demand], at: Int) -> Int {
@@ -79,18 +48,22 @@ pub spec fn load(demands: [Demand], at: Int) -> Int {
 pub spec fn reading(supplies: [Supply], demands: [Demand], count: Int) -> Int {
   if not (0 < count <= supplies.size) { return 0 }
   supply = supplies[count - 1]
-  unit_rate = supply.rate * parts_per_cost / max(supply.capacity, load(demands, count - 1))
+  unit_rate = supply.rate.value() / max(supply.capacity, load(demands, count - 1))
   reading(supplies, demands, count - 1) + unit_rate * supply.ms
 }
 
 // A workload pays for the greater of its reservation and its use, and its use is shown apart.
+spec fn Charge.is_for(self, demand: Demand, price: Int) -> Bool {
+  weight = max(demand.reserved, demand.used)
+  @used == demand.used * price / parts_per_cost()
+    and @used + @unused == weight * price / parts_per_cost()
+    and @unrounded.value() == weight * price
+}
+
 pub spec fn are_charges(charges: [Charge], supplies: [Supply], demands: [Demand]) -> Bool {
   charges.size == demands.size and every i, demand in demands {
     price = reading(supplies, demands, demand.end) - reading(supplies, demands, demand.first)
-    weight = max(demand.reserved, demand.used)
-    charges[i].used == demand.used * price / parts_per_cost
-      and charges[i].used + charges[i].unused == weight * price / parts_per_cost
-      and charges[i].rounded_off == weight * price % parts_per_cost
+    charges[i].is_for(demand, price)
   }
 }
 
@@ -100,37 +73,32 @@ pub fn charge(supplies: [Supply], demands: [Demand]) -> List<Charge> {
   claim are_charges(result, supplies, demands)
 
   // The charges never exceed what the resource cost.
-  claim result.sum(each => each.used + each.unused) <= supplies.sum(each => each.rate * each.ms)
+  claim result.sum(each => each.used + each.unused) * parts_per_cost()
+    <= supplies.sum(each => each.rate.value() * each.ms)
 
   proof never_overcharged(supplies, demands, supplies.size)
   readings = read_meter(supplies, demands)
-  charges = demands.map(demand => {
-    price = readings[demand.end].minus(readings[demand.first])
-    (used, _) = price.times(demand.used)
-    (total, rounded_off) = price.times(demand.weight())
-    Charge { used, unused: total - used, rounded_off }
-  })
-
+  charges = demands.map(demand => demand.charge(readings[demand.end].sub(readings[demand.first])))
   proof rounded_down(supplies, demands, demands, charges)
   charges
 }
 
 // Returns the reading before each interval, and the one after the last.
-fn read_meter(supplies: [Supply], demands: [Demand]) -> List<UnitPrice> {
+fn read_meter(supplies: [Supply], demands: [Demand]) -> List<Parts> {
   proved require every demand in demands { demand.end <= supplies.size }
   claim result.size == supplies.size + 1
-  claim every i in 0..result.size { result[i].in_parts() == reading(supplies, demands, i) }
+  claim every i in 0..result.size { result[i].value() == reading(supplies, demands, i) }
 
   changes = load_changes(demands, supplies.size)
-  var readings: List<UnitPrice> = [UnitPrice {}], current_load: i128 = 0
+  var readings: List<Parts> = [Integer.from_int(0)], current_load: i128 = 0
   for at, supply in supplies {
     invariant current_load == load(demands, at - 1) and readings.size == at + 1
 
     current_load += changes[at]
 
     // Dividing by the load is what scales down the charges on an overcommitted machine.
-    price = UnitPrice(supply, max(i128(supply.capacity), current_load))
-    readings.push(readings[at].plus(price))
+    unit_rate = money.divide(supply.rate, max(i128(supply.capacity), current_load))
+    readings.push(readings[at].add(unit_rate.mul_int(supply.ms)))
   }
 
   readings
@@ -175,14 +143,14 @@ proof fn interval_adds_its_load(supplies: [Supply], demands: [Demand], payers: [
 }
 
 proof fn interval_is_not_overcharged(supply: Supply, units: Int) {
-  spec price = supply.rate * parts_per_cost / max(supply.capacity, units) * supply.ms
-  claim units * price <= supply.rate * supply.ms * parts_per_cost
+  spec price = supply.rate.value() / max(supply.capacity, units) * supply.ms
+  claim units * price <= supply.rate.value() * supply.ms
 }
 
 proof fn never_overcharged(supplies: [Supply], demands: [Demand], count: Int) {
   require 0 <= count <= supplies.size
   claim owed(supplies, demands, demands, count)
-    <= supplies[..count].sum(each => each.rate * each.ms) * parts_per_cost
+    <= supplies[..count].sum(each => each.rate.value() * each.ms)
 
   if count > 0 {
     never_overcharged(supplies, demands, count - 1)
@@ -197,10 +165,10 @@ proof fn rounded_down(supplies: [Supply], demands: [Demand], payers: [Demand], c
     price = reading(supplies, demands, payer.end) - reading(supplies, demands, payer.first)
     payer.end <= supplies.size
       and charges[i].used + charges[i].unused
-        == max(payer.reserved, payer.used) * price / parts_per_cost
+        == max(payer.reserved, payer.used) * price / parts_per_cost()
   }
 
-  claim charges.sum(each => each.used + each.unused) * parts_per_cost
+  claim charges.sum(each => each.used + each.unused) * parts_per_cost()
     <= owed(supplies, demands, payers, supplies.size)
 
   if payers.size > 0 {

@@ -4,10 +4,8 @@ import big { Integer }
 
 pub type Money = Decimal(2)
 
-// What something costs per hour, in units of 10^-18 of the currency.
-pub type Rate = i128 where it >= 0
-
-// A Rate times a number of milliseconds. Nothing is rounded to cents until a bill is written.
+// One Cost is 10^-18 of the currency an hour, for a millisecond. Nothing is rounded to cents until
+// a bill is written.
 pub type Cost = i128 where it >= 0
 
 // A cent an hour, for an hour.
@@ -15,6 +13,37 @@ pub const cent: Cost = 10_000_000_000_000_000 * 3_600_000
 
 // The largest power of ten that a Cost can hold.
 pub const max_bill: Money = 10_000_000_000_000
+
+// Prices are worked out in parts of a Cost. A spread by charges can scale the smallest charge up to
+// the largest bill, so even the lowest price needs many digits. precision.stet proves it has them.
+pub type Parts = Integer where not it.negative
+
+const part_bits = 256
+
+pub spec fn parts_per_cost() -> Int { 1 << part_bits }
+
+pub fn in_parts(cost: Cost) -> Parts {
+  claim result.value() == cost * parts_per_cost()
+
+  proof parts_are_bits()
+  Integer.from_i128(cost).shl(part_bits)
+}
+
+// This rounds down, and so does `divide`.
+pub fn whole_cost(parts: Parts) -> Cost {
+  claim result == parts.value() / parts_per_cost()
+
+  proof parts_are_bits()
+  Cost(parts.shr(part_bits).to_i128() else panic("a charge is at most the bill"))
+}
+
+pub fn divide(parts: Parts, divisor: i128) -> Parts {
+  require divisor > 0
+  claim result.value() == parts.value() / divisor
+
+  division = parts.div_rem_floor(Integer.from_i128(divisor)) else panic("the divisor isn't 0")
+  division.quotient
+}
 
 // True if `amount` is `cost` rounded up or down. A whole number of cents can only round to itself.
 pub spec fn is_within_a_cent(amount: Money, cost: Int) -> Bool {
@@ -141,6 +170,14 @@ fn share(cost: Cost, weight: Integer, total_weight: Integer) -> Cost {
   division = Integer.from_i128(cost).mul(weight).div_rem_floor(total_weight)
     else panic("the total weight isn't 0")
   Cost(division.quotient.to_i128() else panic("a share is at most the whole"))
+}
+
+proof fn parts_are_bits() {
+  claim parts_per_cost() == big.power(2, part_bits)
+
+  big.power_of_two_is_shift(64)
+  big.exponents_add(2, 64, 64)
+  big.exponents_add(2, 128, 128)
 }
 
 proof fn little_is_left(cost: Int, weights: [Integer], whole: Int) {

@@ -1,8 +1,7 @@
 // Bounds what rounding can take from a unit's price, and from a record's charge.
 import ./dues { Column, Host, Resource }
 import ./inputs { Machine, Record }
-import ./meter { parts_per_cost }
-import ./money { cent }
+import ./money { cent, parts_per_cost }
 import ./pricing { PriceSplit, hourly_rate }
 import ./validity { applies_at, is_one_machine, is_priced_once }
 
@@ -30,8 +29,43 @@ pub proof fn unit_price_is_close(host: Host, period: Machine, resource: Resource
   spec whole = worth(period, host.split, :processor) + worth(period, host.split, :memory)
   claim is_close(
     host.unit_price(period, resource, ms) * units * whole,
-    hourly_rate(period) * parts_per_cost * worth(period, host.split, resource),
+    hourly_rate(period) * parts_per_cost() * worth(period, host.split, resource),
   )
+
+  load_is_limited(host.records, resource, ms)
+  split_is_fine(period, host.split, resource)
+  is_close_at_one_rate(
+    dues.rate(period, host.split, resource),
+    units,
+    whole,
+    hourly_rate(period) * parts_per_cost() * worth(period, host.split, resource),
+  )
+}
+
+proof fn load_is_limited(records: [Record], resource: Resource, ms: Int) {
+  claim dues.load(records, resource, ms) <= records.size * (1 << 40)
+
+  if records.size > 0 { load_is_limited(records[..records.size - 1], resource, ms) }
+}
+
+// True if `rate` is `exact / whole`, rounded up or down, and has many digits unless it's 0.
+spec fn is_fine_rate(rate: Int, whole: Int, exact: Int) -> Bool {
+  whole > 0
+    and exact - whole < rate * whole < exact + whole
+    and (exact == 0 or exact >= whole * (1 << 200))
+}
+
+proof fn split_is_fine(period: Machine, split: PriceSplit, resource: Resource) {
+  claim is_fine_rate(
+    dues.rate(period, split, resource),
+    worth(period, split, :processor) + worth(period, split, :memory),
+    hourly_rate(period) * parts_per_cost() * worth(period, split, resource),
+  )
+}
+
+proof fn is_close_at_one_rate(rate: Int, units: Int, whole: Int, exact: Int) {
+  require is_fine_rate(rate, whole, exact), 0 < units <= 1 << 96
+  claim is_close(rate / units * units * whole, exact)
 }
 
 // The quantity's fraction of the resource's price for one millisecond. This multiplies before it
@@ -40,7 +74,7 @@ pub spec fn fraction_at(host: Host, resource: Resource, quantity: Int, ms: Int) 
   host.periods.sum(period => {
     units = max(dues.capacity(period, resource), dues.load(host.records, resource, ms))
     if applies_at(period, ms) {
-      dues.rate(period, host.split, resource) * quantity / units
+      dues.rate(period, host.split, resource) * quantity / units / parts_per_cost()
     } else {
       0
     }
@@ -63,11 +97,19 @@ pub proof fn dues_are_precise(host: Host, record: Record, resource: Resource) {
 
   over_time(host, resource, dues.used(record, resource), record.start.ms(), record.end.ms())
   over_time(host, resource, dues.weight(record, resource), record.start.ms(), record.end.ms())
+  price = host.price_for(record, resource)
+  rounded_down(times.size, dues.used(record, resource) * price, for_use)
+  rounded_down(times.size, dues.weight(record, resource) * price, for_weight)
+}
+
+proof fn rounded_down(error: Int, parts: Int, cost: Int) {
+  require is_within(error, parts, cost), parts >= 0
+  claim cost - error <= parts / parts_per_cost() <= cost + error
 }
 
 proof fn over_time(host: Host, resource: Resource, quantity: Int, from: Int, to: Int) {
   require is_one_machine(host.periods, host.records), is_priced_once(host.periods)
-  require 0 <= quantity <= parts_per_cost, from <= to
+  require 0 <= quantity <= parts_per_cost(), from <= to
   decreases to - from
   claim is_within(
     to - from,
@@ -84,7 +126,7 @@ proof fn over_time(host: Host, resource: Resource, quantity: Int, from: Int, to:
 
 // True if that many parts are at most `error` from `cost`.
 spec fn is_within(error: Int, parts: Int, cost: Int) -> Bool {
-  (cost - error) * parts_per_cost <= parts <= (cost + error) * parts_per_cost
+  (cost - error) * parts_per_cost() <= parts <= (cost + error) * parts_per_cost()
 }
 
 proof fn one_price_applies(periods: [Machine], ms: Int) {
@@ -104,7 +146,7 @@ proof fn one_price_applies(periods: [Machine], ms: Int) {
 }
 
 proof fn in_one_millisecond(host: Host, resource: Resource, quantity: Int, ms: Int) {
-  require 0 <= quantity <= parts_per_cost
+  require 0 <= quantity <= parts_per_cost()
   decreases host.periods.size
   claim is_within(
     host.periods.count(period => applies_at(period, ms)),
@@ -121,6 +163,6 @@ proof fn in_one_millisecond(host: Host, resource: Resource, quantity: Int, ms: I
 }
 
 proof fn at_one_rate(rate: Int, units: Int, quantity: Int) {
-  require rate >= 0, units > 0, 0 <= quantity <= parts_per_cost
-  claim is_within(1, quantity * (rate * parts_per_cost / units), rate * quantity / units)
+  require rate >= 0, units > 0, 0 <= quantity <= parts_per_cost()
+  claim is_within(1, quantity * (rate / units), rate * quantity / units / parts_per_cost())
 }

@@ -1,6 +1,7 @@
 // What a machine costs, and how its price is divided between processor and memory.
+import big { Integer }
 import ./inputs { Machine }
-import ./money { Cost, Rate }
+import ./money { Cost, Parts, parts_per_cost }
 
 pub type Gib = Decimal(3) where it > 0
 pub type Percent = Decimal(2) where 0 <= it <= 100
@@ -9,9 +10,10 @@ pub type PriceSplit =
   | gib_per_core(Gib)           // A core costs as much as this much memory, on every machine.
   | processor_percent(Percent)  // The processor gets this share, whatever the machine's shape.
 
-pub data Rates { processor: Rate, memory: Rate }
+// What each resource costs for a millisecond.
+pub data Rates { processor: Parts, memory: Parts }
 
-// A Price has 6 decimal places, and a Rate has 18.
+// A Price has 6 decimal places. An hourly rate has 18, which makes it the Cost of a millisecond.
 const rate_per_price_unit = 1_000_000_000_000
 
 pub spec fn hourly_rate(machine: Machine) -> Int {
@@ -48,37 +50,38 @@ pub fn total_cost(machines: [Machine]) -> Cost? {
   sum * rate_per_price_unit
 }
 
-// The processor's part of the machine's hourly rate, rounded down.
+// The processor's share of the machine's hourly rate, in Parts and rounded down.
 pub spec fn PriceSplit.processor_rate(self, machine: Machine) -> Int {
-  claim 0 <= result <= hourly_rate(machine)
+  claim 0 <= result <= hourly_rate(machine) * parts_per_cost()
 
   match self {
     :gib_per_core(gib) => {
       // These are both in billionths of a MiB.
       cores_as_memory = machine.millicores.units * gib.units * 1024
       memory = machine.mib.units * 1_000_000
-      hourly_rate(machine) * cores_as_memory / (cores_as_memory + memory)
+      hourly_rate(machine) * parts_per_cost() * cores_as_memory / (cores_as_memory + memory)
     }
-    :processor_percent(percent) => hourly_rate(machine) * percent.units / 10_000
+    :processor_percent(percent) => hourly_rate(machine) * parts_per_cost() * percent.units / 10_000
   }
 }
 
 // This ties those factors to real units: a core costs the same as the GiB that it's said to.
 claim every machine: Machine {
   if machine.millicores == 1000 and machine.mib == 7680 {
-    PriceSplit.gib_per_core(7.5).processor_rate(machine) * 2 == hourly_rate(machine)
+    PriceSplit.gib_per_core(7.5).processor_rate(machine) * 2
+      == hourly_rate(machine) * parts_per_cost()
   }
 }
 
 pub fn PriceSplit.rates(self, machine: Machine) -> Rates {
-  claim result.processor + result.memory == hourly_rate(machine)
-  claim result.processor == @processor_rate(machine)
+  claim result.processor.value() + result.memory.value() == hourly_rate(machine) * parts_per_cost()
+  claim result.processor.value() == @processor_rate(machine)
 
   (processor_worth, memory_worth) = @worth(machine)
-  whole = i128(machine.hourly_price.units) * rate_per_price_unit
-  processor = whole.mul_div(processor_worth, processor_worth + memory_worth, :floor)
-    else panic("a machine is worth something, and a share is at most the whole")
-  Rates { processor, memory: whole - processor }
+  whole = money.in_parts(i128(machine.hourly_price.units) * rate_per_price_unit)
+  processor =
+    money.divide(whole.mul(Integer.from_i128(processor_worth)), processor_worth + memory_worth)
+  Rates { processor, memory: whole.sub(processor) }
 }
 
 // Returns what the machine's processor and memory are worth. Only their ratio has a meaning.

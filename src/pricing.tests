@@ -1,8 +1,8 @@
 import ./samples { machine }
 
 fn hourly(processor: Int, memory: Int) -> Rates {
-  one = i128(1_000_000_000_000_000_000)
-  Rates { processor: one * processor, memory: one * memory }
+  one = money.in_parts(1_000_000_000_000_000_000)
+  Rates { processor: one.mul_int(processor), memory: one.mul_int(memory) }
 }
 
 test "a core's worth in memory follows the machine's shape" {
@@ -19,5 +19,6 @@ test "a percentage may give either resource all of the price" {
 
 test "no size or price is too large to divide" (split: PriceSplit, any_machine: Machine) {
   rates = split.rates(any_machine)
-  expect (rates.processor + rates.memory) / 1_000_000_000_000 == any_machine.hourly_price.units
+  price_unit = money.in_parts(1_000_000_000_000)
+  expect rates.processor.add(rates.memory) == price_unit.mul_int(any_machine.hourly_price.units)
 }

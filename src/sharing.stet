@@ -1,7 +1,6 @@
 // What a policy should pass on to each team, stated straight from the input. Only claims use this.
 import ./dues { Cluster, Payer }
 import ./inputs { Name }
-import ./meter { parts_per_cost }
 import ./policies { Policy, Spread }
 
 pub type Pool = idle | shared
@@ -47,7 +46,7 @@ pub spec fn Sharing.weight(self, pool: Pool, team: Name) -> Int {
   match @spread(pool) {
     :unassigned => 0
     :evenly => 1
-    :by_charges => @cluster.charges([team]) * parts_per_cost + @cluster.under(team, :rounded_off)
+    :by_charges => @cluster.under(team, :unrounded)
     :by_weights => if @policy.weights.get(team) is some(weight) { weight.units } else { 0 }
   }
 }

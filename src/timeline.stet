@@ -4,8 +4,8 @@ part proofs/timeline
 
 import ./dues { Column, Host, Resource }
 import ./inputs { Machine, Record }
-import ./meter { Charge, Demand, Supply, parts_per_cost }
-import ./money { Cost }
+import ./meter { Charge, Demand, Supply }
+import ./money { Cost, parts_per_cost }
 import ./overlaps
 import ./pricing { PriceSplit, exact_cost, hourly_rate }
 import ./problems { Problem }
@@ -22,10 +22,10 @@ pub spec fn Charges.part(self, column: Column) -> Int {
   match (column.resource, column.heading) {
     (:processor, :used) => @processor.used
     (:processor, :unused) => @processor.unused
-    (:processor, :rounded_off) => @processor.rounded_off
+    (:processor, :unrounded) => @processor.unrounded.value()
     (:memory, :used) => @memory.used
     (:memory, :unused) => @memory.unused
-    (:memory, :rounded_off) => @memory.rounded_off
+    (:memory, :unrounded) => @memory.unrounded.value()
   }
 }
 
@@ -48,7 +48,10 @@ pub fn Charges.add(edit self, other: Charges) {
 // Times are in milliseconds. There are no intervals for the time between two periods.
 data Interval { start: Int, processor: Supply, memory: Supply }
 
-spec fn Interval.cost(self) -> Int { @processor.rate * @processor.ms + @memory.rate * @memory.ms }
+// In parts of a Cost.
+spec fn Interval.cost(self) -> Int {
+  @processor.rate.value() * @processor.ms + @memory.rate.value() * @memory.ms
+}
 
 // Returns the charges for each record.
 pub fn charge(periods: [Machine], records: [Record], split: PriceSplit) -> List<Charges> {
@@ -81,9 +84,10 @@ pub fn charge(periods: [Machine], records: [Record], split: PriceSplit) -> List<
   memory = meter.charge(intervals.map(interval => interval.memory), for_memory)
   proof meter_charges_dues(host, intervals, :processor, for_processor, processor)
   proof meter_charges_dues(host, intervals, :memory, for_memory, memory)
-  prove intervals.sum(interval => interval.cost()) == periods.sum(exact_cost)
-  prove processor.sum(each => each.used + each.unused) + memory.sum(each => each.used + each.unused)
-    <= intervals.sum(interval => interval.cost())
+  prove intervals.sum(interval => interval.cost()) == periods.sum(exact_cost) * parts_per_cost()
+  prove (
+    processor.sum(each => each.used + each.unused) + memory.sum(each => each.used + each.unused)
+  ) * parts_per_cost() <= intervals.sum(interval => interval.cost())
 
   var charges = List<Charges>()
   for at in 0..records.size {
@@ -103,7 +107,7 @@ pub fn charge(periods: [Machine], records: [Record], split: PriceSplit) -> List<
 // Cuts the machine's life wherever a record starts or ends.
 fn intervals_of(periods: [Machine], records: [Record], split: PriceSplit) -> List<Interval> {
   proved require is_one_machine(periods, records) and is_priced_once(periods)
-  claim result.sum(interval => interval.cost()) == periods.sum(exact_cost)
+  claim result.sum(interval => interval.cost()) == periods.sum(exact_cost) * parts_per_cost()
   claim follows(result, periods, split)
   claim is_cut_for(result, records)
 
@@ -141,7 +145,7 @@ fn cut(periods: [Machine], times: [Int], split: PriceSplit) -> List<Interval> {
     every i in 0..j { times[i] <= times[j] }
   }
 
-  claim result.sum(interval => interval.cost()) == periods.sum(exact_cost)
+  claim result.sum(interval => interval.cost()) == periods.sum(exact_cost) * parts_per_cost()
   claim follows(result, periods, split)
   claim is_in_order(result) and every time in times { is_cut_at(result, time) }
 
@@ -165,7 +169,7 @@ fn cut_period(period: Machine, times: [Int], split: PriceSplit) -> List<Interval
     every i in 0..j { times[i] <= times[j] }
   }
 
-  claim result.sum(interval => interval.cost()) == exact_cost(period)
+  claim result.sum(interval => interval.cost()) == exact_cost(period) * parts_per_cost()
   claim fills(result, period, split, period.end.ms())
   claim is_in_order(result) and every time in times { is_cut_at(result, time) }
 
@@ -174,7 +178,7 @@ fn cut_period(period: Machine, times: [Int], split: PriceSplit) -> List<Interval
   var next = times.partition_point(time => time <= start)
   while start < period.end.ms() {
     invariant intervals.sum(interval => interval.cost())
-      == hourly_rate(period) * (start - period.start.ms())
+      == hourly_rate(period) * (start - period.start.ms()) * parts_per_cost()
     invariant period.start.ms() <= start <= period.end.ms()
     invariant fills(intervals, period, split, start)
     invariant 0 <= next <= times.size and every i in 0..next { times[i] <= start }

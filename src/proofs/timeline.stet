@@ -12,7 +12,7 @@ spec fn Interval.supply(self, resource: Resource) -> Supply {
 
 // What one unit costs for a millisecond under that load.
 spec fn Interval.unit_rate(self, resource: Resource, load: Int) -> Int {
-  @supply(resource).rate * parts_per_cost / max(@supply(resource).capacity, load)
+  @supply(resource).rate.value() / max(@supply(resource).capacity, load)
 }
 
 spec fn is_in_order(intervals: [Interval]) -> Bool {
@@ -46,8 +46,7 @@ spec fn is_one_after_another(periods: [Machine]) -> Bool {
 spec data Probe { resource: Resource, ms: Int, load: Int }
 
 spec fn Probe.of_period(self, period: Machine, split: PriceSplit) -> Int {
-  dues.rate(period, split, @resource) * parts_per_cost
-    / max(dues.capacity(period, @resource), @load)
+  dues.rate(period, split, @resource) / max(dues.capacity(period, @resource), @load)
 }
 
 spec fn Probe.of_periods(self, periods: [Machine], split: PriceSplit) -> Int {
@@ -308,7 +307,7 @@ proof fn meter_charges_dues(
   claim every i, record in host.records {
     charges[i].used == host.due(record, Column { resource, heading: :used })
       and charges[i].unused == host.due(record, Column { resource, heading: :unused })
-      and charges[i].rounded_off == host.due(record, Column { resource, heading: :rounded_off })
+      and charges[i].unrounded.value() == host.due(record, Column { resource, heading: :unrounded })
   } by {
     readings_give_price(host, intervals, resource, asked, i)
   }
