@@ -63,6 +63,18 @@ test "a bad row is refused with its line" with scenarios {
   })
 }
 
+test "a no-break space can't make a second team, or hide a system team" with scenarios {
+  rule = "can't be empty, or start or end with a space"
+  with_tool(() => {
+    write_file("repeated", records_csv + records_csv.lines()[2].replace("web", "web\u{a0}"))
+    expect run_command("machines repeated") == refusal("repeated: team: {rule}, on line 7")
+
+    write_file("policy", "\{\"system_teams\": [\"kube-system\u{a0}\"]}")
+    expect run_command("machines records --policy policy")
+      == refusal("policy: \"system_teams[0]\": {rule}")
+  })
+}
+
 test "a record that the library refuses is named" with scenarios {
   with_tool(() => {
     write_file("records", records_csv + records_csv.lines()[2])
