@@ -15,7 +15,8 @@
 
 ## Other rules
 - The whole bill is refused if a machine has two prices at once, if a record names an unlisted machine or covers time in which its machine has no price, or if two records of one workload overlap on one machine.
-- A workload is known by its team and its name, compared exactly. Replicas that share a machine need different names, or one record for them all. The command trims the spaces around a cell.
+- A workload is known by its team and its name, compared exactly. Replicas that share a machine need different names, or one record for them all.
+- The command trims plain spaces and tabs around a cell. A name that still starts or ends with any kind of space, such as a no-break or zero-width one, is refused.
 - A period includes its start and not its end. Times are charged to the millisecond, and anything finer is dropped.
 - Idle and shared costs are each pooled over the whole cluster and the whole bill, and then spread. System teams take no share of either, and their unused reservations count as shared.
 - Every other team that has a record or a weight gets a statement, and counts when a cost is spread evenly.

@@ -1,10 +1,18 @@
 // What an operator supplies: the prices of machines, and records of what ran on them.
 import csv
+import unicode
 
 // Names are compared exactly, so a stray space would otherwise make a second team.
 pub type Name = Text where is_name(it), "can't be empty, or start or end with a space"
 
-fn is_name(text: Str) -> Bool { not text.is_empty() and text.trim() == text }
+fn is_name(text: Str) -> Bool {
+  not text.is_empty() and unicode.trim_where(text, is_space) == text
+}
+
+// `Char.is_space` leaves out the spaces that have no width.
+fn is_space(char: Char) -> Bool {
+  char.is_space() or char is '\u{200b}' | '\u{2060}' | '\u{feff}'
+}
 
 pub type Price = Decimal(6) where it >= 0
 
