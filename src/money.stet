@@ -25,7 +25,6 @@ pub spec fn parts_per_cost() -> Int { 1 << part_bits }
 pub fn in_parts(cost: Cost) -> Parts {
   claim result.value() == cost * parts_per_cost()
 
-  proof parts_are_bits()
   Integer.from_i128(cost).shl(part_bits)
 }
 
@@ -33,7 +32,6 @@ pub fn in_parts(cost: Cost) -> Parts {
 pub fn whole_cost(parts: Parts) -> Cost {
   claim result == parts.value() / parts_per_cost()
 
-  proof parts_are_bits()
   Cost(parts.shr(part_bits).to_i128() else panic("a charge is at most the bill"))
 }
 
@@ -170,14 +168,6 @@ fn share(cost: Cost, weight: Integer, total_weight: Integer) -> Cost {
   division = Integer.from_i128(cost).mul(weight).div_rem_floor(total_weight)
     else panic("the total weight isn't 0")
   Cost(division.quotient.to_i128() else panic("a share is at most the whole"))
-}
-
-proof fn parts_are_bits() {
-  claim parts_per_cost() == big.power(2, part_bits)
-
-  big.power_of_two_is_shift(64)
-  big.exponents_add(2, 64, 64)
-  big.exponents_add(2, 128, 128)
 }
 
 proof fn little_is_left(cost: Int, weights: [Integer], whole: Int) {

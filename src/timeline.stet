@@ -94,9 +94,6 @@ pub fn charge(periods: [Machine], records: [Record], split: PriceSplit) -> List<
     invariant charges.sum(each => each.exact_total())
       == processor[..at].sum(each => each.used + each.unused)
         + memory[..at].sum(each => each.used + each.unused)
-    invariant charges.size == at and every i in 0..at {
-      charges[i].processor == processor[i] and charges[i].memory == memory[i]
-    }
 
     charges.push(Charges { processor: processor[at], memory: memory[at] })
   }

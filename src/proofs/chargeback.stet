@@ -30,10 +30,6 @@ proof fn order_of_teams_is_ignored(books: Ledger, plan: Sharing) {
 
   claim policies.is_applied(books, plan)
 
-  prove every pool: Pool { plan.total_weight(pool) == unsorted.total_weight(pool) } by {
-    permutation_sum(plan.teams, unsorted.teams, team => plan.weight(pool, team))
-  }
-
   prove every pool: Pool {
     every team: Name {
       plan.share(pool, team) == unsorted.share(pool, team)
