@@ -27,6 +27,15 @@ test "among equal teams, the spare cent goes to the first by name" {
   expect bill.unassigned.total == 0
 }
 
+test "a tied spare cent goes to a team before the remainder, and to its first workload by name" {
+  quarter = record("web", 0, 1, cores: (1, 1), gib: (4, 4))
+  records = ["b", "a"].map(workload => Record { ..quarter, workload })
+  bill = bill_for(machine("a", 0, 1, 0.01), records)
+  expect bill.statements[0].total == 0.01 and bill.unassigned.total == 0
+  expect bill.statements[0].workloads.map(each => "{each.name} {each.used.processor}")
+    == ["a 0.01", "b 0.00"]
+}
+
 test "teams tie even if one pays for processor and another for memory" {
   on_memory = each("a", "b", "c")
   records = ["a", "b", "c"].map(team => {
