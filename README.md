@@ -19,9 +19,9 @@ It prints this summary, and then each team's statement ([example/bill.txt](examp
     (unassigned)                  0.00    0.00    0.00
     Cluster bill                                352.90
 
-It exits with 1 if it refuses the input, 2 for a wrong option or a file that it can't read, and 3 if output was lost. Three million records take about 3 seconds and 1.1 GB.
+It exits with 1 if it refuses the input, 2 for a wrong option or a file that it can't read, and 3 if output was lost. Three million records take about 3 seconds and 1.1 GB, or 7 seconds and 2.5 GB if each is a different workload.
 
-**[Machines](example/machines.csv)** have a row for each period in which a machine had one size and one price. **[Records](example/records.csv)** say what a workload reserved on a machine between two times, and what it used on average. Times are in RFC 3339, and needn't line up with each other. Prices have up to 6 decimal places, and millicores and MiB up to 3. Other columns are ignored.
+**[Machines](example/machines.csv)** have a row for each period in which a machine had one size and one price. **[Records](example/records.csv)** say what a workload reserved on a machine between two times, and what it used on average. A burst above the reservation is only charged if it shows in that average, so shorter records catch more. Times are in RFC 3339, and needn't line up with each other. Prices have up to 6 decimal places, and millicores and MiB up to 3. Other columns are ignored.
 
 **The [policy](example/policy.json)** is optional, and so is each of its fields.
 
@@ -56,10 +56,10 @@ fn main() {
 
 ## What's proved, and what's tested
 
-The claims are on `bill`, in [src/chargeback.stet](src/chargeback.stet). They compare its answer with a second statement of the rules, which the code doesn't use: [what input is valid](src/validity.stet), [what each record is due](src/dues.stet), a millisecond at a time, and [what a policy passes on](src/sharing.stet).
+The main claims are on `bill`, in [src/chargeback.stet](src/chargeback.stet). They compare its answer with a second statement of the rules, which the code doesn't use: [what input is valid](src/validity.stet), [what each record is due](src/dues.stet), a millisecond at a time, and [what a policy passes on](src/sharing.stet).
 
 Proved, of every call that doesn't panic:
-- Input is refused if, and only if, a machine has two prices at once, a workload's records overlap on a machine, a record has an unlisted machine or unpriced time, the bill is over its limit, a system team has a weight, or a team lacks one that the policy needs.
+- `bill` refuses its input if, and only if, a machine has two prices at once, a workload's records overlap on a machine, a record has an unlisted machine or unpriced time, the bill is over its limit, a system team has a weight, or a team lacks one that the policy needs.
 - The cluster's bill is its machines' prices times their hours, to the nearest cent. Team bills plus the unassigned remainder equal it exactly.
 - Every statement adds up. No amount is negative, down to a workload's lines and the remainder's two parts.
 - Each team with a record or a weight gets one statement, unless it's a system team, and nobody else does. It has one line for each of that team's workloads.
@@ -71,12 +71,14 @@ Proved of rounding:
 - The price of a millicore or a MiB is within one part in 10^30 of exact, however cheap, lopsided or overcommitted its machine is.
 - Given a resource's price, what a record is due for its use, and for its use and reservation together, differs from its exact fraction of that price by at most 2 × 10^-18 an hour, whatever the sizes.
 - With under 100,000 teams, rounding to cents moves a team's total by less than 0.999999 of a cent, which leaves room for that.
-- Spare cents go to the largest fractions, give or take a billionth of a cent.
+- The function that rounds a total's parts gives spare cents to the largest fractions, give or take a billionth of a cent. It isn't proved that every level of a bill goes through it.
 
 The proofs stop there. They don't add those small errors up over a team's records, or follow them through a spread. So it's only tested that each amount is less than a cent from what exact arithmetic gives. That test uses a model in exact fractions, on generated clusters that reach the limits of size and price, and last from milliseconds to millennia.
 
 Also only tested:
-- that the order of the input and how finely it's sampled don't matter, and who wins a tie
+- that it makes no difference to reorder the input, or to cut a record into shorter ones with the same figures
+- who wins a tie
+- which names and numbers a machine or a record may have
 - the policy's defaults, and the value of the bill's limit
 - which problem a refusal names, and the order of statements and workloads
 - reading the files, writing text or JSON, and the exit codes
