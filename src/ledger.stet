@@ -2,9 +2,11 @@
 part proofs/ledger
 
 import big { Integer }
+import ./coverage { Coverage }
 import ./dues { Cluster, Column, Heading, Host, Payer }
 import ./inputs { Machine, Name, Record }
 import ./money { Cost }
+import ./overlaps
 import ./pricing { PriceSplit, exact_cost }
 import ./problems { Problem }
 import ./timeline { Charges }
@@ -172,6 +174,18 @@ pub fn Ledger.new(machines: [Machine], records: [Record], split: PriceSplit) -> 
   ledger
 }
 
+fn check_machine(periods: [Machine], records: [Record]) {
+  proved require is_one_machine(periods, records)
+  claim succeeds == is_consistent(periods, records)
+
+  overlaps.check_priced_once(periods)
+  overlaps.check_recorded_once(records)
+  priced = Coverage(periods)
+  if records.first_where(record => not priced.has_all_of(record)) is some(stray) {
+    fail Problem.unpriced_time(stray)
+  }
+}
+
 fn Ledger.add_machine(edit self, periods: [Machine], records: [Record], split: PriceSplit) {
   proved require is_one_machine(periods, records)
   claim if succeeds {
@@ -186,6 +200,7 @@ fn Ledger.add_machine(edit self, periods: [Machine], records: [Record], split: P
   claim succeeds == is_consistent(periods, records)
   claim if (old self).is_unspread() { @is_unspread() }
 
+  check_machine(periods, records)
   charges = timeline.charge(periods, records, split)
   var idle = pricing.total_cost(periods) else panic("a machine costs no more than its cluster")
   for at, record in records {

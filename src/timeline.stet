@@ -6,11 +6,8 @@ import ./dues { Column, Host, Resource }
 import ./inputs { Machine, Record }
 import ./meter { Charge, Demand, Supply }
 import ./money { Cost, parts_per_cost }
-import ./overlaps
 import ./pricing { PriceSplit, exact_cost, hourly_rate }
-import ./problems { Problem }
-import ./proofs/lists { all_are_one, at_most_one_matches, two_match }
-import ./validity { applies_at, is_one_machine, is_priced, is_priced_once }
+import ./validity { applies_at, is_one_machine, is_priced_once }
 
 pub data Charges { processor: Charge = Charge {}, memory: Charge = Charge {} }
 
@@ -53,32 +50,21 @@ spec fn Interval.cost(self) -> Int {
   @processor.rate.value() * @processor.ms + @memory.rate.value() * @memory.ms
 }
 
-// Returns the charges for each record.
+// Returns the charges for each record, for as much of its time as the periods cover.
 pub fn charge(periods: [Machine], records: [Record], split: PriceSplit) -> List<Charges> {
-  proved require is_one_machine(periods, records)
-  claim if succeeds { result.size == records.size }
-  claim succeeds == validity.is_consistent(periods, records)
+  proved require is_one_machine(periods, records) and is_priced_once(periods)
+  claim result.size == records.size
 
   // Each record is charged exactly what it's due.
   spec host = Host { periods, records, split }
-  claim if succeeds {
-    every i, record in records {
-      every column: Column { result[i].part(column) == host.due(record, column) }
-    }
+  claim every i, record in records {
+    every column: Column { result[i].part(column) == host.due(record, column) }
   }
 
   // The workloads on a machine are never charged more than it cost.
-  claim if succeeds {
-    result.sum(each => each.exact_total()) <= periods.sum(exact_cost)
-  }
+  claim result.sum(each => each.exact_total()) <= periods.sum(exact_cost)
 
-  overlaps.check_priced_once(periods)
-  overlaps.check_recorded_once(records)
   intervals = intervals_of(periods, records, split)
-  prove every record in records { is_covered(intervals, record) == is_priced(periods, record) } by {
-    covered_if_priced(host, intervals, record)
-  }
-
   (for_processor, for_memory) = demands(intervals, records)
   processor = meter.charge(intervals.map(interval => interval.processor), for_processor)
   memory = meter.charge(intervals.map(interval => interval.memory), for_memory)
@@ -198,18 +184,8 @@ fn cut_period(period: Machine, times: [Int], split: PriceSplit) -> List<Interval
 // Returns each record's demand for processor, and its demand for memory.
 fn demands(intervals: [Interval], records: [Record]) -> (List<Demand>, List<Demand>) {
   proved require is_in_order(intervals)
-  claim succeeds == every record in records { is_covered(intervals, record) }
-  claim if succeeds { are_demands(result.0, intervals, records, :processor) }
-  claim if succeeds { are_demands(result.1, intervals, records, :memory) }
-
-  var priced_ms_before: List<Int> = [0]
-  for at, interval in intervals {
-    invariant every i in 0..at + 1 {
-      priced_ms_before[i] == intervals[..i].sum(each => each.processor.ms)
-    }
-
-    priced_ms_before.push(priced_ms_before[at] + interval.processor.ms)
-  }
+  claim are_demands(result.0, intervals, records, :processor)
+  claim are_demands(result.1, intervals, records, :memory)
 
   var processor = List<Demand>(), memory = List<Demand>()
   for at, record in records {
@@ -220,11 +196,6 @@ fn demands(intervals: [Interval], records: [Record]) -> (List<Demand>, List<Dema
 
     // The intervals are in order, so these searches find exactly those that the record ran in.
     prove is_span_of(first, end, intervals, record)
-    proof sum_of_span(intervals, record, first, end, each => each.processor.ms)
-    if priced_ms_before[end] - priced_ms_before[first] < record.end.ms() - record.start.ms() {
-      fail Problem.unpriced_time(record)
-    }
-
     processor.push(Demand {
       first,
       end,

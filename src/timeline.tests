@@ -32,27 +32,9 @@ test "a record runs through a change of price and size" {
   expect amounts(periods, [record("web", 1, 4, cores: (1, 1))]) == [[6, 0, 0, 0]]
 }
 
-test "a record is refused unless all of its time has a price" {
-  (start, end) = each((0, 2), (2, 4), (3, 4), (2, 6), (6, 8), (8, 9))
-  stray = record("web", start, end)
-  expect amounts([machine("a", 1, 3, 12), machine("a", 5, 7, 12)], [stray]) fails :unpriced_time(_)
-}
-
-test "a machine can't have two prices at once" {
-  expect amounts(
-    [machine("a", 2, 4, 1), machine("a", 1, 1, 1), machine("a", 0, 3, 1)],
-    [],
-  ) fails :priced_twice(_)
-}
-
-test "a workload's records may touch, but not overlap" {
-  periods = [machine("a", 0, 9, 12)]
-  expect amounts(periods, [record("web", 2, 4), record("web", 0, 2)]).size == 2
-  expect amounts(periods, [
-    record("web", 2, 4),
-    record("web", 1, 1),
-    record("web", 0, 3),
-  ]) fails :recorded_twice(_)
+test "a record is charged only for the time that the periods cover" {
+  periods = [machine("a", 1, 3, 12), machine("a", 5, 6, 12)]
+  expect amounts(periods, [record("web", 0, 9, cores: (1, 1))]) == [[6, 0, 0, 0]]
 }
 
 test "sizes, reservations and uses count to their last decimal place" {

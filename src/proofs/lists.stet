@@ -16,12 +16,3 @@ pub proof fn at_most_one_matches<T: Exact>(items: [T], matches: fn(T) -> Bool) {
 
   if items.size > 0 { at_most_one_matches(items[..items.size - 1], matches) }
 }
-
-pub proof fn all_are_one(from: Int, to: Int, term: fn(Int) -> Int) {
-  require from <= to, every i in from..to { term(i) <= 1 }
-  decreases to - from
-  claim range_list(from, to).sum(term) <= to - from
-  claim (range_list(from, to).sum(term) == to - from) == every i in from..to { term(i) == 1 }
-
-  if from < to { all_are_one(from, to - 1, term) }
-}

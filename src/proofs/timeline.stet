@@ -61,27 +61,17 @@ spec fn Probe.of_intervals(self, intervals: [Interval]) -> Int {
   })
 }
 
-spec fn count_at(intervals: [Interval], ms: Int) -> Int {
-  intervals.sum(each => if each.start <= ms < each.end() { 1 } else { 0 })
-}
-
-// True if the intervals cover the periods' time once, at the same prices.
+// True if the intervals have the same prices as the periods, at every time.
 spec fn follows(intervals: [Interval], periods: [Machine], split: PriceSplit) -> Bool {
-  (every probe: Probe {
+  every probe: Probe {
     probe.of_intervals(intervals) == probe.of_periods(periods, split)
-  })
-    and every ms: Int {
-      count_at(intervals, ms) == periods.count(period => applies_at(period, ms))
-    }
+  }
 }
 
 // The same for one period, as far as `end`.
 spec fn fills(intervals: [Interval], period: Machine, split: PriceSplit, end: Int) -> Bool {
   start = period.start.ms()
   (every interval in intervals { start <= interval.start and interval.end() <= end })
-    and (every ms: Int {
-      count_at(intervals, ms) == if start <= ms < end { 1 } else { 0 }
-    })
     and every probe: Probe {
       probe.of_intervals(intervals)
         == if start <= probe.ms < end { probe.of_period(period, split) } else { 0 }
@@ -121,12 +111,6 @@ spec fn are_demands(
       and asked[i].reserved == dues.reserved(record, resource)
       and asked[i].used == dues.used(record, resource)
   }
-}
-
-// True if the record's intervals last as long as it does.
-spec fn is_covered(intervals: [Interval], record: Record) -> Bool {
-  intervals.sum(each => if each.is_during(record) { each.processor.ms } else { 0 })
-    >= record.end.ms() - record.start.ms()
 }
 
 proof fn sum_of_span(
@@ -170,25 +154,6 @@ proof fn sum_by_intervals(intervals: [Interval], record: Record, per_ms: fn(Inte
     sum_by_intervals(intervals[..intervals.size - 1], record, per_ms)
     sum_of_overlap(record.start.ms(), record.end.ms(), last.start, last.end(), per_ms(last))
   }
-}
-
-proof fn covered_if_priced(host: Host, intervals: [Interval], record: Record) {
-  require is_one_machine(host.periods, host.records), is_priced_once(host.periods)
-  require follows(intervals, host.periods, host.split)
-  require is_cut_for(intervals, host.records), host.records.has(record)
-  claim is_covered(intervals, record) == is_priced(host.periods, record)
-
-  prove every ms in record.start.ms()..record.end.ms() {
-    count_at(intervals, ms)
-      == host.periods.count(each => each.name == record.machine and applies_at(each, ms))
-  }
-
-  prove every ms in record.start.ms()..record.end.ms() { 0 <= count_at(intervals, ms) <= 1 } by {
-    at_most_one_matches(intervals, each => each.start <= ms < each.end())
-  }
-
-  sum_by_intervals(intervals, record, _ => 1)
-  all_are_one(record.start.ms(), record.end.ms(), ms => count_at(intervals, ms))
 }
 
 // What one unit costs for each millisecond of the interval.
