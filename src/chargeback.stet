@@ -11,7 +11,7 @@ import ./money { is_rounded_from, is_within_a_cent }
 import ./policies
 import ./pricing
 import ./problems
-import ./sharing { Pool, Sharing }
+import ./sharing { Burden, Sharing }
 import ./validity
 
 pub type Machine = inputs.Machine

@@ -7,7 +7,7 @@ import ./ledger { Account, Ledger }
 import ./money { Cost }
 import ./pricing { PriceSplit }
 import ./problems { Problem }
-import ./sharing { Pool, Sharing, gets_statement }
+import ./sharing { Burden, Sharing, gets_statement }
 
 pub type Spread =
   | unassigned  // No team pays.
@@ -65,12 +65,12 @@ pub fn Policy.apply(self, edit books: Ledger, cluster: ProofOnly<Cluster>) {
     ledger.account_holds_dues(books, cluster, team)
   }
 
-  @pool_system_teams(edit books, cluster)
+  @share_system_teams(edit books, cluster)
   @open_weighted_accounts(edit books, cluster)
   @spread(edit books, cluster)
 }
 
-fn Policy.pool_system_teams(self, edit books: Ledger, cluster: ProofOnly<Cluster>) {
+fn Policy.share_system_teams(self, edit books: Ledger, cluster: ProofOnly<Cluster>) {
   proved require books.is_unspread() and holds_only_dues(books, cluster)
   proved require every team: Name {
     books.accounts.has(team) == cluster.has_record(Payer { team })
@@ -171,10 +171,10 @@ fn Policy.spread(self, edit books: Ledger, cluster: ProofOnly<Cluster>) {
   prove every team, _ in books.accounts { teams.has(team) }
 }
 
-// Returns each team's share of the pool.
+// Returns each team's share of the burden.
 fn Policy.shares(
   self,
-  pool: Pool,
+  burden: Burden,
   books: Ledger,
   teams: [Name],
   plan: ProofOnly<Sharing>,
@@ -184,24 +184,25 @@ fn Policy.shares(
   proved require books.unassigned.idle == plan.cost(:idle)
     and books.unassigned.shared == plan.cost(:shared)
   claim if succeeds {
-    result.size == teams.size and result.sum() == plan.cost(pool) - plan.unassigned(pool)
+    result.size == teams.size and result.sum() == plan.cost(burden) - plan.unassigned(burden)
   }
 
   claim if succeeds {
-    every i, team in teams { plan.is_share(result[i], pool, team) }
+    every i, team in teams { plan.is_share(result[i], burden, team) }
   }
 
-  claim fails == (plan.spread(pool) == :by_weights and any team in teams { not @weights.has(team) })
+  claim fails
+    == (plan.spread(burden) == :by_weights and any team in teams { not @weights.has(team) })
 
-  (cost, spread) = match pool {
+  (cost, spread) = match burden {
     :idle => (books.unassigned.idle, @idle)
     :shared => (books.unassigned.shared, @shared)
   }
 
   weights = teams.map(team => @weight(spread, books.accounts[team]))
-  prove every i, team in teams { weights[i].value() == plan.weight(pool, team) }
-  prove weights.sum(weight => weight.value()) == teams.sum(team => plan.weight(pool, team))
-  prove weights.sum(weight => weight.value()) == plan.total_weight(pool)
+  prove every i, team in teams { weights[i].value() == plan.weight(burden, team) }
+  prove weights.sum(weight => weight.value()) == teams.sum(team => plan.weight(burden, team))
+  prove weights.sum(weight => weight.value()) == plan.total_weight(burden)
   money.shares(cost, weights)
 }
 

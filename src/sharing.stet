@@ -3,7 +3,8 @@ import ./dues { Cluster, Payer }
 import ./inputs { Name }
 import ./policies { Policy, Spread }
 
-pub type Pool = idle | shared
+// A cost that has to be spread.
+pub type Burden = idle | shared
 
 pub spec fn gets_statement(team: Name, cluster: Cluster, policy: Policy) -> Bool {
   not policy.system_teams.has(team)
@@ -28,22 +29,22 @@ pub spec fn Sharing.has_right_teams(self) -> Bool {
     and every team: Name { @teams.has(team) == gets_statement(team, @cluster, @policy) }
 }
 
-pub spec fn Sharing.cost(self, pool: Pool) -> Int {
-  match pool {
+pub spec fn Sharing.cost(self, burden: Burden) -> Int {
+  match burden {
     :idle => @cluster.idle()
     :shared => @cluster.charges(@policy.system_teams)
   }
 }
 
-pub spec fn Sharing.spread(self, pool: Pool) -> Spread {
-  match pool {
+pub spec fn Sharing.spread(self, burden: Burden) -> Spread {
+  match burden {
     :idle => @policy.idle
     :shared => @policy.shared
   }
 }
 
-pub spec fn Sharing.weight(self, pool: Pool, team: Name) -> Int {
-  match @spread(pool) {
+pub spec fn Sharing.weight(self, burden: Burden, team: Name) -> Int {
+  match @spread(burden) {
     :unassigned => 0
     :evenly => 1
     :by_charges => @cluster.under(team, :unrounded)
@@ -51,28 +52,28 @@ pub spec fn Sharing.weight(self, pool: Pool, team: Name) -> Int {
   }
 }
 
-pub spec fn Sharing.total_weight(self, pool: Pool) -> Int {
-  @teams.sum(team => @weight(pool, team))
+pub spec fn Sharing.total_weight(self, burden: Burden) -> Int {
+  @teams.sum(team => @weight(burden, team))
 }
 
-// The team's part of the pool, as a Cost, rounded down.
-pub spec fn Sharing.share(self, pool: Pool, team: Name) -> Int {
-  whole = @total_weight(pool)
-  if whole > 0 { @cost(pool) * @weight(pool, team) / whole } else { 0 }
+// The team's part of the burden, as a Cost, rounded down.
+pub spec fn Sharing.share(self, burden: Burden, team: Name) -> Int {
+  whole = @total_weight(burden)
+  if whole > 0 { @cost(burden) * @weight(burden, team) / whole } else { 0 }
 }
 
 // What doesn't divide goes to a team that has a share, so it may pay up to this much more. That's
 // under 10^-22 of a cent for each team.
-pub spec fn Sharing.slack(self, pool: Pool, team: Name) -> Int {
-  if @cost(pool) == 0 or @weight(pool, team) == 0 { 0 } else { @teams.size }
+pub spec fn Sharing.slack(self, burden: Burden, team: Name) -> Int {
+  if @cost(burden) == 0 or @weight(burden, team) == 0 { 0 } else { @teams.size }
 }
 
-pub spec fn Sharing.is_share(self, cost: Int, pool: Pool, team: Name) -> Bool {
-  @share(pool, team) <= cost <= @share(pool, team) + @slack(pool, team)
+pub spec fn Sharing.is_share(self, cost: Int, burden: Burden, team: Name) -> Bool {
+  @share(burden, team) <= cost <= @share(burden, team) + @slack(burden, team)
 }
 
-pub spec fn Sharing.unassigned(self, pool: Pool) -> Int {
-  if @total_weight(pool) > 0 { 0 } else { @cost(pool) }
+pub spec fn Sharing.unassigned(self, burden: Burden) -> Int {
+  if @total_weight(burden) > 0 { 0 } else { @cost(burden) }
 }
 
 // All that the team owes: its own workloads, and both of its shares.

@@ -30,10 +30,10 @@ proof fn order_of_teams_is_ignored(books: Ledger, plan: Sharing) {
 
   claim policies.is_applied(books, plan)
 
-  prove every pool: Pool {
+  prove every burden: Burden {
     every team: Name {
-      plan.share(pool, team) == unsorted.share(pool, team)
-        and plan.slack(pool, team) == unsorted.slack(pool, team)
+      plan.share(burden, team) == unsorted.share(burden, team)
+        and plan.slack(burden, team) == unsorted.slack(burden, team)
     }
   }
 }
