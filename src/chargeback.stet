@@ -46,10 +46,8 @@ pub fn bill(machines: [Machine], records: [Record], policy: Policy = Policy {}) 
     result.statements.sum(statement => statement.total) <= result.total
   }
 
-  // The workloads on a machine are never due more than it cost.
-  claim if succeeds {
-    every machine in machines { cluster.host(machine.name).is_within_cost() }
-  }
+  // The workloads on a machine are never due more than it cost, in any pool.
+  claim if succeeds { cluster.is_within_cost() }
 
   // No amount is negative.
   claim if succeeds {

@@ -4,6 +4,7 @@
 import ./inputs { Machine, Name, Record }
 import ./money { parts_per_cost }
 import ./pricing { PriceSplit, exact_cost, hourly_rate }
+import ./proofs/lists { distinct }
 import ./validity { applies_at }
 
 pub type Resource = processor | memory
@@ -55,7 +56,8 @@ pub spec fn load(records: [Record], resource: Resource, ms: Int) -> Int {
   })
 }
 
-// One machine's periods, and the records of what ran on it.
+// One machine's periods in one pool, and the records of what ran on it then. A record is due
+// nothing here for the rest of its time.
 pub spec data Host { periods: List<Machine>, records: List<Record>, split: PriceSplit }
 
 // What one unit costs during the millisecond `ms`, in parts of a Cost. If the machine is
@@ -99,16 +101,6 @@ pub spec fn Host.is_within_cost(self) -> Bool {
   @records.sum(record => @total_due(record)) <= @periods.sum(exact_cost)
 }
 
-pub spec data Cluster { machines: List<Machine>, records: List<Record>, split: PriceSplit }
-
-pub spec fn Cluster.host(self, name: Name) -> Host {
-  Host {
-    periods: @machines.filter(machine => machine.name == name),
-    records: @records.filter(record => record.machine == name),
-    split: @split,
-  }
-}
-
 // One of a team's workloads, or all of them.
 pub data Payer { team: Name, workload: Name? = none }
 
@@ -116,16 +108,75 @@ pub spec fn Payer.owns(self, record: Record) -> Bool {
   record.team == @team and (@workload is none or @workload == record.workload)
 }
 
+// One node pool's periods, and the records that ran in them.
+pub spec data Pool { machines: List<Machine>, records: List<Record>, split: PriceSplit }
+
+pub spec fn Pool.host(self, name: Name) -> Host {
+  Host {
+    periods: @machines.filter(machine => machine.name == name),
+    records: @records.filter(record => record.machine == name),
+    split: @split,
+  }
+}
+
+pub spec fn Pool.is_within_cost(self) -> Bool {
+  every machine in @machines { @host(machine.name).is_within_cost() }
+}
+
+pub spec fn Pool.has_record(self, payer: Payer) -> Bool {
+  @records.count(record => payer.owns(record)) > 0
+}
+
+pub spec fn Pool.due_for(self, record: Record, column: Column) -> Int {
+  @host(record.machine).due(record, column)
+}
+
+pub spec fn Pool.total_for(self, record: Record) -> Int { @host(record.machine).total_due(record) }
+
+pub spec fn Pool.due(self, payer: Payer, column: Column) -> Int {
+  @records.sum(record => if payer.owns(record) { @due_for(record, column) } else { 0 })
+}
+
+pub spec fn Pool.under(self, team: Name, heading: Heading) -> Int {
+  @due(Payer { team }, Column { resource: :processor, heading })
+    + @due(Payer { team }, Column { resource: :memory, heading })
+}
+
+// What those teams' own workloads are charged together.
+pub spec fn Pool.charges(self, teams: [Name]) -> Int {
+  @records.sum(record => if teams.has(record.team) { @total_for(record) } else { 0 })
+}
+
+pub spec fn Pool.cost(self) -> Int { @machines.sum(exact_cost) }
+
+// What no record is charged for.
+pub spec fn Pool.idle(self) -> Int { @cost() - @records.sum(record => @total_for(record)) }
+
+// True if the record has at least a millisecond in one of those periods.
+pub spec fn ran_in(machines: [Machine], record: Record) -> Bool {
+  any ms in record.start.ms()..record.end.ms() {
+    any machine in machines { machine.name == record.machine and applies_at(machine, ms) }
+  }
+}
+
+pub spec data Cluster { machines: List<Machine>, records: List<Record>, split: PriceSplit }
+
+pub spec fn Cluster.pools(self) -> [Name] {
+  distinct(@machines.map(machine => machine.pool_name()))
+}
+
+pub spec fn Cluster.pool(self, name: Name) -> Pool {
+  machines = @machines.filter(machine => machine.pool_name() == name)
+  Pool { machines, records: @records.filter(record => ran_in(machines, record)), split: @split }
+}
+
+// A record that lasts no time counts here, though it ran in no pool.
 pub spec fn Cluster.has_record(self, payer: Payer) -> Bool {
   @records.count(record => payer.owns(record)) > 0
 }
 
 pub spec fn Cluster.due(self, payer: Payer, column: Column) -> Int {
-  @records.sum(record => if payer.owns(record) {
-    @host(record.machine).due(record, column)
-  } else {
-    0
-  })
+  @pools().sum(name => @pool(name).due(payer, column))
 }
 
 pub spec fn Cluster.under(self, team: Name, heading: Heading) -> Int {
@@ -133,16 +184,12 @@ pub spec fn Cluster.under(self, team: Name, heading: Heading) -> Int {
     + @due(Payer { team }, Column { resource: :memory, heading })
 }
 
-// What those teams' own workloads are charged together.
 pub spec fn Cluster.charges(self, teams: [Name]) -> Int {
-  @records.sum(record => if teams.has(record.team) {
-    @host(record.machine).total_due(record)
-  } else {
-    0
-  })
+  @pools().sum(name => @pool(name).charges(teams))
 }
 
-// What no record is charged for.
-pub spec fn Cluster.idle(self) -> Int {
-  @machines.sum(exact_cost) - @records.sum(record => @host(record.machine).total_due(record))
+pub spec fn Cluster.idle(self) -> Int { @pools().sum(name => @pool(name).idle()) }
+
+pub spec fn Cluster.is_within_cost(self) -> Bool {
+  every name in @pools() { @pool(name).is_within_cost() }
 }

@@ -21,8 +21,10 @@ pub type Price = Decimal(6) where it >= 0
 pub type Quantity = Decimal(3) where 0 <= it <= 1_000_000_000
 pub type Capacity = Quantity where it > 0
 
-// A machine's size and price from `start` until `end`. If either changes, the same name is given
-// again for the later period.
+pub const default_pool: Name = "default"
+
+// A machine's size, price and node pool from `start` until `end`. If any of them changes, the same
+// name is given again for the later period.
 pub data Machine {
   name: Name,
   start: Moment,
@@ -30,9 +32,12 @@ pub data Machine {
   millicores: Capacity,
   mib: Capacity,
   hourly_price: Price,
+  pool: Name? = none,
 } where start <= end, "it ends before it starts"
 
 Machine is csv.Csv { name as "machine" }
+
+pub fn Machine.pool_name(self) -> Name { @pool else default_pool }
 
 // What one workload reserved from `start` until `end`, and what it used on average in that time.
 pub data Record {

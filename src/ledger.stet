@@ -3,14 +3,16 @@ part proofs/ledger
 
 import big { Integer }
 import ./coverage { Coverage }
-import ./dues { Cluster, Column, Heading, Host, Payer }
+import ./dues { Cluster, Column, Heading, Payer, Pool }
 import ./inputs { Machine, Name, Record }
 import ./money { Cost }
 import ./overlaps
+import ./pools { PoolAccount }
+import ./proofs/lists { sum_of_subset }
 import ./pricing { PriceSplit, exact_cost }
 import ./problems { Problem }
 import ./timeline { Charges }
-import ./validity { can_be_charged, is_consistent, is_one_machine }
+import ./validity { can_be_charged, is_consistent, is_one_machine, is_priced_once }
 
 // The costs that no team's own workloads account for.
 pub data Overhead { idle: Cost = 0, shared: Cost = 0 }
@@ -82,7 +84,11 @@ pub fn Account.total(self) -> Cost {
   @charges() + @overhead.idle + @overhead.shared
 }
 
-pub data Ledger { accounts: Map<Name, Account> = Map(), unassigned: Overhead = Overhead {} }
+pub data Ledger {
+  accounts: Map<Name, Account> = Map(),
+  unassigned: Overhead = Overhead {},
+  pools: Map<Name, PoolAccount> = Map(),  // The same cost again, by where it arose.
+}
 
 pub spec fn Ledger.exact_total(self) -> Int {
   @accounts.values().sum(account => account.exact_total()) + @unassigned.idle + @unassigned.shared
@@ -120,15 +126,51 @@ pub spec fn Ledger.holds_dues(self, cluster: Cluster) -> Bool {
     }
 }
 
+pub spec fn Ledger.has_pools_of(self, cluster: Cluster) -> Bool {
+  (every name: Name { @pools.has(name) == cluster.pools().has(name) })
+    and every name, account in @pools { account.holds_dues(cluster.pool(name)) }
+}
+
 // Charges every record to its team. What's left of each machine is idle, and is still unassigned.
 pub fn Ledger.new(machines: [Machine], records: [Record], split: PriceSplit) -> Ledger {
   spec cluster = Cluster { machines, records, split }
   claim if succeeds { result.exact_total() == machines.sum(exact_cost) }
   claim if succeeds { result.is_unspread() and result.holds_dues(cluster) }
-  claim if succeeds {
-    every machine in machines { cluster.host(machine.name).is_within_cost() }
+  claim if succeeds { result.has_pools_of(cluster) and cluster.is_within_cost() }
+  claim succeeds == can_be_charged(machines, records)
+
+  records_by_machine = records.group_by(record => record.machine)
+  check_cluster(machines, records, records_by_machine)
+
+  var ledger = Ledger {}
+  periods_by_pool = machines.group_by(machine => machine.pool_name())
+  for name, periods in periods_by_pool {
+    invariant every other: Name {
+      ledger.pools.has(other) == (periods_by_pool.has(other) and not _rest.has(other))
+    }
+
+    invariant ledger.is_unspread() and ledger.holds_dues_in(ledger.pools.keys(), cluster)
+    invariant every other, account in ledger.pools {
+      account.holds_dues(cluster.pool(other)) and cluster.pool(other).is_within_cost()
+    }
+
+    account = ledger.add_pool(periods, records_by_machine, split, proof_only(records))
+    ledger.unassigned.idle += account.idle
+    ledger.pools[name] = account
   }
 
+  spec charged = ledger
+  ledger.list_instant_records(records)
+  proof all_pools(charged, ledger, cluster, ledger.pools.keys())
+  ledger
+}
+
+fn check_cluster(
+  machines: [Machine],
+  records: [Record],
+  records_by_machine: Map<Name, List<Record>>,
+) {
+  proved require is_by_machine(records_by_machine, records)
   claim succeeds == can_be_charged(machines, records)
 
   if pricing.total_cost(machines) is none { fail Problem.bill_too_large }
@@ -138,40 +180,28 @@ pub fn Ledger.new(machines: [Machine], records: [Record], split: PriceSplit) -> 
     fail Problem.unknown_machine(stray)
   }
 
-  var records_by_machine = records.group_by(record => record.machine), ledger = Ledger {}
-  spec var done: List<Name> = []
   for name, periods in periods_by_name {
-    invariant every other, group in records_by_machine {
-      identical(group, records.filter(record => record.machine == other))
+    invariant every other, _ in periods_by_name {
+      _rest.has(other) or is_consistent_on(machines, records, other)
     }
 
-    invariant every record in records {
-      if _rest.has(record.machine) { records_by_machine.has(record.machine) }
-    }
-
-    invariant done.size + _rest.size() == periods_by_name.size
-    invariant every other, _ in periods_by_name { done.has(other) == not _rest.has(other) }
-    invariant ledger.exact_total()
-      == periods_by_name.entry_list()[..done.size].sum(entry => entry.value.sum(exact_cost))
-    invariant ledger.is_unspread() and ledger.holds_dues_on(done, cluster)
-    invariant every other in done {
-      is_consistent_on(cluster, other) and cluster.host(other).is_within_cost()
-    }
-
-    own = records_by_machine.swap_remove(name) else []
-    prove identical(own, cluster.host(name).records)
-      and identical(periods, cluster.host(name).periods)
-    proof consistent_on_each(cluster, name)
-    spec before = ledger
-    ledger.add_machine(periods, own, split)
-    proof one_more_machine(before, ledger, cluster, done, name)
-    spec done = done + [name]
+    own = records_on(name, records_by_machine, proof_only(records))
+    proof consistent_on_each(machines, records, name)
+    check_machine(periods, own)
   }
 
-  proof consistent_on_all(cluster, done)
-  proof all_machines(ledger, cluster, done)
-  proof sum_by_groups(machines, machine => machine.name, periods_by_name, exact_cost)
-  ledger
+  proof consistent_on_all(machines, records, periods_by_name.keys())
+}
+
+fn records_on(
+  machine: Name,
+  records_by_machine: Map<Name, List<Record>>,
+  records: ProofOnly<List<Record>>,
+) -> [Record] {
+  proved require is_by_machine(records_by_machine, records)
+  claim identical(result, records.filter(record => record.machine == machine))
+
+  if records_by_machine.get(machine) is some(own) { own[..] } else { [] }
 }
 
 fn check_machine(periods: [Machine], records: [Record]) {
@@ -186,41 +216,80 @@ fn check_machine(periods: [Machine], records: [Record]) {
   }
 }
 
-fn Ledger.add_machine(edit self, periods: [Machine], records: [Record], split: PriceSplit) {
-  proved require is_one_machine(periods, records)
-  claim if succeeds {
-    @exact_total() == (old self).exact_total() + periods.sum(exact_cost)
+// Charges the teams for their time in one pool's periods, and returns that pool's account.
+fn Ledger.add_pool(
+  edit self,
+  machines: [Machine],
+  records_by_machine: Map<Name, List<Record>>,
+  split: PriceSplit,
+  records: ProofOnly<List<Record>>,
+) -> PoolAccount {
+  spec pool = Pool { machines, records: records.filter(each => dues.ran_in(machines, each)), split }
+  proved require is_by_machine(records_by_machine, records) and is_priced_once(machines)
+  claim @adds_dues(old self, pool, pool.records) and result.holds_dues(pool)
+  claim pool.is_within_cost()
+
+  var account = PoolAccount {}
+  spec var done: List<Record> = []
+  periods_by_name = machines.group_by(machine => machine.name)
+  for name, periods in periods_by_name {
+    invariant is_permutation(done, pool.records.filter(record => not _rest.has(record.machine)))
+    invariant @adds_dues(old self, pool, done) and account.adds_dues(PoolAccount {}, pool, done)
+    invariant every other, _ in periods_by_name {
+      _rest.has(other) or pool.host(other).is_within_cost()
+    }
+
+    in_pool = Coverage(periods)
+    own = records_on(name, records_by_machine, records).filter(record => in_pool.has_any_of(record))
+    proof finds_host(pool, records, name, in_pool)
+    @add_machine(edit account, periods, own, split, proof_only(pool))
+    spec done = done + own
   }
 
-  spec host = Host { periods, records, split }
-  claim if succeeds {
-    @adds_dues(old self, host, records) and host.is_within_cost()
-  }
+  cost = pricing.total_cost(machines) else panic("a pool costs no more than its cluster")
+  account.idle = cost - account.charges()
+  account
+}
 
-  claim succeeds == is_consistent(periods, records)
-  claim if (old self).is_unspread() { @is_unspread() }
+fn Ledger.add_machine(
+  edit self,
+  edit account: PoolAccount,
+  periods: [Machine],
+  records: [Record],
+  split: PriceSplit,
+  pool: ProofOnly<Pool>,
+) {
+  proved require is_one_machine(periods, records) and is_priced_once(periods)
+  proved require identical(pool.host(periods[0].name), dues.Host { periods, records, split })
+  claim @adds_dues(old self, pool, records) and account.adds_dues(old account, pool, records)
+  claim pool.host(periods[0].name).is_within_cost()
 
-  check_machine(periods, records)
   charges = timeline.charge(periods, records, split)
-  var idle = pricing.total_cost(periods) else panic("a machine costs no more than its cluster")
   for at, record in records {
-    // Whatever a team is charged comes out of the machine's idle cost.
-    invariant @exact_total() + idle == (old self).exact_total() + periods.sum(exact_cost)
-    invariant idle == periods.sum(exact_cost) - records[..at].sum(each => host.total_due(each))
-    invariant @adds_dues(old self, host, records[..at])
-    invariant if (old self).is_unspread() { @is_unspread() }
+    invariant @adds_dues(old self, pool, records[..at])
+    invariant account.adds_dues(old account, pool, records[..at])
 
-    prove charges[at].exact_total() == host.total_due(record)
+    prove every column: Column { charges[at].part(column) == pool.due_for(record, column) }
+    prove charges[at].exact_total() == pool.total_for(record)
     @add_record(record, charges[at])
-    idle -= charges[at].total()
+    account.add(record.team, charges[at])
   }
+}
 
-  @unassigned.idle += idle
+// A record that lasts no time ran in no pool, but its workload still gets a line.
+fn Ledger.list_instant_records(edit self, records: [Record]) {
+  claim @lists_instants(old self, records)
+
+  for at, record in records {
+    invariant @lists_instants(old self, records[..at])
+
+    if record.start.ms() == record.end.ms() { @add_record(record, Charges {}) }
+  }
 }
 
 fn Ledger.add_record(edit self, record: Record, charges: Charges) {
   claim @exact_total() == (old self).exact_total() + charges.exact_total()
-  claim @unassigned == old @unassigned
+  claim identical(@unassigned, old @unassigned) and identical(@pools, old @pools)
   claim if (old self).is_unspread() { @is_unspread() }
   claim every payer: Payer {
     @lists(payer) == ((old self).lists(payer) or payer.owns(record))

@@ -9,7 +9,7 @@ import ./report
 
 // Turns machine prices and workload records into team bills.
 data Options {
-  machines: cli.File,  // CSV with each machine's size and hourly price
+  machines: cli.File,  // CSV with each machine's size, hourly price and pool
   records: cli.File,   // CSV with what each workload reserved and used
   policy: cli.File?,   // JSON that says how to split prices and spread overheads
   json: Bool,          // write the bill as JSON
@@ -24,7 +24,7 @@ fn read_text(file: cli.File) -> Text {
   io.read_text(file.path()) catch e { fail Failure.read_failed("{e.unquoted()}") }
 }
 
-fn read_rows<Row: csv.Csv + Owned>(file: cli.File) -> List<Row> {
+fn read_rows<Row: csv.Csv + Owned>(file: cli.File, optional_columns: [Str] = []) -> List<Row> {
   text = read_text(file)
 
   // An export that failed often leaves an empty file, which mustn't pass for an idle cluster.
@@ -32,9 +32,8 @@ fn read_rows<Row: csv.Csv + Owned>(file: cli.File) -> List<Row> {
     fail Failure.invalid_input("{file}: there's no header row")
   }
 
-  csv.decode<Row>(text, ',', csv.RecordOptions { trim_cells: true }) catch e {
-    fail Failure.invalid_input("{file}: {e}")
-  }
+  options = csv.RecordOptions { allow_missing: optional_columns, trim_cells: true }
+  csv.decode<Row>(text, ',', options) catch e { fail Failure.invalid_input("{file}: {e}") }
 }
 
 fn read_policy(file: cli.File) -> Policy {
@@ -44,7 +43,7 @@ fn read_policy(file: cli.File) -> Policy {
 
 fn run(options: Options) {
   policy = if options.policy is some(file) { read_policy(file) } else { Policy {} }
-  machines = read_rows<Machine>(options.machines)
+  machines = read_rows<Machine>(options.machines, optional_columns: ["pool"])
   records = read_rows<Record>(options.records)
   bill = chargeback.bill(machines, records, policy) catch e { fail Failure.invalid_input("{e}") }
   output = if options.json { "{json.encode(bill)}\n" } else { report.bill_text(bill) }

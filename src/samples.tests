@@ -4,8 +4,22 @@ import ./inputs { Machine, Name, Price, Quantity, Record }
 pub fn hour(count: Int) -> Moment { Moment.epoch() + 1h * count }
 
 // A machine with 4 cores and 16 GiB.
-pub fn machine(name: Name, start: Int, end: Int, hourly_price: Price) -> Machine {
-  Machine { name, start: hour(start), end: hour(end), millicores: 4000, mib: 16384, hourly_price }
+pub fn machine(
+  name: Name,
+  start: Int,
+  end: Int,
+  hourly_price: Price,
+  pool: Name? = none,
+) -> Machine {
+  Machine {
+    name,
+    start: hour(start),
+    end: hour(end),
+    millicores: 4000,
+    mib: 16384,
+    hourly_price,
+    pool,
+  }
 }
 
 // The team's workload "app" on machine "a". `cores` and `gib` are what it reserved and what it

@@ -1,4 +1,5 @@
 // Lemmas about lists in general.
+import ../inputs { Name }
 
 pub proof fn two_match<T: Exact>(items: [T], matches: fn(T) -> Bool, i: Int, j: Int) {
   require 0 <= i < j < items.size, matches(items[i]), matches(items[j])
@@ -15,4 +16,32 @@ pub proof fn at_most_one_matches<T: Exact>(items: [T], matches: fn(T) -> Bool) {
   claim items.count(matches) <= 1
 
   if items.size > 0 { at_most_one_matches(items[..items.size - 1], matches) }
+}
+
+pub spec fn distinct(names: [Name]) -> [Name] {
+  claim result.all_distinct(name => name)
+  claim every name: Name { result.has(name) == names.has(name) }
+
+  last = names.last() else return []
+  earlier = distinct(names[..names.size - 1])
+  if earlier.has(last) { earlier } else { earlier + [last] }
+}
+
+// A sum may leave out the names that add nothing to it.
+pub proof fn sum_of_subset(subset: [Name], names: [Name], term: fn(Name) -> Int) {
+  require subset.all_distinct(name => name), names.all_distinct(name => name)
+  require every name in subset { names.has(name) }
+  require every name in names { subset.has(name) or term(name) == 0 }
+  decreases names.size
+  claim subset.sum(term) == names.sum(term)
+
+  if names.last() is some(last) {
+    others = if subset.find_where(name => name == last) is some(at) {
+      subset.without(at)
+    } else {
+      subset
+    }
+
+    sum_of_subset(others, names[..names.size - 1], term)
+  }
 }
