@@ -1,14 +1,20 @@
 // Rounds a ledger into statements. It works from the top down: the cluster's bill, each team's
 // total, its four headings, and then its workloads. So every level adds up, and no subtotal gathers
-// the rounding of the lines below it.
+// the rounding of the lines below it. The pools are rounded in the same way, apart from the teams.
 import json { Json }
 import ./dues { Column }
 import ./inputs { Name }
 import ./ledger { Account, Ledger, Overhead }
 import ./money { Cost, Money, is_nearest_cent, is_within_a_cent, round_parts }
+import ./pools { PoolAccount }
 
-// Statements are in the order of their teams' names.
-pub data Bill { total: Money, statements: List<Statement>, unassigned: Remainder }
+// Statements and pools are in the order of their names.
+pub data Bill {
+  total: Money,
+  statements: List<Statement>,
+  unassigned: Remainder,
+  pools: List<PoolCost>,
+}
 
 Bill is Json
 
@@ -27,6 +33,37 @@ pub data Statement {
 
 pub data Workload { name: Name, used: ByResource, unused: ByResource }
 pub data ByResource { processor: Money, memory: Money }
+
+// What a pool's machines cost. `used` and `unused` are the paying teams' charges there, and
+// `shared` is the system teams'.
+pub data PoolCost {
+  pool: Name,
+  total: Money,
+  used: Money,
+  unused: Money,
+  idle: Money,
+  shared: Money,
+}
+
+pub spec fn PoolCost.adds_up(self) -> Bool { @total == @used + @unused + @idle + @shared }
+
+pub spec fn PoolCost.has_no_credit(self) -> Bool {
+  @used >= 0 and @unused >= 0 and @idle >= 0 and @shared >= 0
+}
+
+pub spec fn PoolCost.settles(self, account: PoolAccount) -> Bool {
+  is_within_a_cent(@total, account.exact_total())
+    and is_within_a_cent(@used, account.under(:used))
+    and is_within_a_cent(@unused, account.under(:unused))
+    and is_within_a_cent(@idle, account.idle)
+    and is_within_a_cent(@shared, account.shared)
+}
+
+pub spec fn settles_pools(rows: [PoolCost], pools: Map<Name, PoolAccount>) -> Bool {
+  is_permutation(rows.map(row => row.pool), pools.keys()) and every row in rows {
+    pools.get(row.pool) is some(account) and row.settles(account)
+  }
+}
 
 pub spec fn Statement.adds_up(self) -> Bool {
   @total == @used + @unused + @idle + @shared
@@ -74,9 +111,10 @@ pub spec fn Statement.settles(self, account: Account) -> Bool {
     }
 }
 
-// True if each account has one statement, which settles it, and the remainder is the books' too.
+// True if each account has one statement, which settles it, and the rest is the books' too.
 pub spec fn Bill.settles(self, books: Ledger) -> Bool {
   is_permutation(@teams(), books.accounts.keys())
+    and settles_pools(@pools, books.pools)
     and is_within_a_cent(@unassigned.idle, books.unassigned.idle)
     and is_within_a_cent(@unassigned.shared, books.unassigned.shared)
     and every statement in @statements {
@@ -94,15 +132,18 @@ pub spec fn Bill.has_margins(self, books: Ledger) -> Bool {
 pub spec fn Bill.adds_up(self) -> Bool {
   @total == @statements.sum(statement => statement.total) + @unassigned.total
     and @unassigned.total == @unassigned.idle + @unassigned.shared
+    and @total == @pools.sum(pool => pool.total)
+    and (every pool in @pools { pool.adds_up() })
     and every statement in @statements { statement.adds_up() }
 }
 
 pub fn Bill.new(books: Ledger) -> Bill {
-  proved require books.is_filed_by_team()
+  proved require books.is_filed_by_team() and books.pools_total() == books.exact_total()
   claim is_nearest_cent(result.total, books.exact_total())
   claim result.adds_up()
   claim result.unassigned.idle >= 0 and result.unassigned.shared >= 0
   claim every statement in result.statements { statement.has_no_credit() }
+  claim every pool in result.pools { pool.has_no_credit() }
 
   claim result.settles(books)
   claim if result.statements.size < 100_000 { result.has_margins(books) }
@@ -144,7 +185,27 @@ pub fn Bill.new(books: Ledger) -> Bill {
   prove books.accounts.values().map(account => account.team) == books.accounts.keys()
   prove statements.map(statement => statement.team) == accounts.map(account => account.team)
 
-  Bill { total, statements, unassigned: remainder_for(books.unassigned, amounts[accounts.size]) }
+  unassigned = remainder_for(books.unassigned, amounts[accounts.size])
+  Bill { total, statements, unassigned, pools: pool_costs(books.pools, total) }
+}
+
+fn pool_costs(pools: Map<Name, PoolAccount>, total: Money) -> List<PoolCost> {
+  proved require is_within_a_cent(total, pools.values().sum(pool => pool.exact_total()))
+  claim result.sum(row => row.total) == total and settles_pools(result, pools)
+  claim every row in result { row.adds_up() and row.has_no_credit() }
+
+  entries = pools.entry_list().sorted_by(entry => entry.key[..])
+  totals = round_parts(entries.map(entry => entry.value.total()), total)
+  List.filled_by(entries.size, at => pool_cost(entries[at].key, entries[at].value, totals[at]))
+}
+
+fn pool_cost(pool: Name, account: PoolAccount, total: Money) -> PoolCost {
+  proved require is_within_a_cent(total, account.exact_total())
+  claim result.pool == pool and result.total == total and result.settles(account)
+  claim result.adds_up() and result.has_no_credit()
+
+  parts = round_parts([account.used(), account.unused(), account.idle, account.shared], total)
+  PoolCost { pool, total, used: parts[0], unused: parts[1], idle: parts[2], shared: parts[3] }
 }
 
 fn remainder_for(overhead: Overhead, total: Money) -> Remainder {

@@ -1,4 +1,5 @@
-import ./inputs { Machine, Record }
+import ./chargeback { Policy }
+import ./inputs { Machine, Price, Record }
 import ./samples { machine, record }
 
 fn bill_for(only: Machine, records: [Record]) -> Bill {
@@ -70,4 +71,20 @@ test "many workloads that each cost less than a cent don't skew the headings" {
 
   statement = bill_for(machine("a", 0, 1000, 0.01), jobs).statements[0]
   expect statement.used == 7.50 and statement.unused == 2.50
+}
+
+test "pools are in order of name, and the first gets a tied spare cent" {
+  machines = ["c", "a", "b"].map(name => machine(name, 0, 1, 0.333, pool: name))
+  expect Bill(Ledger(machines, [], :gib_per_core(8))).pools.map(each => "{each.pool} {each.total}")
+    == ["a 0.34", "b 0.33", "c 0.33"]
+}
+
+test "a pool's tied spare cents go to used, unused and idle, in that order" {
+  cents = each(1..4)
+  quarters = [record("web", 0, 1, cores: (2, 1)), record("system", 0, 1, cores: (1, 0))]
+  policy = Policy { price_split: :processor_percent(100), system_teams: ["system"] }
+  pool =
+    chargeback.bill([machine("a", 0, 1, Price.units(cents * 10_000))], quarters, policy).pools[0]
+  expect [pool.used, pool.unused, pool.idle, pool.shared].map(part => part.units)
+    == List.filled(cents, 1) + List.filled(4 - cents, 0)
 }

@@ -21,6 +21,7 @@ pub type Spread = policies.Spread
 pub type PriceSplit = pricing.PriceSplit
 pub type Bill = bills.Bill
 pub type Statement = bills.Statement
+pub type PoolCost = bills.PoolCost
 pub type Money = money.Money
 pub type Problem = problems.Problem
 
@@ -38,7 +39,8 @@ pub fn bill(machines: [Machine], records: [Record], policy: Policy = Policy {}) 
     money.is_nearest_cent(result.total, machines.sum(pricing.exact_cost))
   }
 
-  // Team bills plus the unassigned remainder equal it to the cent, and every statement adds up.
+  // Team bills plus the unassigned remainder equal it to the cent, and so do the pools' totals.
+  // Every statement and every pool adds up.
   claim if succeeds { result.adds_up() }
 
   // The teams never pay more than the cluster cost.
@@ -55,7 +57,8 @@ pub fn bill(machines: [Machine], records: [Record], policy: Policy = Policy {}) 
   }
 
   claim if succeeds {
-    every statement in result.statements { statement.has_no_credit() }
+    (every statement in result.statements { statement.has_no_credit() })
+      and every pool in result.pools { pool.has_no_credit() }
   }
 
   // Each team but the system's gets one statement, if it has a record or a weight.
@@ -66,6 +69,12 @@ pub fn bill(machines: [Machine], records: [Record], policy: Policy = Policy {}) 
   // Each charge reaches its own team, workload and heading.
   claim if succeeds {
     every statement in result.statements { shows_dues(statement, cluster) }
+  }
+
+  // Each pool is listed once, with what its machines cost and where that went.
+  claim if succeeds {
+    is_permutation(result.pools.map(row => row.pool), cluster.pools())
+      and every row in result.pools { shows_pool(row, cluster.pool(row.pool), policy.system_teams) }
   }
 
   // Idle capacity and shared services are spread as the policy says.
@@ -104,6 +113,14 @@ pub spec fn shows_dues(statement: Statement, cluster: Cluster) -> Bool {
         line.shows(column, cluster.due(Payer { team, workload: line.name }, column))
       }
     }
+}
+
+pub spec fn shows_pool(row: PoolCost, pool: dues.Pool, system_teams: [Name]) -> Bool {
+  is_within_a_cent(row.total, pool.cost())
+    and is_within_a_cent(row.used, pool.under_except(system_teams, :used))
+    and is_within_a_cent(row.unused, pool.under_except(system_teams, :unused))
+    and is_within_a_cent(row.idle, pool.idle())
+    and is_within_a_cent(row.shared, pool.charges(system_teams))
 }
 
 pub spec fn shows_shares(statement: Statement, plan: Sharing) -> Bool {

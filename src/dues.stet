@@ -142,6 +142,16 @@ pub spec fn Pool.under(self, team: Name, heading: Heading) -> Int {
     + @due(Payer { team }, Column { resource: :memory, heading })
 }
 
+// What all the other teams are due.
+pub spec fn Pool.due_except(self, teams: [Name], column: Column) -> Int {
+  @records.sum(record => if teams.has(record.team) { 0 } else { @due_for(record, column) })
+}
+
+pub spec fn Pool.under_except(self, teams: [Name], heading: Heading) -> Int {
+  @due_except(teams, Column { resource: :processor, heading })
+    + @due_except(teams, Column { resource: :memory, heading })
+}
+
 // What those teams' own workloads are charged together.
 pub spec fn Pool.charges(self, teams: [Name]) -> Int {
   @records.sum(record => if teams.has(record.team) { @total_for(record) } else { 0 })

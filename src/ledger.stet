@@ -94,6 +94,8 @@ pub spec fn Ledger.exact_total(self) -> Int {
   @accounts.values().sum(account => account.exact_total()) + @unassigned.idle + @unassigned.shared
 }
 
+pub spec fn Ledger.pools_total(self) -> Int { @pools.values().sum(pool => pool.exact_total()) }
+
 pub spec fn Ledger.amount(self, payer: Payer, column: Column) -> Int {
   if @accounts.get(payer.team) is some(account) {
     account.amount(payer.workload, column)
@@ -126,9 +128,10 @@ pub spec fn Ledger.holds_dues(self, cluster: Cluster) -> Bool {
     }
 }
 
-pub spec fn Ledger.has_pools_of(self, cluster: Cluster) -> Bool {
+pub spec fn Ledger.has_pools_of(self, cluster: Cluster, system_teams: [Name]) -> Bool {
   (every name: Name { @pools.has(name) == cluster.pools().has(name) })
-    and every name, account in @pools { account.holds_dues(cluster.pool(name)) }
+    and @pools_total() == cluster.machines.sum(exact_cost)
+    and every name, account in @pools { account.holds_dues(cluster.pool(name), system_teams) }
 }
 
 // Charges every record to its team. What's left of each machine is idle, and is still unassigned.
@@ -136,7 +139,10 @@ pub fn Ledger.new(machines: [Machine], records: [Record], split: PriceSplit) -> 
   spec cluster = Cluster { machines, records, split }
   claim if succeeds { result.exact_total() == machines.sum(exact_cost) }
   claim if succeeds { result.is_unspread() and result.holds_dues(cluster) }
-  claim if succeeds { result.has_pools_of(cluster) and cluster.is_within_cost() }
+  claim if succeeds {
+    result.has_pools_of(cluster, []) and cluster.is_within_cost()
+  }
+
   claim succeeds == can_be_charged(machines, records)
 
   records_by_machine = records.group_by(record => record.machine)
@@ -151,7 +157,7 @@ pub fn Ledger.new(machines: [Machine], records: [Record], split: PriceSplit) -> 
 
     invariant ledger.is_unspread() and ledger.holds_dues_in(ledger.pools.keys(), cluster)
     invariant every other, account in ledger.pools {
-      account.holds_dues(cluster.pool(other)) and cluster.pool(other).is_within_cost()
+      account.holds_dues(cluster.pool(other), []) and cluster.pool(other).is_within_cost()
     }
 
     account = ledger.add_pool(periods, records_by_machine, split, proof_only(records))
@@ -226,7 +232,7 @@ fn Ledger.add_pool(
 ) -> PoolAccount {
   spec pool = Pool { machines, records: records.filter(each => dues.ran_in(machines, each)), split }
   proved require is_by_machine(records_by_machine, records) and is_priced_once(machines)
-  claim @adds_dues(old self, pool, pool.records) and result.holds_dues(pool)
+  claim @adds_dues(old self, pool, pool.records) and result.holds_dues(pool, [])
   claim pool.is_within_cost()
 
   var account = PoolAccount {}
@@ -247,7 +253,7 @@ fn Ledger.add_pool(
   }
 
   cost = pricing.total_cost(machines) else panic("a pool costs no more than its cluster")
-  account.idle = cost - account.charges()
+  account.idle = cost - account.used() - account.unused()
   account
 }
 

@@ -42,7 +42,9 @@ test "a bill is written as JSON" with scenarios {
     expected = `{"total":352.90,"statements":[{"team":"web","total":107.14,"used":42.86,`
       + `"unused":64.28,"idle":0.00,"shared":0.00,"workloads":[{"name":"storefront",`
       + `"used":{"processor":16.07,"memory":26.79},"unused":{"processor":55.35,"memory":8.93}}]}],`
-      + `"unassigned":{"total":245.76,"idle":245.76,"shared":0.00}}`
+      + `"unassigned":{"total":245.76,"idle":245.76,"shared":0.00},`
+      + `"pools":[{"pool":"default","total":352.90,"used":42.86,"unused":64.28,"idle":245.76,`
+      + `"shared":0.00}]}`
     expect run_command("machines records --policy policy --json")
       == CommandResult { stdout: "{expected}\n" }
   })

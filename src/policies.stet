@@ -36,6 +36,7 @@ pub spec fn is_applied(books: Ledger, plan: Sharing) -> Bool {
   plan.has_right_teams()
     and is_permutation(plan.teams, books.accounts.keys())
     and holds_only_dues(books, plan.cluster)
+    and books.has_pools_of(plan.cluster, plan.policy.system_teams)
     and books.unassigned.idle == plan.unassigned(:idle)
     and books.unassigned.shared == plan.unassigned(:shared)
     and every team, account in books.accounts {
@@ -51,6 +52,7 @@ pub spec fn holds_only_dues(books: Ledger, cluster: Cluster) -> Bool {
 // `cluster` is what the books were made from.
 pub fn Policy.apply(self, edit books: Ledger, cluster: ProofOnly<Cluster>) {
   proved require books.is_unspread() and books.holds_dues(cluster)
+  proved require books.has_pools_of(cluster, [])
   claim succeeds == sharing.has_right_weights(self, cluster)
 
   // A policy only moves money.
@@ -66,6 +68,7 @@ pub fn Policy.apply(self, edit books: Ledger, cluster: ProofOnly<Cluster>) {
   }
 
   @share_system_teams(edit books, cluster)
+  @share_in_pools(edit books, cluster)
   @open_weighted_accounts(edit books, cluster)
   @spread(edit books, cluster)
 }
@@ -105,6 +108,13 @@ fn Policy.share_system_teams(self, edit books: Ledger, cluster: ProofOnly<Cluste
       books.unassigned.shared += account.total()
     }
   }
+}
+
+fn Policy.share_in_pools(self, edit books: Ledger, cluster: ProofOnly<Cluster>) {
+  proved require books.has_pools_of(cluster, [])
+  claim books.has_pools_of(cluster, @system_teams)
+
+  for name, edit pool in books.pools { pool.share(@system_teams, proof_only(cluster.pool(name))) }
 }
 
 fn Policy.open_weighted_accounts(self, edit books: Ledger, cluster: ProofOnly<Cluster>) {

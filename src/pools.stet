@@ -1,5 +1,5 @@
 // Where one node pool's cost has gone, before anything is spread or rounded to cents.
-import ./dues { Column, Pool }
+import ./dues { Column, Heading, Payer, Pool }
 import ./inputs { Name, Record }
 import ./money { Cost }
 import ./timeline { Charges }
@@ -7,12 +7,22 @@ import ./timeline { Charges }
 pub data PoolAccount {
   teams: Map<Name, Charges> = Map(),  // Those that ran here, even if they were charged nothing.
   idle: Cost = 0,
+  shared: Cost = 0,
 }
 
 // What one team was charged in a column, or what all of them were.
 pub spec fn PoolAccount.amount(self, team: Name?, column: Column) -> Int {
   name = team else return @teams.values().sum(each => each.part(column))
   if @teams.get(name) is some(charges) { charges.part(column) } else { 0 }
+}
+
+pub spec fn PoolAccount.under(self, heading: Heading) -> Int {
+  @amount(none, Column { resource: :processor, heading })
+    + @amount(none, Column { resource: :memory, heading })
+}
+
+pub spec fn PoolAccount.exact_total(self) -> Int {
+  @under(:used) + @under(:unused) + @idle + @shared
 }
 
 // True if this account is `before` with the dues of those records added.
@@ -22,9 +32,10 @@ pub spec fn PoolAccount.adds_dues(
   pool: Pool,
   records: [Record],
 ) -> Bool {
-  (every team: Name {
-    @teams.has(team) == (before.teams.has(team) or records.count(each => each.team == team) > 0)
-  })
+  @shared == before.shared
+    and (every team: Name {
+      @teams.has(team) == (before.teams.has(team) or records.count(each => each.team == team) > 0)
+    })
     and every team: Name? {
       every column: Column {
         @amount(team, column)
@@ -35,22 +46,42 @@ pub spec fn PoolAccount.adds_dues(
     }
 }
 
-pub spec fn PoolAccount.holds_dues(self, pool: Pool) -> Bool {
-  @adds_dues(PoolAccount {}, pool, pool.records) and @idle == pool.idle()
+// True if each paying team that ran in the pool has its due, and the rest is idle or shared.
+pub spec fn PoolAccount.holds_dues(self, pool: Pool, system_teams: [Name]) -> Bool {
+  @idle == pool.idle()
+    and @shared == pool.charges(system_teams)
+    and @exact_total() == pool.cost()
+    and (every column: Column {
+      @amount(none, column) == pool.due_except(system_teams, column)
+    })
+    and (every team: Name {
+      @teams.has(team) == (pool.has_record(Payer { team }) and not system_teams.has(team))
+    })
+    and every team, charges in @teams {
+      every column: Column { charges.part(column) == pool.due(Payer { team }, column) }
+    }
 }
 
-pub spec fn PoolAccount.exact_charges(self) -> Int {
-  @teams.values().sum(each => each.exact_total())
+pub fn PoolAccount.used(self) -> Cost {
+  claim result == @under(:used)
+
+  @teams.values().sum(each => each.processor.used + each.memory.used)
 }
 
-pub fn PoolAccount.charges(self) -> Cost {
-  claim result == @exact_charges()
+pub fn PoolAccount.unused(self) -> Cost {
+  claim result == @under(:unused)
 
-  @teams.values().sum(each => each.total())
+  @teams.values().sum(each => each.processor.unused + each.memory.unused)
+}
+
+pub fn PoolAccount.total(self) -> Cost {
+  claim result == @exact_total()
+
+  @used() + @unused() + @idle + @shared
 }
 
 pub fn PoolAccount.add(edit self, team: Name, charges: Charges) {
-  claim @idle == old @idle
+  claim @shared == old @shared
   claim every name: Name { @teams.has(name) == (name == team or (old @teams).has(name)) }
   claim every name: Name? {
     every column: Column {
@@ -60,4 +91,39 @@ pub fn PoolAccount.add(edit self, team: Name, charges: Charges) {
   }
 
   @teams.get_or_insert(team, Charges {}).add(charges)
+}
+
+pub fn PoolAccount.share(edit self, system_teams: [Name], pool: ProofOnly<Pool>) {
+  proved require @holds_dues(pool, [])
+  claim @holds_dues(pool, system_teams)
+
+  for at, team in system_teams {
+    invariant @holds_dues(pool, system_teams[..at])
+
+    proof one_more_team(pool, system_teams, at)
+    if @teams.swap_remove(team) is some(charges) { @shared += charges.total() }
+  }
+}
+
+pub proof fn one_more_team(pool: Pool, teams: [Name], at: Int) {
+  require 0 <= at < teams.size
+
+  spec payer = Payer { team: teams[at] }
+  spec is_new = pool.has_record(payer) and not teams[..at].has(teams[at])
+  claim pool.charges(teams[..at + 1])
+    == pool.charges(teams[..at])
+      + if is_new {
+        pool.under(teams[at], :used) + pool.under(teams[at], :unused)
+      } else {
+        0
+      }
+
+  claim every column: Column {
+    pool.due_except(teams[..at + 1], column)
+      == pool.due_except(teams[..at], column) - if is_new { pool.due(payer, column) } else { 0 }
+  }
+
+  prove every record in pool.records {
+    teams[..at + 1].has(record.team) == (teams[..at].has(record.team) or record.team == teams[at])
+  }
 }

@@ -2,14 +2,18 @@
 import printf
 import unicode
 import ./bills { Bill, Statement }
+import ./inputs { default_pool }
 import ./money { Money }
 
-// Returns the summary, followed by each team's statement.
+// Returns the summary, any table of pools, and then each team's statement.
 pub fn bill_text(bill: Bill) -> Text {
   var text = summary_text(bill)
+  if names_pools(bill) { text += "\n{pools_text(bill)}" }
   for statement in bill.statements { text += "\n{statement_text(statement)}" }
   text
 }
+
+pub fn names_pools(bill: Bill) -> Bool { bill.pools.any(each => each.pool != default_pool) }
 
 pub fn summary_text(bill: Bill) -> Text {
   var rows: List<List<Text>> = [["Team", "Used", "Unused", "Idle", "Shared", "Total"]]
@@ -20,6 +24,15 @@ pub fn summary_text(bill: Bill) -> Text {
   rest = bill.unassigned
   rows.push(row("(unassigned)", [none, none, rest.idle, rest.shared, rest.total]))
   rows.push(row("Cluster bill", [none, none, none, none, bill.total]))
+  columns(rows)
+}
+
+pub fn pools_text(bill: Bill) -> Text {
+  var rows: List<List<Text>> = [["Pool", "Used", "Unused", "Idle", "Shared", "Total"]]
+  for each in bill.pools {
+    rows.push(row(each.pool, [each.used, each.unused, each.idle, each.shared, each.total]))
+  }
+
   columns(rows)
 }
 

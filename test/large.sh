@@ -20,7 +20,7 @@ BEGIN {
 
 timeout 60 "$PROGRAM" machines.csv records.csv --json > bill.json
 
-# The first total is the cluster's. The others are the 97 teams' and the remainder's, in cents.
+# The first total is the cluster's. Then come the 97 teams', the remainder's and last the pool's.
 sums=$(grep -o '"total":[0-9.]*' bill.json | tr -dc '0-9\n' |
-  awk 'NR == 1 { bill = $1 } NR > 1 { parts += $1 } END { print NR - 1, bill, parts }')
-[ "$sums" = "98 2400024 2400024" ] || { echo "wrong count, bill or sum of parts: $sums"; exit 1; }
+  awk 'NR == 1 { bill = $1 } NR > 2 { parts += last } { last = $1 } END { print NR - 2, bill, parts, last }')
+[ "$sums" = "98 2400024 2400024 2400024" ] || { echo "wrong count, bill, sum of parts or pool: $sums"; exit 1; }
