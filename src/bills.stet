@@ -1,6 +1,7 @@
 // Rounds a ledger into statements. It works from the top down: the cluster's bill, each team's
-// total, its four headings, and then its workloads. So every level adds up, and no subtotal gathers
-// the rounding of the lines below it. The pools are rounded in the same way, apart from the teams.
+// total, its four headings, and then its workloads and pools. So every level adds up, and no
+// subtotal gathers the rounding of the lines below it. The pools are rounded in the same way, apart
+// from the teams.
 import json { Json }
 import ./dues { Column }
 import ./inputs { Name }
@@ -19,7 +20,7 @@ pub data Bill {
 Bill is Json
 
 // What the policy gave to no team.
-pub data Remainder { total: Money, idle: Money, shared: Money }
+pub data Remainder { total: Money, idle: Money, shared: Money, idle_by_pool: List<PoolIdle> }
 
 pub data Statement {
   team: Name,
@@ -29,6 +30,26 @@ pub data Statement {
   idle: Money,
   shared: Money,
   workloads: List<Workload>,  // These break down `used` and `unused`, in the order of their names.
+  idle_by_pool: List<PoolIdle>,
+}
+
+// These break down an idle amount, in the order of the pools' names. Those of 0.00 are left out.
+pub data PoolIdle { pool: Name, idle: Money }
+
+pub spec fn idle_in(lines: [PoolIdle], pool: Name) -> Money {
+  if lines.first_where(line => line.pool == pool) is some(line) { line.idle } else { 0 }
+}
+
+pub spec fn breaks_down(lines: [PoolIdle], idle: Money) -> Bool {
+  lines.sum(line => line.idle) == idle
+    and lines.all_distinct(line => line.pool)
+    and every line in lines { line.idle > 0 }
+}
+
+pub spec fn settles_idle(lines: [PoolIdle], overhead: Overhead) -> Bool {
+  every pool: Name {
+    is_within_a_cent(idle_in(lines, pool), overhead.part(:idle(pool)))
+  }
 }
 
 pub data Workload { name: Name, used: ByResource, unused: ByResource }
@@ -67,6 +88,7 @@ pub spec fn settles_pools(rows: [PoolCost], pools: Map<Name, PoolAccount>) -> Bo
 
 pub spec fn Statement.adds_up(self) -> Bool {
   @total == @used + @unused + @idle + @shared
+    and breaks_down(@idle_by_pool, @idle)
     and @used == @workloads.sum(each => each.used.processor + each.used.memory)
     and @unused == @workloads.sum(each => each.unused.processor + each.unused.memory)
 }
@@ -101,7 +123,8 @@ pub spec fn Statement.settles(self, account: Account) -> Bool {
     and is_within_a_cent(@total, account.exact_total())
     and is_within_a_cent(@used, account.under(:used))
     and is_within_a_cent(@unused, account.under(:unused))
-    and is_within_a_cent(@idle, account.overhead.idle)
+    and is_within_a_cent(@idle, account.overhead.exact_idle())
+    and settles_idle(@idle_by_pool, account.overhead)
     and is_within_a_cent(@shared, account.overhead.shared)
     and is_permutation(@names(), account.workloads.keys())
     and every workload in @workloads {
@@ -115,7 +138,8 @@ pub spec fn Statement.settles(self, account: Account) -> Bool {
 pub spec fn Bill.settles(self, books: Ledger) -> Bool {
   is_permutation(@teams(), books.accounts.keys())
     and settles_pools(@pools, books.pools)
-    and is_within_a_cent(@unassigned.idle, books.unassigned.idle)
+    and is_within_a_cent(@unassigned.idle, books.unassigned.exact_idle())
+    and settles_idle(@unassigned.idle_by_pool, books.unassigned)
     and is_within_a_cent(@unassigned.shared, books.unassigned.shared)
     and every statement in @statements {
       books.accounts.get(statement.team) is some(account) and statement.settles(account)
@@ -132,6 +156,7 @@ pub spec fn Bill.has_margins(self, books: Ledger) -> Bool {
 pub spec fn Bill.adds_up(self) -> Bool {
   @total == @statements.sum(statement => statement.total) + @unassigned.total
     and @unassigned.total == @unassigned.idle + @unassigned.shared
+    and breaks_down(@unassigned.idle_by_pool, @unassigned.idle)
     and @total == @pools.sum(pool => pool.total)
     and (every pool in @pools { pool.adds_up() })
     and every statement in @statements { statement.adds_up() }
@@ -154,7 +179,7 @@ pub fn Bill.new(books: Ledger) -> Bill {
   prove accounts.sum(each => each.exact_total())
     == books.accounts.values().sum(each => each.exact_total())
   prove costs.sum() == accounts.sum(each => each.exact_total())
-  costs.push(books.unassigned.idle + books.unassigned.shared)
+  costs.push(books.unassigned.total_idle() + books.unassigned.shared)
   prove costs.sum() == books.exact_total()
   total = money.round(costs.sum())
   amounts = round_parts(costs, total)
@@ -209,14 +234,31 @@ fn pool_cost(pool: Name, account: PoolAccount, total: Money) -> PoolCost {
 }
 
 fn remainder_for(overhead: Overhead, total: Money) -> Remainder {
-  proved require is_within_a_cent(total, overhead.idle + overhead.shared)
+  proved require is_within_a_cent(total, overhead.exact_total())
   claim result.total == total and result.idle + result.shared == total
   claim result.idle >= 0 and result.shared >= 0
-  claim is_within_a_cent(result.idle, overhead.idle)
+  claim is_within_a_cent(result.idle, overhead.exact_idle())
+  claim breaks_down(result.idle_by_pool, result.idle)
+    and settles_idle(result.idle_by_pool, overhead)
   claim is_within_a_cent(result.shared, overhead.shared)
 
-  amounts = round_parts([overhead.idle, overhead.shared], total)
-  Remainder { total, idle: amounts[0], shared: amounts[1] }
+  amounts = round_parts([overhead.total_idle(), overhead.shared], total)
+  Remainder {
+    total,
+    idle: amounts[0],
+    shared: amounts[1],
+    idle_by_pool: idle_lines(overhead, amounts[0]),
+  }
+}
+
+fn idle_lines(overhead: Overhead, idle: Money) -> List<PoolIdle> {
+  proved require is_within_a_cent(idle, overhead.exact_idle())
+  claim breaks_down(result, idle) and settles_idle(result, overhead)
+
+  entries = overhead.idle.entry_list().sorted_by(entry => entry.key[..])
+  amounts = round_parts(entries.map(entry => entry.value), idle)
+  lines = List.filled_by(entries.size, at => PoolIdle { pool: entries[at].key, idle: amounts[at] })
+  lines.filter(line => line.idle > 0)
 }
 
 fn statement_for(account: Account, total: Money) -> Statement {
@@ -236,8 +278,10 @@ fn statement_for(account: Account, total: Money) -> Statement {
   prove entries.sum(entry => entry.value.processor.unused + entry.value.memory.unused)
     == account.under(:unused)
   prove used_cost == account.under(:used) and unused_cost == account.under(:unused)
-  headings =
-    round_parts([used_cost, unused_cost, account.overhead.idle, account.overhead.shared], total)
+  headings = round_parts(
+    [used_cost, unused_cost, account.overhead.total_idle(), account.overhead.shared],
+    total,
+  )
   used_lines = round_pairs(used, headings[0])
   unused_lines = round_pairs(unused, headings[1])
   workloads = List.filled_by(entries.size, at => {
@@ -256,6 +300,7 @@ fn statement_for(account: Account, total: Money) -> Statement {
     idle: headings[2],
     shared: headings[3],
     workloads,
+    idle_by_pool: idle_lines(account.overhead, headings[2]),
   }
 }
 

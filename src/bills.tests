@@ -15,9 +15,19 @@ test "a statement shows the cost of reserving too much" {
   }
 
   expect bill.statements == [
-    Statement { team: "web", total: 16, used: 7, unused: 9, idle: 0, shared: 0, workloads: [app] },
+    Statement {
+      team: "web",
+      total: 16,
+      used: 7,
+      unused: 9,
+      idle: 0,
+      shared: 0,
+      workloads: [app],
+      idle_by_pool: [],
+    },
   ]
-  expect bill.unassigned == Remainder { total: 8, idle: 8, shared: 0 }
+  idle = PoolIdle { pool: "default", idle: 8 }
+  expect bill.unassigned == Remainder { total: 8, idle: 8, shared: 0, idle_by_pool: [idle] }
   expect bill.total == 24
 }
 

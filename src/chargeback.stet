@@ -3,15 +3,15 @@
 //     bill = chargeback.bill(machines, records, chargeback.Policy { idle: :evenly })
 part proofs/chargeback
 
-import ./bills
+import ./bills { idle_in }
 import ./dues { Cluster, Column, Payer }
 import ./inputs { Name }
-import ./ledger { Ledger }
+import ./ledger { Burden, Ledger }
 import ./money { is_rounded_from, is_within_a_cent }
 import ./policies
 import ./pricing
 import ./problems
-import ./sharing { Burden, Sharing }
+import ./sharing { Sharing }
 import ./validity
 
 pub type Machine = inputs.Machine
@@ -77,11 +77,10 @@ pub fn bill(machines: [Machine], records: [Record], policy: Policy = Policy {}) 
       and every row in result.pools { shows_pool(row, cluster.pool(row.pool), policy.system_teams) }
   }
 
-  // Idle capacity and shared services are spread as the policy says.
+  // Each pool's idle capacity, and the shared services, are spread as the policy says.
   claim if succeeds {
     plan = Sharing { cluster, policy, teams: result.teams() }
-    is_within_a_cent(result.unassigned.idle, plan.unassigned(:idle))
-      and is_within_a_cent(result.unassigned.shared, plan.unassigned(:shared))
+    shows_unassigned(result.unassigned, plan)
       and every statement in result.statements { shows_shares(statement, plan) }
   }
 
@@ -123,14 +122,26 @@ pub spec fn shows_pool(row: PoolCost, pool: dues.Pool, system_teams: [Name]) -> 
     and is_within_a_cent(row.shared, pool.charges(system_teams))
 }
 
+pub spec fn shows_unassigned(rest: bills.Remainder, plan: Sharing) -> Bool {
+  is_within_a_cent(rest.idle, plan.unassigned_idle())
+    and is_within_a_cent(rest.shared, plan.unassigned(:shared))
+    and every pool: Name {
+      is_within_a_cent(idle_in(rest.idle_by_pool, pool), plan.unassigned(:idle(pool)))
+    }
+}
+
 pub spec fn shows_shares(statement: Statement, plan: Sharing) -> Bool {
   team = statement.team
-  is_rounded_from(statement.idle, plan.share(:idle, team), plan.slack(:idle, team))
+  is_rounded_from(statement.idle, plan.idle_share(team), plan.idle_slack(team))
+    and (every pool: Name {
+      idle = idle_in(statement.idle_by_pool, pool)
+      is_rounded_from(idle, plan.share(:idle(pool), team), plan.slack(:idle(pool), team))
+    })
     and is_rounded_from(statement.shared, plan.share(:shared, team), plan.slack(:shared, team))
     and is_rounded_from(
       statement.total,
       plan.total(team),
-      plan.slack(:idle, team) + plan.slack(:shared, team),
+      plan.idle_slack(team) + plan.slack(:shared, team),
     )
 }
 

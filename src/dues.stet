@@ -198,8 +198,6 @@ pub spec fn Cluster.charges(self, teams: [Name]) -> Int {
   @pools().sum(name => @pool(name).charges(teams))
 }
 
-pub spec fn Cluster.idle(self) -> Int { @pools().sum(name => @pool(name).idle()) }
-
 pub spec fn Cluster.is_within_cost(self) -> Bool {
   every name in @pools() { @pool(name).is_within_cost() }
 }

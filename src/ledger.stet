@@ -14,8 +14,39 @@ import ./problems { Problem }
 import ./timeline { Charges }
 import ./validity { can_be_charged, is_consistent, is_one_machine, is_priced_once }
 
-// The costs that no team's own workloads account for.
-pub data Overhead { idle: Cost = 0, shared: Cost = 0 }
+// The costs that no team's own workloads account for. The idle cost is kept by pool.
+pub data Overhead { idle: Map<Name, Cost> = Map(), shared: Cost = 0 }
+
+// One of those costs: a pool's idle cost, or the whole cluster's shared services.
+pub type Burden = idle(Name) | shared
+
+pub spec fn Overhead.exact_idle(self) -> Int { @idle.values().sum() }
+pub spec fn Overhead.exact_total(self) -> Int { @exact_idle() + @shared }
+
+pub fn Overhead.total_idle(self) -> Cost {
+  claim result == @exact_idle()
+
+  @idle.values().sum()
+}
+
+pub fn Overhead.part(self, burden: Burden) -> Cost {
+  match burden {
+    :idle(pool) => @idle.get(pool) else 0
+    :shared => @shared
+  }
+}
+
+fn Overhead.add(edit self, burden: Burden, change: i128) {
+  claim @exact_total() == (old self).exact_total() + change
+  claim every other: Burden {
+    @part(other) == (old self).part(other) + if other == burden { change } else { 0 }
+  }
+
+  match burden {
+    :idle(pool) => @idle.get_or_insert(pool, 0) += change
+    :shared => @shared += change
+  }
+}
 
 pub data Account {
   team: Name,
@@ -27,9 +58,7 @@ pub spec fn Account.exact_charges(self) -> Int {
   @workloads.values().sum(each => each.exact_total())
 }
 
-pub spec fn Account.exact_total(self) -> Int {
-  @exact_charges() + @overhead.idle + @overhead.shared
-}
+pub spec fn Account.exact_total(self) -> Int { @exact_charges() + @overhead.exact_total() }
 
 // What one workload was charged in a column, or what all of them were.
 pub spec fn Account.amount(self, workload: Name?, column: Column) -> Int {
@@ -81,7 +110,7 @@ pub fn Account.unrounded_charges(self) -> Integer {
 pub fn Account.total(self) -> Cost {
   claim result == @exact_total()
 
-  @charges() + @overhead.idle + @overhead.shared
+  @charges() + @overhead.total_idle() + @overhead.shared
 }
 
 pub data Ledger {
@@ -91,7 +120,7 @@ pub data Ledger {
 }
 
 pub spec fn Ledger.exact_total(self) -> Int {
-  @accounts.values().sum(account => account.exact_total()) + @unassigned.idle + @unassigned.shared
+  @accounts.values().sum(account => account.exact_total()) + @unassigned.exact_total()
 }
 
 pub spec fn Ledger.pools_total(self) -> Int { @pools.values().sum(pool => pool.exact_total()) }
@@ -114,13 +143,15 @@ pub spec fn Ledger.is_filed_by_team(self) -> Bool {
 
 // True if no account has a share of any overhead yet.
 pub spec fn Ledger.is_unspread(self) -> Bool {
-  @is_filed_by_team() and every _, account in @accounts { account.overhead == Overhead {} }
+  @is_filed_by_team() and every _, account in @accounts {
+    account.overhead.idle.is_empty() and account.overhead.shared == 0
+  }
 }
 
 // True if the books hold every record's due, under its own team, workload and column, and nothing
 // else but the idle cost.
 pub spec fn Ledger.holds_dues(self, cluster: Cluster) -> Bool {
-  @unassigned.idle == cluster.idle()
+  (every name: Name { @unassigned.part(:idle(name)) == cluster.pool(name).idle() })
     and @unassigned.shared == 0
     and (every payer: Payer { @lists(payer) == cluster.has_record(payer) })
     and every payer: Payer {
@@ -161,7 +192,7 @@ pub fn Ledger.new(machines: [Machine], records: [Record], split: PriceSplit) -> 
     }
 
     account = ledger.add_pool(periods, records_by_machine, split, proof_only(records))
-    ledger.unassigned.idle += account.idle
+    ledger.unassigned.add(:idle(name), account.idle)
     ledger.pools[name] = account
   }
 
@@ -330,13 +361,61 @@ fn Account.add(edit self, workload: Name, charges: Charges) {
   @workloads.get_or_insert(workload, Charges {}).add(charges)
 }
 
-// Moves some of the unassigned costs to a team that has an account.
-pub fn Ledger.assign(edit self, team: Name, idle: Cost, shared: Cost) {
-  require @accounts.has(team), idle <= @unassigned.idle, shared <= @unassigned.shared
+// True if these books differ from `before` only in who pays for that burden.
+pub spec fn Ledger.only_moves(self, burden: Burden, before: Ledger) -> Bool {
+  @exact_total() == before.exact_total()
+    and @accounts.keys() == before.accounts.keys()
+    and identical(@pools, before.pools)
+    and @unassigned.is_same_but(burden, before.unassigned)
+    and every team, account in @accounts {
+      before.accounts.get(team) is some(earlier)
+        and account.team == earlier.team
+        and identical(account.workloads, earlier.workloads)
+        and account.overhead.is_same_but(burden, earlier.overhead)
+    }
+}
+
+spec fn Overhead.is_same_but(self, burden: Burden, before: Overhead) -> Bool {
+  every other: Burden { other == burden or @part(other) == before.part(other) }
+}
+
+pub spec fn Ledger.share(self, team: Name, burden: Burden) -> Int {
+  if @accounts.get(team) is some(account) { account.overhead.part(burden) } else { 0 }
+}
+
+// Moves a share of an unassigned cost to each of those teams, which have accounts.
+pub fn Ledger.assign_all(edit self, burden: Burden, teams: [Name], shares: [Cost]) {
+  proved require teams.all_distinct(team => team) and shares.size == teams.size
+  claim @only_moves(burden, old self)
+  claim @unassigned.part(burden) == (old @unassigned).part(burden) - shares.sum()
+  claim every i, team in teams {
+    @share(team, burden) == (old self).share(team, burden) + shares[i]
+  }
+
+  claim every team: Name {
+    teams.has(team) or @share(team, burden) == (old self).share(team, burden)
+  }
+
+  for at, team in teams {
+    invariant @only_moves(burden, old self)
+    invariant @unassigned.part(burden) == (old @unassigned).part(burden) - shares[..at].sum()
+    invariant every i in 0..at {
+      @share(teams[i], burden) == (old self).share(teams[i], burden) + shares[i]
+    }
+
+    invariant every other: Name {
+      teams[..at].has(other) or @share(other, burden) == (old self).share(other, burden)
+    }
+
+    prove every i in 0..teams.size { i == at or teams[i] != team }
+    @assign(team, burden, shares[at])
+  }
+}
+
+fn Ledger.assign(edit self, team: Name, burden: Burden, share: Cost) {
+  require @accounts.has(team), share <= @unassigned.part(burden)
   claim @exact_total() == (old self).exact_total()
-  claim @accounts.keys() == (old @accounts).keys()
-  claim @unassigned.idle == (old @unassigned).idle - idle
-  claim @unassigned.shared == (old @unassigned).shared - shared
+  claim @accounts.keys() == (old @accounts).keys() and identical(@pools, old @pools)
   claim every other: Name {
     other == team or identical(@accounts.get(other), (old @accounts).get(other))
   }
@@ -344,12 +423,12 @@ pub fn Ledger.assign(edit self, team: Name, idle: Cost, shared: Cost) {
   spec before = (old @accounts)[team]
   claim @accounts[team].team == before.team
     and identical(@accounts[team].workloads, before.workloads)
-  claim @accounts[team].overhead.idle == before.overhead.idle + idle
-  claim @accounts[team].overhead.shared == before.overhead.shared + shared
+  claim every other: Burden {
+    moved = if other == burden { share } else { 0 }
+    @unassigned.part(other) == (old @unassigned).part(other) - moved
+      and @accounts[team].overhead.part(other) == before.overhead.part(other) + moved
+  }
 
-  @unassigned.idle -= idle
-  @unassigned.shared -= shared
-  edit overhead = @accounts[team].overhead
-  overhead.idle += idle
-  overhead.shared += shared
+  @unassigned.add(burden, -share)
+  @accounts[team].overhead.add(burden, share)
 }

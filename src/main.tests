@@ -41,8 +41,9 @@ test "a bill is written as JSON" with scenarios {
     write_file("policy", `{"price_split": {"processor_percent": 50}, "idle": "unassigned"}`)
     expected = `{"total":352.90,"statements":[{"team":"web","total":107.14,"used":42.86,`
       + `"unused":64.28,"idle":0.00,"shared":0.00,"workloads":[{"name":"storefront",`
-      + `"used":{"processor":16.07,"memory":26.79},"unused":{"processor":55.35,"memory":8.93}}]}],`
-      + `"unassigned":{"total":245.76,"idle":245.76,"shared":0.00},`
+      + `"used":{"processor":16.07,"memory":26.79},"unused":{"processor":55.35,"memory":8.93}}],`
+      + `"idle_by_pool":[]}],"unassigned":{"total":245.76,"idle":245.76,"shared":0.00,`
+      + `"idle_by_pool":[{"pool":"default","idle":245.76}]},`
       + `"pools":[{"pool":"default","total":352.90,"used":42.86,"unused":64.28,"idle":245.76,`
       + `"shared":0.00}]}`
     expect run_command("machines records --policy policy --json")

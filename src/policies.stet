@@ -2,12 +2,12 @@
 import big { Integer }
 import json { Json }
 import ./dues { Cluster, Payer }
-import ./inputs { Name }
-import ./ledger { Account, Ledger }
+import ./inputs { Name, default_pool }
+import ./ledger { Account, Burden, Ledger }
 import ./money { Cost }
 import ./pricing { PriceSplit }
 import ./problems { Problem }
-import ./sharing { Burden, Sharing, gets_statement }
+import ./sharing { Sharing, gets_statement }
 
 pub type Spread =
   | unassigned  // No team pays.
@@ -37,12 +37,27 @@ pub spec fn is_applied(books: Ledger, plan: Sharing) -> Bool {
     and is_permutation(plan.teams, books.accounts.keys())
     and holds_only_dues(books, plan.cluster)
     and books.has_pools_of(plan.cluster, plan.policy.system_teams)
-    and books.unassigned.idle == plan.unassigned(:idle)
-    and books.unassigned.shared == plan.unassigned(:shared)
+    and every burden: Burden { is_spread(books, plan, burden) }
+}
+
+pub spec fn is_spread(books: Ledger, plan: Sharing, burden: Burden) -> Bool {
+  books.unassigned.part(burden) == plan.unassigned(burden)
     and every team, account in books.accounts {
-      plan.is_share(account.overhead.idle, :idle, team)
-        and plan.is_share(account.overhead.shared, :shared, team)
+      plan.is_share(account.overhead.part(burden), burden, team)
     }
+}
+
+spec fn is_waiting(books: Ledger, plan: Sharing, burden: Burden) -> Bool {
+  books.unassigned.part(burden) == plan.cost(burden)
+    and every _, account in books.accounts { account.overhead.part(burden) == 0 }
+}
+
+// True if the books have the plan's teams, and the right charges for each team and pool.
+spec fn is_charged(books: Ledger, plan: Sharing) -> Bool {
+  plan.has_right_teams()
+    and books.accounts.keys() == plan.teams
+    and holds_only_dues(books, plan.cluster)
+    and books.has_pools_of(plan.cluster, plan.policy.system_teams)
 }
 
 pub spec fn holds_only_dues(books: Ledger, cluster: Cluster) -> Bool {
@@ -70,7 +85,9 @@ pub fn Policy.apply(self, edit books: Ledger, cluster: ProofOnly<Cluster>) {
   @share_system_teams(edit books, cluster)
   @share_in_pools(edit books, cluster)
   @open_weighted_accounts(edit books, cluster)
-  @spread(edit books, cluster)
+  spec plan = Sharing { cluster, policy: self, teams: books.accounts.keys() }
+  @check_weights(books.accounts.keys())
+  @spread_all(edit books, proof_only(plan))
 }
 
 fn Policy.share_system_teams(self, edit books: Ledger, cluster: ProofOnly<Cluster>) {
@@ -82,7 +99,7 @@ fn Policy.share_system_teams(self, edit books: Ledger, cluster: ProofOnly<Cluste
   claim books.exact_total() == (old books).exact_total()
   claim books.is_unspread() and holds_only_dues(books, cluster)
   claim fails == any team in @system_teams { @weights.has(team) }
-  claim books.unassigned.idle == (old books).unassigned.idle
+  claim identical(books.unassigned.idle, (old books).unassigned.idle)
   claim if succeeds {
     books.unassigned.shared == (old books).unassigned.shared + cluster.charges(@system_teams)
   }
@@ -141,90 +158,91 @@ fn Policy.open_weighted_accounts(self, edit books: Ledger, cluster: ProofOnly<Cl
   }
 }
 
-fn Policy.spread(self, edit books: Ledger, cluster: ProofOnly<Cluster>) {
-  spec plan = Sharing { cluster, policy: self, teams: (old books).accounts.keys() }
-  proved require books.is_unspread() and holds_only_dues(books, cluster)
-  proved require every team: Name {
-    books.accounts.has(team) == gets_statement(team, cluster, self)
-  }
-
-  proved require books.unassigned.idle == cluster.idle()
-  proved require books.unassigned.shared == cluster.charges(@system_teams)
-  claim books.exact_total() == (old books).exact_total()
-  claim books.accounts.keys() == plan.teams
-  claim if succeeds { is_applied(books, plan) }
+fn Policy.check_weights(self, teams: [Name]) {
   claim fails
     == ((@idle == :by_weights or @shared == :by_weights)
-      and any team in plan.teams { not @weights.has(team) })
+      and any team in teams { not @weights.has(team) })
+
+  if @idle != :by_weights and @shared != :by_weights { return }
+  if teams.filter(team => not @weights.has(team)).min() is some(team) {
+    fail Problem.team_has_no_weight(team)
+  }
+}
+
+fn Policy.spread_all(self, edit books: Ledger, plan: ProofOnly<Sharing>) {
+  proved require identical(plan.policy, self) and is_charged(books, plan)
+  proved require every burden: Burden { is_waiting(books, plan, burden) }
+  claim books.exact_total() == (old books).exact_total() and is_charged(books, plan)
+  claim every burden: Burden { is_spread(books, plan, burden) }
+
+  burdens = books.pools.keys().map(pool => Burden.idle(pool)) + [:shared]
+  for at, burden in burdens {
+    invariant books.exact_total() == (old books).exact_total() and is_charged(books, plan)
+    invariant every other: Burden {
+      if burdens[..at].has(other) {
+        is_spread(books, plan, other)
+      } else {
+        is_waiting(books, plan, other)
+      }
+    }
+
+    @spread(burden, edit books, plan)
+  }
+}
+
+fn Policy.spread(self, burden: Burden, edit books: Ledger, plan: ProofOnly<Sharing>) {
+  proved require identical(plan.policy, self) and is_charged(books, plan)
+  proved require is_waiting(books, plan, burden)
+  claim books.only_moves(burden, old books) and is_spread(books, plan, burden)
 
   // The first team gets what doesn't divide, so the order mustn't depend on the input's.
-  teams = books.accounts.keys().sorted()
-  prove plan.has_right_teams()
-  prove teams.all_distinct(team => team)
-  idle = @shares(:idle, books, teams, proof_only(plan))
-  shared = @shares(:shared, books, teams, proof_only(plan))
-  for at, team in teams {
-    invariant books.exact_total() == (old books).exact_total()
-    invariant books.accounts.keys() == plan.teams and holds_only_dues(books, cluster)
-    invariant books.unassigned.idle == plan.cost(:idle) - idle[..at].sum()
-    invariant books.unassigned.shared == plan.cost(:shared) - shared[..at].sum()
-    invariant every i in 0..teams.size {
-      books.accounts.get(teams[i]) is some(account)
-        and account.overhead.idle == (if i < at { idle[i] } else { 0 })
-        and account.overhead.shared == (if i < at { shared[i] } else { 0 })
-    }
-
-    prove every i in 0..teams.size { i == at or teams[i] != team }
-    books.assign(team, idle[at], shared[at])
-  }
-
-  prove every team, _ in books.accounts { teams.has(team) }
+  teams = @payers(burden, books, plan).sorted()
+  weights = teams.map(team => @weight(burden, team, books, plan))
+  books.assign_all(burden, teams, money.shares(books.unassigned.part(burden), weights))
 }
 
-// Returns each team's share of the burden.
-fn Policy.shares(
+fn Policy.spread_of(self, burden: Burden) -> Spread {
+  match burden {
+    :idle(_) => @idle
+    :shared => @shared
+  }
+}
+
+// Returns the teams that the burden is divided among.
+fn Policy.payers(self, burden: Burden, books: Ledger, plan: ProofOnly<Sharing>) -> List<Name> {
+  proved require identical(plan.policy, self) and is_charged(books, plan)
+  claim result.all_distinct(team => team) and every team in result { plan.teams.has(team) }
+  claim every team in plan.teams { result.has(team) or plan.weight(burden, team) == 0 }
+  claim if plan.spread(burden) == :evenly {
+    every team in result { plan.weight(burden, team) == 1 }
+  }
+
+  match (@spread_of(burden), burden) {
+    (:unassigned, _) => []
+    (:by_weights, _) => @weights.keys()
+    (_, :shared) => books.accounts.keys()
+    (:evenly, :idle(pool)) if pool == default_pool => books.accounts.keys()
+    (_, :idle(pool)) => books.pools[pool].teams.keys()
+  }
+}
+
+// `team` is one of the burden's payers.
+fn Policy.weight(
   self,
   burden: Burden,
+  team: Name,
   books: Ledger,
-  teams: [Name],
   plan: ProofOnly<Sharing>,
-) -> List<Cost> {
-  proved require identical(plan.policy, self) and is_permutation(teams, plan.teams)
-  proved require holds_only_dues(books, plan.cluster)
-  proved require books.unassigned.idle == plan.cost(:idle)
-    and books.unassigned.shared == plan.cost(:shared)
-  claim if succeeds {
-    result.size == teams.size and result.sum() == plan.cost(burden) - plan.unassigned(burden)
-  }
+) -> Integer {
+  proved require identical(plan.policy, self) and is_charged(books, plan)
+  claim result.value() == if plan.spread(burden) == :evenly { 1 } else { plan.weight(burden, team) }
 
-  claim if succeeds {
-    every i, team in teams { plan.is_share(result[i], burden, team) }
-  }
-
-  claim fails
-    == (plan.spread(burden) == :by_weights and any team in teams { not @weights.has(team) })
-
-  (cost, spread) = match burden {
-    :idle => (books.unassigned.idle, @idle)
-    :shared => (books.unassigned.shared, @shared)
-  }
-
-  weights = teams.map(team => @weight(spread, books.accounts[team]))
-  prove every i, team in teams { weights[i].value() == plan.weight(burden, team) }
-  prove weights.sum(weight => weight.value()) == teams.sum(team => plan.weight(burden, team))
-  prove weights.sum(weight => weight.value()) == plan.total_weight(burden)
-  money.shares(cost, weights)
-}
-
-fn Policy.weight(self, spread: Spread, account: Account) -> Integer {
-  match spread {
-    :unassigned => Integer.from_int(0)
-    :evenly => Integer.from_int(1)
-    :by_charges => account.unrounded_charges()
-    :by_weights => {
-      weight = @weights.get(account.team) else fail Problem.team_has_no_weight(account.team)
-      Integer.from_int(weight.units)
-    }
+  match (@spread_of(burden), burden) {
+    (:unassigned, _) => Integer.from_int(0)
+    (:evenly, _) => Integer.from_int(1)
+    (:by_charges, :shared) => books.accounts[team].unrounded_charges()
+    (:by_charges, :idle(pool)) => books.pools[pool].teams[team].unrounded()
+    (:by_weights, _) => Integer.from_int(@weights[team].units)
   }
 }
 

@@ -50,7 +50,7 @@ test "what doesn't divide goes to the first team by name, whatever the order of 
   policy = Policy { idle: :evenly }
   var books = Ledger(machines, records, policy.price_split)
   policy.apply(edit books, proof_only(Cluster { machines, records, split: policy.price_split }))
-  expect books.accounts["a"].overhead.idle > books.accounts["g"].overhead.idle
+  expect books.accounts["a"].overhead.total_idle() > books.accounts["g"].overhead.total_idle()
 }
 
 test "weights have to name every team but the system's" {
@@ -79,4 +79,27 @@ test "a weight counts to its last decimal place" {
 test "by default, idle capacity and shared services both follow the teams' charges" {
   expect overheads(Policy { system_teams: ["system"] }, busy())
     == ["data 3.00 1.00", "web 9.00 3.00", "nobody 0.00 0.00"]
+}
+
+// Returns "team pool idle" for each share. Each machine costs 24. On the one in `default`, web is
+// charged 6, data 2 and system 4. On the one in gpu, ml is charged 6 and data 2.
+fn idle_shares(policy: Policy) -> List<Text> {
+  machines = [machine("a", 0, 2, 12), machine("g", 0, 2, 12, pool: "gpu")]
+  on_gpu = [record("ml", 0, 1, cores: (3, 3)), record("data", 0, 1, cores: (1, 1))]
+  records = busy() + on_gpu.map(job => Record { ..job, machine: "g" })
+  eight_gib = Policy { ..policy, price_split: :gib_per_core(8), system_teams: ["system"] }
+  bill = chargeback.bill(machines, records, eight_gib)
+  bill.statements.flat_map(
+    each => each.idle_by_pool.map(line => "{each.team} {line.pool} {line.idle}")
+  ) + bill.unassigned.idle_by_pool.map(line => "nobody {line.pool} {line.idle}")
+}
+
+test "a pool's idle cost follows the charges in that pool alone" {
+  expect idle_shares(Policy {})
+    == ["data default 3.00", "data gpu 4.00", "ml gpu 12.00", "web default 9.00"]
+}
+
+test "an even spread counts the teams that ran in a pool, but every team in default" {
+  expect idle_shares(Policy { idle: :evenly })
+    == ["data default 4.00", "data gpu 8.00", "ml default 4.00", "ml gpu 8.00", "web default 4.00"]
 }

@@ -1,10 +1,8 @@
 // What a policy should pass on to each team, stated straight from the input. Only claims use this.
 import ./dues { Cluster, Payer }
 import ./inputs { Name }
+import ./ledger { Burden }
 import ./policies { Policy, Spread }
-
-// A cost that has to be spread.
-pub type Burden = idle | shared
 
 pub spec fn gets_statement(team: Name, cluster: Cluster, policy: Policy) -> Bool {
   not policy.system_teams.has(team)
@@ -31,24 +29,31 @@ pub spec fn Sharing.has_right_teams(self) -> Bool {
 
 pub spec fn Sharing.cost(self, burden: Burden) -> Int {
   match burden {
-    :idle => @cluster.idle()
+    :idle(pool) => @cluster.pool(pool).idle()
     :shared => @cluster.charges(@policy.system_teams)
   }
 }
 
 pub spec fn Sharing.spread(self, burden: Burden) -> Spread {
   match burden {
-    :idle => @policy.idle
+    :idle(_) => @policy.idle
     :shared => @policy.shared
   }
 }
 
 pub spec fn Sharing.weight(self, burden: Burden, team: Name) -> Int {
-  match @spread(burden) {
-    :unassigned => 0
-    :evenly => 1
-    :by_charges => @cluster.under(team, :unrounded)
-    :by_weights => if @policy.weights.get(team) is some(weight) { weight.units } else { 0 }
+  match (@spread(burden), burden) {
+    (:unassigned, _) => 0
+    (:evenly, :shared) => 1
+    (:evenly, :idle(pool)) => if pool == "default"
+        or @cluster.pool(pool).has_record(Payer { team }) {
+      1
+    } else {
+      0
+    }
+    (:by_charges, :shared) => @cluster.under(team, :unrounded)
+    (:by_charges, :idle(pool)) => @cluster.pool(pool).under(team, :unrounded)
+    (:by_weights, _) => if @policy.weights.get(team) is some(weight) { weight.units } else { 0 }
   }
 }
 
@@ -76,7 +81,19 @@ pub spec fn Sharing.unassigned(self, burden: Burden) -> Int {
   if @total_weight(burden) > 0 { 0 } else { @cost(burden) }
 }
 
-// All that the team owes: its own workloads, and both of its shares.
+pub spec fn Sharing.idle_share(self, team: Name) -> Int {
+  @cluster.pools().sum(pool => @share(:idle(pool), team))
+}
+
+pub spec fn Sharing.idle_slack(self, team: Name) -> Int {
+  @cluster.pools().sum(pool => @slack(:idle(pool), team))
+}
+
+pub spec fn Sharing.unassigned_idle(self) -> Int {
+  @cluster.pools().sum(pool => @unassigned(:idle(pool)))
+}
+
+// All that the team owes: its own workloads, and all of its shares.
 pub spec fn Sharing.total(self, team: Name) -> Int {
-  @cluster.charges([team]) + @share(:idle, team) + @share(:shared, team)
+  @cluster.charges([team]) + @idle_share(team) + @share(:shared, team)
 }

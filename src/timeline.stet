@@ -5,7 +5,7 @@ part proofs/timeline
 import ./dues { Column, Host, Resource }
 import ./inputs { Machine, Record }
 import ./meter { Charge, Demand, Supply }
-import ./money { Cost, parts_per_cost }
+import ./money { Cost, Parts, parts_per_cost }
 import ./pricing { PriceSplit, exact_cost, hourly_rate }
 import ./validity { applies_at, is_one_machine, is_priced_once }
 
@@ -31,6 +31,8 @@ pub fn Charges.total(self) -> Cost {
 
   @processor.used + @processor.unused + @memory.used + @memory.unused
 }
+
+pub fn Charges.unrounded(self) -> Parts { @processor.unrounded.add(@memory.unrounded) }
 
 pub fn Charges.add(edit self, other: Charges) {
   claim @exact_total() == (old self).exact_total() + other.exact_total()

@@ -40,8 +40,10 @@ proof fn order_of_teams_is_ignored(books: Ledger, plan: Sharing) {
 
 proof fn statement_shows_account(statement: Statement, account: ledger.Account, plan: Sharing) {
   require statement.settles(account), account.holds_dues(plan.cluster)
-  require plan.is_share(account.overhead.idle, :idle, account.team)
-  require plan.is_share(account.overhead.shared, :shared, account.team)
+  require every burden: Burden {
+    plan.is_share(account.overhead.part(burden), burden, account.team)
+  }
+
   claim shows_dues(statement, plan.cluster)
   claim shows_shares(statement, plan)
 }

@@ -48,6 +48,10 @@ spec fn Ledger.lists_instants(self, before: Ledger, records: [Record]) -> Bool {
 // This is `holds_dues`, for the named pools.
 spec fn Ledger.holds_dues_in(self, names: [Name], cluster: Cluster) -> Bool {
   @unassigned.shared == 0
+    and (every name: Name {
+      @unassigned.part(:idle(name)) == if names.has(name) { cluster.pool(name).idle() } else { 0 }
+    })
+    and @pools_total() == @exact_total()
     and @exact_total() == names.sum(name => cluster.pool(name).cost())
     and (every payer: Payer {
       @lists(payer) == any name in names { cluster.pool(name).has_record(payer) }
