@@ -192,3 +192,153 @@ test "no policy, an empty one and the README's defaults give the same bill" with
       == CommandResult { stdout: run_command("machines records").stdout }
   })
 }
+
+// Takes rows with no header.
+fn write_cluster(machines: Str, records: Str) {
+  write_file("machines", "machine,pool,start,end,millicores,mib,hourly_price\n{machines}")
+  write_file("records", "{records_csv.lines()[0]}\n{records}")
+}
+
+test "a team doesn't pay for an idle pool that only another team uses" with scenarios {
+  machines = """
+    node-1,general,2027-01-01T00:00:00Z,2027-02-01T00:00:00Z,8000,32768,0.384
+    gpu-1,gpu,2027-01-01T00:00:00Z,2027-02-01T00:00:00Z,96000,1179648,32.77
+    """
+  records = """
+    web,cache,node-1,2027-01-01T00:00:00Z,2027-02-01T00:00:00Z,500,650,8192,7000
+    web,storefront,node-1,2027-01-01T00:00:00Z,2027-02-01T00:00:00Z,4000,900,8192,6144
+    ml,training,gpu-1,2027-01-10T00:00:00Z,2027-01-11T00:00:00Z,48000,40000,524288,400000
+    """
+  expected = """
+    Team            Used  Unused       Idle  Shared      Total
+    ml            290.15   76.20  24,014.53    0.00  24,380.88
+    web            75.96   82.03     127.71    0.00     285.70
+    (unassigned)                       0.00    0.00       0.00
+    Cluster bill                                     24,666.58
+
+    Pool       Used  Unused       Idle  Shared      Total
+    general   75.96   82.03     127.71    0.00     285.70
+    gpu      290.15   76.20  24,014.53    0.00  24,380.88
+
+    Statement for ml
+      Used capacity                290.15
+      Reserved but unused           76.20
+      Share of idle machines    24,014.53
+        of which gpu            24,014.53
+      Share of shared services       0.00
+      Total                     24,380.88
+
+      Workload  CPU used  Memory used  CPU unused  Memory unused
+      training    126.04       164.11       25.21          50.99
+
+    Statement for web
+      Used capacity              75.96
+      Reserved but unused        82.03
+      Share of idle machines    127.71
+        of which general        127.71
+      Share of shared services    0.00
+      Total                     285.70
+
+      Workload    CPU used  Memory used  CPU unused  Memory unused
+      storefront     20.96        18.63       72.20           6.21
+      cache          15.14        21.23        0.00           3.62
+    """
+  with_tool(() => {
+    write_cluster(machines, records)
+    expect run_command("machines records") == CommandResult { stdout: "{expected}\n" }
+  })
+}
+
+test "an even spread counts the teams that ran in a pool, and one with none is unassigned"
+    with scenarios {
+  machines = """
+    n1,,2027-01-01T00:00:00Z,2027-01-01T10:00:00Z,4000,4000,1.2
+    b1,batch,2027-01-01T00:00:00Z,2027-01-01T10:00:00Z,4000,4000,2
+    s1,spare,2027-01-01T00:00:00Z,2027-01-01T10:00:00Z,4000,4000,3
+    """
+  records = """
+    web,api,n1,2027-01-01T00:00:00Z,2027-01-01T10:00:00Z,1000,1000,1000,1000
+    web,probe,b1,2027-01-01T05:00:00Z,2027-01-01T05:00:00Z,1000,1000,1000,1000
+    data,etl,b1,2027-01-01T00:00:00Z,2027-01-01T10:00:00Z,2000,2000,2000,2000
+    ml,notebook,b1,2027-01-01T00:00:00Z,2027-01-01T01:00:00Z,0,0,0,0
+    kube-system,dns,s1,2027-01-01T00:00:00Z,2027-01-01T10:00:00Z,400,400,400,400
+    """
+  policy = `{"price_split": {"processor_percent": 50}, "system_teams": ["kube-system"],`
+    + ` "idle": "evenly", "shared": "evenly"}`
+  expected = `{"total":62.00,"statements":[{"team":"data","total":19.00,"used":10.00,"unused":0.00,`
+    + `"idle":8.00,"shared":1.00,"workloads":[{"name":"etl","used":{"processor":5.00,`
+    + `"memory":5.00},"unused":{"processor":0.00,"memory":0.00}}],`
+    + `"idle_by_pool":[{"pool":"batch","idle":5.00},{"pool":"default","idle":3.00}]},`
+    + `{"team":"ml","total":9.00,"used":0.00,"unused":0.00,"idle":8.00,"shared":1.00,`
+    + `"workloads":[{"name":"notebook","used":{"processor":0.00,"memory":0.00},`
+    + `"unused":{"processor":0.00,"memory":0.00}}],"idle_by_pool":[{"pool":"batch",`
+    + `"idle":5.00},{"pool":"default","idle":3.00}]},`
+    + `{"team":"web","total":7.00,"used":3.00,"unused":0.00,"idle":3.00,"shared":1.00,`
+    + `"workloads":[{"name":"api","used":{"processor":1.50,"memory":1.50},`
+    + `"unused":{"processor":0.00,"memory":0.00}},{"name":"probe","used":{"processor":0.00,`
+    + `"memory":0.00},"unused":{"processor":0.00,"memory":0.00}}],`
+    + `"idle_by_pool":[{"pool":"default","idle":3.00}]}],`
+    + `"unassigned":{"total":27.00,"idle":27.00,"shared":0.00,"idle_by_pool":[{"pool":"spare",`
+    + `"idle":27.00}]},`
+    + `"pools":[{"pool":"batch","total":20.00,"used":10.00,"unused":0.00,"idle":10.00,`
+    + `"shared":0.00},{"pool":"default","total":12.00,"used":3.00,"unused":0.00,"idle":9.00,`
+    + `"shared":0.00},{"pool":"spare","total":30.00,"used":0.00,"unused":0.00,"idle":27.00,`
+    + `"shared":3.00}]}`
+  with_tool(() => {
+    write_cluster(machines, records)
+    write_file("policy", policy)
+    expect run_command("machines records --policy policy --json")
+      == CommandResult { stdout: "{expected}\n" }
+  })
+}
+
+test "naming the default pool changes nothing in the text" with scenarios {
+  machines = """
+    n1,,2027-01-01T00:00:00Z,2027-01-01T01:00:00Z,4000,4000,0.05
+    n2,default,2027-01-01T00:00:00Z,2027-01-01T01:00:00Z,4000,4000,1
+    """
+  records = """
+    web,api,n1,2027-01-01T00:00:00Z,2027-01-01T01:00:00Z,4000,4000,4000,4000
+    """
+  policy = `{"price_split": {"processor_percent": 50}}`
+  expected = """
+    Team          Used  Unused  Idle  Shared  Total
+    web           0.05    0.00  1.00    0.00   1.05
+    (unassigned)                0.00    0.00   0.00
+    Cluster bill                               1.05
+
+    Statement for web
+      Used capacity             0.05
+      Reserved but unused       0.00
+      Share of idle machines    1.00
+      Share of shared services  0.00
+      Total                     1.05
+
+      Workload  CPU used  Memory used  CPU unused  Memory unused
+      api           0.03         0.02        0.00           0.00
+    """
+  with_tool(() => {
+    write_cluster(machines, records)
+    write_file("policy", policy)
+    expect run_command("machines records --policy policy")
+      == CommandResult { stdout: "{expected}\n" }
+  })
+}
+
+test "a pool's name follows the rules for names, and can't forge a line" with scenarios {
+  with_tool(() => {
+    rest = "2027-01-01T00:00:00Z,2027-02-01T00:00:00Z,8000,32768,1"
+    write_cluster("node-1,gpu\u{a0},{rest}", "")
+    expect run_command("machines records")
+      == refusal("machines: pool: can't be empty, or start or end with a space, on line 2")
+
+    write_cluster("node-1, \t,{rest}\nnode-2,\"\",{rest}", "")
+    expect run_command("machines records --json").stdout
+      .contains(`"pools":[{"pool":"default","total":1488.00,`)
+
+    write_cluster("node-1,\"x\u{1b}[2J\nForged\",{rest}", records_csv.lines()[1])
+    output = run_command("machines records").stdout
+    expect output.count("Forged") == 2
+    expect not output.contains("\nForged") and not output.contains("\u{1b}")
+  })
+}

@@ -8,8 +8,9 @@ import ./money { Money }
 // Returns the summary, any table of pools, and then each team's statement.
 pub fn bill_text(bill: Bill) -> Text {
   var text = summary_text(bill)
-  if names_pools(bill) { text += "\n{pools_text(bill)}" }
-  for statement in bill.statements { text += "\n{statement_text(statement)}" }
+  has_pools = names_pools(bill)
+  if has_pools { text += "\n{pools_text(bill)}" }
+  for statement in bill.statements { text += "\n{statement_text(statement, has_pools)}" }
   text
 }
 
@@ -36,16 +37,22 @@ pub fn pools_text(bill: Bill) -> Text {
   columns(rows)
 }
 
-// Returns one team's statement, which shows nothing of the other teams.
-pub fn statement_text(statement: Statement) -> Text {
+// Returns one team's statement, which shows nothing of the other teams. With `by_pool`, it breaks
+// down the idle share.
+pub fn statement_text(statement: Statement, by_pool: Bool = false) -> Text {
   title = "Statement for {printf.replace_control_chars(statement.team)}"
-  headings = columns([
+  var rows: List<List<Text>> = [
     row("  Used capacity", [statement.used]),
     row("  Reserved but unused", [statement.unused]),
     row("  Share of idle machines", [statement.idle]),
-    row("  Share of shared services", [statement.shared]),
-    row("  Total", [statement.total]),
-  ])
+  ]
+  if by_pool {
+    for each in statement.idle_by_pool { rows.push(row("    of which {each.pool}", [each.idle])) }
+  }
+
+  rows.push(row("  Share of shared services", [statement.shared]))
+  rows.push(row("  Total", [statement.total]))
+  headings = columns(rows)
   if statement.workloads.is_empty() { return "{title}\n{headings}" }
   "{title}\n{headings}\n{workloads_text(statement)}"
 }
