@@ -3,7 +3,7 @@ import ./inputs { Machine, Price, Record }
 import ./samples { machine, record }
 
 fn bill_for(only: Machine, records: [Record]) -> Bill {
-  Bill(Ledger([only], records, :gib_per_core(8)))
+  Bill(Ledger([only], records, Policy { price_split: :gib_per_core(8) }))
 }
 
 test "a statement shows the cost of reserving too much" {
@@ -70,7 +70,7 @@ test "they still tie after a year on 2,000 machines" {
     records.append(thirds.map(job => Record { ..job, machine: "node {at}" }))
   }
 
-  bill = Bill(Ledger(machines, records, :gib_per_core(8)))
+  bill = Bill(Ledger(machines, records, Policy { price_split: :gib_per_core(8) }))
   expect bill.statements.map(each => each.total) == [5_840_000.34, 5_840_000.33, 5_840_000.33]
 }
 
@@ -85,7 +85,8 @@ test "many workloads that each cost less than a cent don't skew the headings" {
 
 test "pools are in order of name, and the first gets a tied spare cent" {
   machines = ["c", "a", "b"].map(name => machine(name, 0, 1, 0.333, pool: name))
-  expect Bill(Ledger(machines, [], :gib_per_core(8))).pools.map(each => "{each.pool} {each.total}")
+  expect Bill(Ledger(machines, [], Policy { price_split: :gib_per_core(8) })).pools
+      .map(each => "{each.pool} {each.total}")
     == ["a 0.34", "b 0.33", "c 0.33"]
 }
 

@@ -17,6 +17,7 @@ import ./validity
 pub type Machine = inputs.Machine
 pub type Record = inputs.Record
 pub type Policy = policies.Policy
+pub type PoolPolicy = policies.PoolPolicy
 pub type Spread = policies.Spread
 pub type PriceSplit = pricing.PriceSplit
 pub type Bill = bills.Bill
@@ -28,11 +29,13 @@ pub type Problem = problems.Problem
 // Bills all the time that the machines have a price for. Both lists may be in any order.
 pub fn bill(machines: [Machine], records: [Record], policy: Policy = Policy {}) -> Bill
     fails Problem uses nothing {
-  spec cluster = Cluster { machines, records, split: policy.price_split }
+  spec cluster = Cluster { machines, records, policy }
 
   // All valid input is billed, and nothing else is.
   claim succeeds
-    == (validity.can_be_charged(machines, records) and sharing.has_right_weights(policy, cluster))
+    == (validity.can_be_charged(machines, records)
+      and sharing.has_known_pools(cluster)
+      and sharing.has_right_weights(cluster))
 
   // The cluster's bill is what its machines cost.
   claim if succeeds {
@@ -62,9 +65,7 @@ pub fn bill(machines: [Machine], records: [Record], policy: Policy = Policy {}) 
   }
 
   // Each team but the system's gets one statement, if it has a record or a weight.
-  claim if succeeds {
-    Sharing { cluster, policy, teams: result.teams() }.has_right_teams()
-  }
+  claim if succeeds { Sharing { cluster, teams: result.teams() }.has_right_teams() }
 
   // Each charge reaches its own team, workload and heading.
   claim if succeeds {
@@ -79,7 +80,7 @@ pub fn bill(machines: [Machine], records: [Record], policy: Policy = Policy {}) 
 
   // Each pool's idle capacity, and the shared services, are spread as the policy says.
   claim if succeeds {
-    plan = Sharing { cluster, policy, teams: result.teams() }
+    plan = Sharing { cluster, teams: result.teams() }
     shows_unassigned(result.unassigned, plan)
       and every statement in result.statements { shows_shares(statement, plan) }
   }
@@ -87,13 +88,13 @@ pub fn bill(machines: [Machine], records: [Record], policy: Policy = Policy {}) 
   // Rounding to cents leaves a millionth of a cent to spare on each team's total. That's room for
   // what its dues lost earlier, which precision.stet bounds.
   claim if succeeds and result.statements.size < 100_000 {
-    has_room_to_spare(result, Sharing { cluster, policy, teams: result.teams() })
+    has_room_to_spare(result, Sharing { cluster, teams: result.teams() })
   }
 
-  var books = Ledger(machines, records, policy.price_split)
+  var books = Ledger(machines, records, policy)
   policy.apply(edit books, proof_only(cluster))
   rounded = bills.Bill(books)
-  proof bill_shows_plan(rounded, books, cluster, policy)
+  proof bill_shows_plan(rounded, books, cluster)
   rounded
 }
 

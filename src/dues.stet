@@ -3,6 +3,7 @@
 // code.
 import ./inputs { Machine, Name, Record }
 import ./money { parts_per_cost }
+import ./policies { Policy }
 import ./pricing { PriceSplit, exact_cost, hourly_rate }
 import ./proofs/lists { distinct }
 import ./validity { applies_at }
@@ -169,7 +170,7 @@ pub spec fn ran_in(machines: [Machine], record: Record) -> Bool {
   }
 }
 
-pub spec data Cluster { machines: List<Machine>, records: List<Record>, split: PriceSplit }
+pub spec data Cluster { machines: List<Machine>, records: List<Record>, policy: Policy }
 
 pub spec fn Cluster.pools(self) -> [Name] {
   distinct(@machines.map(machine => machine.pool_name()))
@@ -177,7 +178,8 @@ pub spec fn Cluster.pools(self) -> [Name] {
 
 pub spec fn Cluster.pool(self, name: Name) -> Pool {
   machines = @machines.filter(machine => machine.pool_name() == name)
-  Pool { machines, records: @records.filter(record => ran_in(machines, record)), split: @split }
+  split = @policy.pools.get(name)?.price_split else @policy.price_split
+  Pool { machines, records: @records.filter(record => ran_in(machines, record)), split }
 }
 
 // A record that lasts no time counts here, though it ran in no pool.

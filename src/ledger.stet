@@ -7,6 +7,7 @@ import ./dues { Cluster, Column, Heading, Payer, Pool }
 import ./inputs { Machine, Name, Record }
 import ./money { Cost }
 import ./overlaps
+import ./policies { Policy }
 import ./pools { PoolAccount }
 import ./proofs/lists { sum_of_subset }
 import ./pricing { PriceSplit, exact_cost }
@@ -166,8 +167,8 @@ pub spec fn Ledger.has_pools_of(self, cluster: Cluster, system_teams: [Name]) ->
 }
 
 // Charges every record to its team. What's left of each machine is idle, and is still unassigned.
-pub fn Ledger.new(machines: [Machine], records: [Record], split: PriceSplit) -> Ledger {
-  spec cluster = Cluster { machines, records, split }
+pub fn Ledger.new(machines: [Machine], records: [Record], policy: Policy) -> Ledger {
+  spec cluster = Cluster { machines, records, policy }
   claim if succeeds { result.exact_total() == machines.sum(exact_cost) }
   claim if succeeds { result.is_unspread() and result.holds_dues(cluster) }
   claim if succeeds {
@@ -191,7 +192,8 @@ pub fn Ledger.new(machines: [Machine], records: [Record], split: PriceSplit) -> 
       account.holds_dues(cluster.pool(other), []) and cluster.pool(other).is_within_cost()
     }
 
-    account = ledger.add_pool(periods, records_by_machine, split, proof_only(records))
+    account =
+      ledger.add_pool(periods, records_by_machine, policy.split_in(name), proof_only(records))
     ledger.unassigned.add(:idle(name), account.idle)
     ledger.pools[name] = account
   }
@@ -359,6 +361,13 @@ fn Account.add(edit self, workload: Name, charges: Charges) {
   }
 
   @workloads.get_or_insert(workload, Charges {}).add(charges)
+}
+
+pub fn Ledger.burdens(self) -> List<Burden> {
+  claim result.all_distinct(burden => burden) and result.has(:shared)
+  claim every pool: Name { result.has(:idle(pool)) == @pools.has(pool) }
+
+  @pools.keys().map(pool => Burden.idle(pool)) + [:shared]
 }
 
 // True if these books differ from `before` only in who pays for that burden.

@@ -1,7 +1,7 @@
 import ./samples { machine, record }
 
 fn ledger_of(machines: [Machine], records: [Record]) -> Ledger {
-  Ledger(machines, records, :gib_per_core(8))
+  Ledger(machines, records, Policy { price_split: :gib_per_core(8) })
 }
 
 test "a workload's charges are added up across machines, and the rest is idle" {

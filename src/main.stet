@@ -38,7 +38,11 @@ fn read_rows<Row: csv.Csv + Owned>(file: cli.File, optional_columns: [Str] = [])
 
 fn read_policy(file: cli.File) -> Policy {
   text = read_text(file)
-  json.decode_strict<Policy>(text) catch e { fail Failure.invalid_input("{file}: {e}") }
+  json.decode_strict<Policy>(text) catch e {
+    // The error's own text hides a map's keys, so it wouldn't say which pool is at fault.
+    message = if e.path.starts_with("pools.") { "\"{e.path}\": {e.reason}" } else { "{e}" }
+    fail Failure.invalid_input("{file}: {message}")
+  }
 }
 
 fn run(options: Options) {

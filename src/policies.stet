@@ -16,6 +16,7 @@ pub type Spread =
   | by_weights  // In proportion to the policy's weights.
 
 pub type Weight = Decimal(3) where it >= 0
+pub type Weights = Map<Name, Weight>
 
 pub data Policy {
   price_split: PriceSplit = :gib_per_core(7.5),
@@ -26,17 +27,31 @@ pub data Policy {
   shared: Spread = :by_charges,
 
   // A team that's named here gets a statement even if it ran nothing.
-  weights: Map<Name, Weight> = Map(),
+  weights: Weights = Map(),
+  pools: Map<Name, PoolPolicy> = Map(),
 }
 
 Policy is Json
+
+// Whatever a pool leaves out comes from the top level.
+pub data PoolPolicy {
+  price_split: PriceSplit? = none,
+  idle: Spread? = none,
+  weights: Weights? = none,  // A team that isn't listed has 0.
+}
+
+PoolPolicy is Json { null_is_none = false }
+
+pub fn Policy.split_in(self, pool: Name) -> PriceSplit {
+  @pools.get(pool)?.price_split else @price_split
+}
 
 // True if each team has its dues and its shares, and only what the policy gives nobody is left.
 pub spec fn is_applied(books: Ledger, plan: Sharing) -> Bool {
   plan.has_right_teams()
     and is_permutation(plan.teams, books.accounts.keys())
     and holds_only_dues(books, plan.cluster)
-    and books.has_pools_of(plan.cluster, plan.policy.system_teams)
+    and books.has_pools_of(plan.cluster, plan.cluster.policy.system_teams)
     and every burden: Burden { is_spread(books, plan, burden) }
 }
 
@@ -57,7 +72,7 @@ spec fn is_charged(books: Ledger, plan: Sharing) -> Bool {
   plan.has_right_teams()
     and books.accounts.keys() == plan.teams
     and holds_only_dues(books, plan.cluster)
-    and books.has_pools_of(plan.cluster, plan.policy.system_teams)
+    and books.has_pools_of(plan.cluster, plan.cluster.policy.system_teams)
 }
 
 pub spec fn holds_only_dues(books: Ledger, cluster: Cluster) -> Bool {
@@ -68,12 +83,13 @@ pub spec fn holds_only_dues(books: Ledger, cluster: Cluster) -> Bool {
 pub fn Policy.apply(self, edit books: Ledger, cluster: ProofOnly<Cluster>) {
   proved require books.is_unspread() and books.holds_dues(cluster)
   proved require books.has_pools_of(cluster, [])
-  claim succeeds == sharing.has_right_weights(self, cluster)
+  proved require identical(cluster.policy, self)
+  claim succeeds == (sharing.has_known_pools(cluster) and sharing.has_right_weights(cluster))
 
   // A policy only moves money.
   claim if succeeds { books.exact_total() == (old books).exact_total() }
   claim if succeeds {
-    is_applied(books, Sharing { cluster, policy: self, teams: books.accounts.keys() })
+    is_applied(books, Sharing { cluster, teams: books.accounts.keys() })
   }
 
   prove every team: Name {
@@ -82,12 +98,37 @@ pub fn Policy.apply(self, edit books: Ledger, cluster: ProofOnly<Cluster>) {
     ledger.account_holds_dues(books, cluster, team)
   }
 
+  @check_pools(books)
+  weighted = @weighted_teams()
+  if @system_teams.first_where(team => weighted.has(team)) is some(team) {
+    fail Problem.system_team_has_weight(team)
+  }
+
   @share_system_teams(edit books, cluster)
   @share_in_pools(edit books, cluster)
-  @open_weighted_accounts(edit books, cluster)
-  spec plan = Sharing { cluster, policy: self, teams: books.accounts.keys() }
-  @check_weights(books.accounts.keys())
+  open_accounts(weighted, edit books, cluster)
+  spec plan = Sharing { cluster, teams: books.accounts.keys() }
+  @check_weights(books, cluster)
   @spread_all(edit books, proof_only(plan))
+}
+
+fn Policy.check_pools(self, books: Ledger) {
+  claim succeeds == every pool, _ in @pools { books.pools.has(pool) }
+
+  for pool, _ in @pools {
+    if not books.pools.has(pool) { fail Problem.unknown_pool(pool) }
+  }
+}
+
+fn Policy.weighted_teams(self) -> Set<Name> {
+  claim every team: Name { result.has(team) == sharing.has_weight(team, self) }
+
+  var teams = Set.of(@weights.keys())
+  for _, pool in @pools {
+    if pool.weights is some(weights) { teams.extend(weights.keys()) }
+  }
+
+  teams
 }
 
 fn Policy.share_system_teams(self, edit books: Ledger, cluster: ProofOnly<Cluster>) {
@@ -98,16 +139,10 @@ fn Policy.share_system_teams(self, edit books: Ledger, cluster: ProofOnly<Cluste
 
   claim books.exact_total() == (old books).exact_total()
   claim books.is_unspread() and holds_only_dues(books, cluster)
-  claim fails == any team in @system_teams { @weights.has(team) }
   claim identical(books.unassigned.idle, (old books).unassigned.idle)
-  claim if succeeds {
-    books.unassigned.shared == (old books).unassigned.shared + cluster.charges(@system_teams)
-  }
-
-  claim if succeeds {
-    every team: Name {
-      books.accounts.has(team) == ((old books).accounts.has(team) and not @system_teams.has(team))
-    }
+  claim books.unassigned.shared == (old books).unassigned.shared + cluster.charges(@system_teams)
+  claim every team: Name {
+    books.accounts.has(team) == ((old books).accounts.has(team) and not @system_teams.has(team))
   }
 
   for at, team in @system_teams {
@@ -119,7 +154,6 @@ fn Policy.share_system_teams(self, edit books: Ledger, cluster: ProofOnly<Cluste
         == ((old books).accounts.has(other) and not @system_teams[..at].has(other))
     }
 
-    if @weights.has(team) { fail Problem.system_team_has_weight(team) }
     proof one_more_team(cluster, @system_teams, at)
     if books.accounts.swap_remove(team) is some(account) {
       books.unassigned.shared += account.total()
@@ -134,48 +168,51 @@ fn Policy.share_in_pools(self, edit books: Ledger, cluster: ProofOnly<Cluster>) 
   for name, edit pool in books.pools { pool.share(@system_teams, proof_only(cluster.pool(name))) }
 }
 
-fn Policy.open_weighted_accounts(self, edit books: Ledger, cluster: ProofOnly<Cluster>) {
+fn open_accounts(teams: Set<Name>, edit books: Ledger, cluster: ProofOnly<Cluster>) {
   proved require books.is_unspread() and holds_only_dues(books, cluster)
-  proved require every team, _ in @weights {
+  proved require every team in teams {
     books.accounts.has(team) or Account { team }.holds_dues(cluster)
   }
 
   claim books.exact_total() == (old books).exact_total()
   claim books.is_unspread() and holds_only_dues(books, cluster)
   claim every team: Name {
-    books.accounts.has(team) == ((old books).accounts.has(team) or @weights.has(team))
+    books.accounts.has(team) == ((old books).accounts.has(team) or teams.has(team))
   }
 
-  for team, _ in @weights {
+  for team in teams {
     invariant books.exact_total() == (old books).exact_total()
     invariant books.is_unspread() and holds_only_dues(books, cluster)
     invariant every other: Name {
       books.accounts.has(other)
-        == ((old books).accounts.has(other) or (@weights.has(other) and not _rest.has(other)))
+        == ((old books).accounts.has(other) or (teams.has(other) and not _rest.has(other)))
     }
 
     if not books.accounts.has(team) { books.accounts[team] = Account { team } }
   }
 }
 
-fn Policy.check_weights(self, teams: [Name]) {
+fn Policy.check_weights(self, books: Ledger, cluster: ProofOnly<Cluster>) {
+  proved require identical(cluster.policy, self)
+  proved require every name: Name { books.pools.has(name) == cluster.pools().has(name) }
   claim fails
-    == ((@idle == :by_weights or @shared == :by_weights)
-      and any team in teams { not @weights.has(team) })
+    == (sharing.needs_weights(cluster) and any team, _ in books.accounts { not @weights.has(team) })
 
-  if @idle != :by_weights and @shared != :by_weights { return }
-  if teams.filter(team => not @weights.has(team)).min() is some(team) {
+  are_needed =
+    books.burdens().any(each => @spread_of(each) == :by_weights and @own_weights(each) is none)
+  if are_needed
+      and books.accounts.keys().filter(team => not @weights.has(team)).min() is some(team) {
     fail Problem.team_has_no_weight(team)
   }
 }
 
 fn Policy.spread_all(self, edit books: Ledger, plan: ProofOnly<Sharing>) {
-  proved require identical(plan.policy, self) and is_charged(books, plan)
+  proved require identical(plan.cluster.policy, self) and is_charged(books, plan)
   proved require every burden: Burden { is_waiting(books, plan, burden) }
   claim books.exact_total() == (old books).exact_total() and is_charged(books, plan)
   claim every burden: Burden { is_spread(books, plan, burden) }
 
-  burdens = books.pools.keys().map(pool => Burden.idle(pool)) + [:shared]
+  burdens = books.burdens()
   for at, burden in burdens {
     invariant books.exact_total() == (old books).exact_total() and is_charged(books, plan)
     invariant every other: Burden {
@@ -191,7 +228,7 @@ fn Policy.spread_all(self, edit books: Ledger, plan: ProofOnly<Sharing>) {
 }
 
 fn Policy.spread(self, burden: Burden, edit books: Ledger, plan: ProofOnly<Sharing>) {
-  proved require identical(plan.policy, self) and is_charged(books, plan)
+  proved require identical(plan.cluster.policy, self) and is_charged(books, plan)
   proved require is_waiting(books, plan, burden)
   claim books.only_moves(burden, old books) and is_spread(books, plan, burden)
 
@@ -203,14 +240,22 @@ fn Policy.spread(self, burden: Burden, edit books: Ledger, plan: ProofOnly<Shari
 
 fn Policy.spread_of(self, burden: Burden) -> Spread {
   match burden {
-    :idle(_) => @idle
+    :idle(pool) => @pools.get(pool)?.idle else @idle
     :shared => @shared
   }
 }
 
+// Returns the weights that the burden has in place of the top level's.
+fn Policy.own_weights(self, burden: Burden) -> read Weights? {
+  :idle(pool) = burden else return none
+  (try @pools.get(pool)).weights
+}
+
+fn Policy.weights_of(self, burden: Burden) -> read Weights { @own_weights(burden) else @weights }
+
 // Returns the teams that the burden is divided among.
 fn Policy.payers(self, burden: Burden, books: Ledger, plan: ProofOnly<Sharing>) -> List<Name> {
-  proved require identical(plan.policy, self) and is_charged(books, plan)
+  proved require identical(plan.cluster.policy, self) and is_charged(books, plan)
   claim result.all_distinct(team => team) and every team in result { plan.teams.has(team) }
   claim every team in plan.teams { result.has(team) or plan.weight(burden, team) == 0 }
   claim if plan.spread(burden) == :evenly {
@@ -219,7 +264,7 @@ fn Policy.payers(self, burden: Burden, books: Ledger, plan: ProofOnly<Sharing>) 
 
   match (@spread_of(burden), burden) {
     (:unassigned, _) => []
-    (:by_weights, _) => @weights.keys()
+    (:by_weights, _) => @weights_of(burden).keys()
     (_, :shared) => books.accounts.keys()
     (:evenly, :idle(pool)) if pool == default_pool => books.accounts.keys()
     (_, :idle(pool)) => books.pools[pool].teams.keys()
@@ -234,7 +279,7 @@ fn Policy.weight(
   books: Ledger,
   plan: ProofOnly<Sharing>,
 ) -> Integer {
-  proved require identical(plan.policy, self) and is_charged(books, plan)
+  proved require identical(plan.cluster.policy, self) and is_charged(books, plan)
   claim result.value() == if plan.spread(burden) == :evenly { 1 } else { plan.weight(burden, team) }
 
   match (@spread_of(burden), burden) {
@@ -242,7 +287,7 @@ fn Policy.weight(
     (:evenly, _) => Integer.from_int(1)
     (:by_charges, :shared) => books.accounts[team].unrounded_charges()
     (:by_charges, :idle(pool)) => books.pools[pool].teams[team].unrounded()
-    (:by_weights, _) => Integer.from_int(@weights[team].units)
+    (:by_weights, _) => Integer.from_int(@weights_of(burden)[team].units)
   }
 }
 

@@ -48,8 +48,8 @@ test "what doesn't divide goes to the first team by name, whatever the order of 
   machines = [machine("a", 0, 1, 1)]
   records = teams.map(team => record(team, 0, 1))
   policy = Policy { idle: :evenly }
-  var books = Ledger(machines, records, policy.price_split)
-  policy.apply(edit books, proof_only(Cluster { machines, records, split: policy.price_split }))
+  var books = Ledger(machines, records, policy)
+  policy.apply(edit books, proof_only(Cluster { machines, records, policy }))
   expect books.accounts["a"].overhead.total_idle() > books.accounts["g"].overhead.total_idle()
 }
 
@@ -102,4 +102,38 @@ test "a pool's idle cost follows the charges in that pool alone" {
 test "an even spread counts the teams that ran in a pool, but every team in default" {
   expect idle_shares(Policy { idle: :evenly })
     == ["data default 4.00", "data gpu 8.00", "ml default 4.00", "ml gpu 8.00", "web default 4.00"]
+}
+
+fn weights_of(teams: [Name]) -> Weights { Map.of(teams, team => (team, Weight(1))) }
+
+test "whatever a pool leaves out comes from the top level" {
+  top = Policy { idle: :by_weights, weights: weights_of(["data", "ml", "web"]) }
+  pools: List<(Name, PoolPolicy)> = [
+    ("default", PoolPolicy { price_split: :processor_percent(100) }),
+    ("gpu", PoolPolicy { weights: weights_of(["web"]) }),
+  ]
+  expect idle_shares(Policy { ..top, pools: Map.of_pairs(pools) })
+    == ["data default 2.00", "ml default 2.00", "web default 2.00", "web gpu 16.00"]
+}
+
+test "no top-level weight is needed if nothing follows them, and empty weights leave nobody to pay" {
+  var policy = Policy { idle: :by_weights }
+  policy.pools["default"] = PoolPolicy { idle: :by_charges }
+  policy.pools["gpu"] = PoolPolicy { weights: weights_of([]) }
+  expect idle_shares(policy) == ["data default 3.00", "web default 9.00", "nobody gpu 16.00"]
+}
+
+test "a team with only a pool's weight shares default evenly, and can need a top-level weight" {
+  var policy = Policy { idle: :evenly, weights: weights_of(["data", "ml", "web"]) }
+  policy.pools["gpu"] = PoolPolicy { weights: weights_of(["lab"]) }
+  expect idle_shares(policy).filter(line => line.starts_with("lab")) == ["lab default 3.00"]
+  expect idle_shares(Policy { ..policy, idle: :by_weights }) fails :team_has_no_weight("lab")
+  expect idle_shares(Policy { ..policy, shared: :by_weights }) fails :team_has_no_weight("lab")
+}
+
+test "a row that lasts no time is enough to make a pool" {
+  var policy = Policy {}
+  policy.pools["gpu"] = PoolPolicy {}
+  bill = chargeback.bill([machine("a", 1, 1, 12, pool: "gpu")], [], policy)
+  expect bill.pools.map(each => "{each.pool} {each.total}") == ["gpu 0.00"]
 }

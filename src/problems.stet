@@ -8,6 +8,7 @@ pub type Problem =
   | recorded_twice(Record)
   | unknown_machine(Record)
   | bill_too_large
+  | unknown_pool(Name)
   | team_has_no_weight(Name)
   | system_team_has_weight(Name)
 
@@ -19,6 +20,7 @@ pub Problem is Shown {
       :recorded_twice(record) => "{describe(record)}: it overlaps another record of that workload"
       :unknown_machine(record) => "{describe(record)}: there's no such machine"
       :bill_too_large => "the machines cost more than {money.max_bill.text().with_commas()}"
+      :unknown_pool(pool) => "the policy names pool {pool}, but no machine is in it"
       :team_has_no_weight(team) => "team {team} needs a weight in the policy, even if it's 0"
       :system_team_has_weight(team) => "{team} is a system team, so it can't have a weight"
     }

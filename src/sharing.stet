@@ -2,42 +2,73 @@
 import ./dues { Cluster, Payer }
 import ./inputs { Name }
 import ./ledger { Burden }
-import ./policies { Policy, Spread }
+import ./policies { Policy, Spread, Weights }
 
-pub spec fn gets_statement(team: Name, cluster: Cluster, policy: Policy) -> Bool {
-  not policy.system_teams.has(team)
-    and (cluster.has_record(Payer { team }) or policy.weights.has(team))
+// True if the team has a weight, at the top level or in any pool.
+pub spec fn has_weight(team: Name, policy: Policy) -> Bool {
+  policy.weights.has(team)
+    or any _, pool in policy.pools { pool.weights is some(weights) and weights.has(team) }
 }
 
-// No system team may have a weight. To spread by weights, every other team needs one.
-pub spec fn has_right_weights(policy: Policy, cluster: Cluster) -> Bool {
-  (every team in policy.system_teams { not policy.weights.has(team) })
-    and if policy.idle == :by_weights or policy.shared == :by_weights {
+pub spec fn gets_statement(team: Name, cluster: Cluster) -> Bool {
+  not cluster.policy.system_teams.has(team)
+    and (cluster.has_record(Payer { team }) or has_weight(team, cluster.policy))
+}
+
+pub spec fn has_known_pools(cluster: Cluster) -> Bool {
+  every pool, _ in cluster.policy.pools { cluster.pools().has(pool) }
+}
+
+pub spec fn idle_spread(policy: Policy, pool: Name) -> Spread {
+  if policy.pools.get(pool) is some(own) and own.idle is some(spread) {
+    spread
+  } else {
+    policy.idle
+  }
+}
+
+pub spec fn pool_weights(policy: Policy, pool: Name) -> Weights? {
+  if policy.pools.get(pool) is some(own) { own.weights } else { none }
+}
+
+// True if anything is spread by the top level's weights.
+pub spec fn needs_weights(cluster: Cluster) -> Bool {
+  policy = cluster.policy
+  policy.shared == :by_weights or any pool in cluster.pools() {
+    idle_spread(policy, pool) == :by_weights and pool_weights(policy, pool) is none
+  }
+}
+
+// No system team may have a weight. To spread by the top level's, every other team needs one there.
+pub spec fn has_right_weights(cluster: Cluster) -> Bool {
+  policy = cluster.policy
+  (every team in policy.system_teams { not has_weight(team, policy) })
+    and if needs_weights(cluster) {
       every team: Name {
-        if gets_statement(team, cluster, policy) { policy.weights.has(team) }
+        if gets_statement(team, cluster) { policy.weights.has(team) }
       }
     }
 }
 
 // `teams` are those that get a statement.
-pub spec data Sharing { cluster: Cluster, policy: Policy, teams: List<Name> }
+pub spec data Sharing { cluster: Cluster, teams: List<Name> }
 
 pub spec fn Sharing.has_right_teams(self) -> Bool {
   @teams.all_distinct(team => team)
-    and every team: Name { @teams.has(team) == gets_statement(team, @cluster, @policy) }
+    and every team: Name { @teams.has(team) == gets_statement(team, @cluster) }
 }
 
 pub spec fn Sharing.cost(self, burden: Burden) -> Int {
   match burden {
     :idle(pool) => @cluster.pool(pool).idle()
-    :shared => @cluster.charges(@policy.system_teams)
+    :shared => @cluster.charges(@cluster.policy.system_teams)
   }
 }
 
 pub spec fn Sharing.spread(self, burden: Burden) -> Spread {
   match burden {
-    :idle(_) => @policy.idle
-    :shared => @policy.shared
+    :idle(pool) => idle_spread(@cluster.policy, pool)
+    :shared => @cluster.policy.shared
   }
 }
 
@@ -53,8 +84,14 @@ pub spec fn Sharing.weight(self, burden: Burden, team: Name) -> Int {
     }
     (:by_charges, :shared) => @cluster.under(team, :unrounded)
     (:by_charges, :idle(pool)) => @cluster.pool(pool).under(team, :unrounded)
-    (:by_weights, _) => if @policy.weights.get(team) is some(weight) { weight.units } else { 0 }
+    (:by_weights, :shared) => weight_in(@cluster.policy.weights, team)
+    (:by_weights, :idle(pool)) =>
+      weight_in(pool_weights(@cluster.policy, pool) else @cluster.policy.weights, team)
   }
+}
+
+spec fn weight_in(weights: Weights, team: Name) -> Int {
+  if weights.get(team) is some(weight) { weight.units } else { 0 }
 }
 
 pub spec fn Sharing.total_weight(self, burden: Burden) -> Int {

@@ -1,11 +1,11 @@
 // Joins what's proved of the books to what's proved of rounding them.
 part of chargeback
 
-proof fn bill_shows_plan(rounded: Bill, books: Ledger, cluster: Cluster, policy: Policy) {
+proof fn bill_shows_plan(rounded: Bill, books: Ledger, cluster: Cluster) {
   require rounded.settles(books)
-  require policies.is_applied(books, Sharing { cluster, policy, teams: books.accounts.keys() })
+  require policies.is_applied(books, Sharing { cluster, teams: books.accounts.keys() })
 
-  spec plan = Sharing { cluster, policy, teams: rounded.teams() }
+  spec plan = Sharing { cluster, teams: rounded.teams() }
   claim policies.is_applied(books, plan)
   claim if rounded.statements.size < 100_000 and rounded.has_margins(books) {
     has_room_to_spare(rounded, plan)
