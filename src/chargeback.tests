@@ -2,12 +2,13 @@
 // fractions.
 import ./fractions { Fraction, sum_of }
 import ./inputs { Capacity, Name, Price, Quantity }
-import ./policies { Weight }
+import ./policies { Weight, Weights }
 import ./samples { hour, machine, record }
 
 // The generated cluster is small, so that workloads often meet and machines are often
 // overcommitted.
 type Host = a | b
+type NodePool = default | gpu | spot
 type Team = data | logging | system | web
 type App = api | jobs
 type Ticks = Int where 0 <= it <= 5
@@ -16,6 +17,7 @@ type MachineSize = Int where 1 <= it <= 8
 
 data Period {
   host: Host,
+  pool: NodePool?,
   start: Ticks,
   ticks: Ticks,
   processor: MachineSize,
@@ -75,6 +77,7 @@ fn Scale.machine(self, period: Period) -> Machine {
     millicores: Capacity.units(period.processor * @machines.processor.millicores.units),
     mib: Capacity.units(period.memory * @machines.memory.mib.units),
     hourly_price: Price.units(Int(period.price) * price_step.units),
+    pool: period.pool.map(pool => Name(pool.name)),
   }
 }
 
@@ -102,11 +105,47 @@ table Split      | value: PriceSplit {
 }
 
 // The weights are web's and data's.
-data Choices { split: Split, idle: Spread, shared: Spread, weights: (Amount, Amount)? }
+data Choices {
+  split: Split,
+  idle: Spread,
+  shared: Spread,
+  weights: (Amount, Amount)?,
+  pools: [PoolChoices?; 3],
+}
 
-fn Choices.policy(self) -> Policy {
+// The weights are web's and lab's, which runs nothing.
+data PoolChoices { split: Split?, idle: Spread?, weights: (Amount?, Amount?)? }
+
+fn PoolChoices.policy(self) -> PoolPolicy {
+  var policy = PoolPolicy { price_split: @split.map(split => split.value), idle: @idle }
+  if @weights is some((web, lab)) {
+    var weights = Map<Name, Weight>()
+    if web is some(amount) { weights["web"] = Weight.units(amount * 77) }
+    if lab is some(amount) { weights["lab"] = Weight.units(amount * 77) }
+    policy.weights = weights
+  }
+
+  policy
+}
+
+fn pool_of(host: Machine) -> Name { host.pool else "default" }
+
+fn Choices.policy(self, machines: [Machine]) -> Policy {
+  var pools = Map<Name, PoolPolicy>()
+  for pool in NodePool.all {
+    if @pools[Int(pool)] is some(own) and machines.any(host => pool_of(host) == pool.name) {
+      pools[pool.name] = own.policy()
+    }
+  }
+
+  needs_weights = @shared == :by_weights or machines.any(host => {
+    own = pools.get(pool_of(host)) else PoolPolicy {}
+    (own.idle else @idle) == :by_weights and own.weights is none
+  })
+
   var weights = Map<Name, Weight>()
-  if @weights is not none or @idle == :by_weights or @shared == :by_weights {
+  if needs_weights { weights["lab"] = 0 }
+  if @weights is not none or needs_weights {
     (web, data) = @weights else (1, 2)
     weights["web"] = Weight.units(web * 333)
     weights["data"] = Weight.units(data * 333)
@@ -118,6 +157,7 @@ fn Choices.policy(self) -> Policy {
     idle: @idle,
     shared: @shared,
     weights,
+    pools,
   }
 }
 
@@ -194,18 +234,25 @@ fn resource_share(split: PriceSplit, host: Machine, resource: Int) -> Fraction {
 }
 
 // What one record owes for one resource in one tick.
-data Debt { team: Name, workload: Name, resource: Int, used: Fraction, unused: Fraction }
+data Debt {
+  pool: Name,
+  team: Name,
+  workload: Name,
+  resource: Int,
+  used: Fraction,
+  unused: Fraction,
+}
 
-data Model { total: Fraction, debts: List<Debt>, teams: List<Name>, policy: Policy }
+data Model { machines: List<Machine>, debts: List<Debt>, teams: List<Name>, policy: Policy }
 
 fn Model.new(scale: Scale, machines: [Machine], records: [Record], policy: Policy) -> Model {
   var debts = List<Debt>()
   for job in records {
     for time in scale.ticks(job.start, job.end) {
       host = priced_at(machines, job.machine, time)[0]
+      split = policy.pools.get(pool_of(host))?.price_split else policy.price_split
       for resource in 0..2 {
-        price =
-          cost_for(host, scale.tick.ms).times(resource_share(policy.price_split, host, resource))
+        price = cost_for(host, scale.tick.ms).times(resource_share(split, host, resource))
         load = running_at(records, job.machine, time).sum(other => {
           max(measures(host, other, resource).1, measures(host, other, resource).2)
         })
@@ -213,6 +260,7 @@ fn Model.new(scale: Scale, machines: [Machine], records: [Record], policy: Polic
         (capacity, reserved, used) = measures(host, job, resource)
         scaled = if load > capacity { price.times(Fraction(capacity, load)) } else { price }
         debts.push(Debt {
+          pool: pool_of(host),
           team: job.team,
           workload: job.workload,
           resource,
@@ -223,30 +271,60 @@ fn Model.new(scale: Scale, machines: [Machine], records: [Record], policy: Polic
     }
   }
 
-  total = sum_of(machines, host => { cost_for(host, host.end.ms() - host.start.ms()) })
-
-  named = Set.of(records.map(job => job.team) + policy.weights.keys()).keys().sorted()
-  Model { total, debts, teams: named.filter(team => not policy.system_teams.has(team)), policy }
+  weighted = policy.weights.keys()
+    + policy.pools.values().flat_map(own => (own.weights else Weights()).keys())
+  named = Set.of(records.map(job => job.team) + weighted).keys().sorted()
+  Model { machines, debts, teams: named.filter(team => not policy.system_teams.has(team)), policy }
 }
 
-fn Model.charges(self, teams: [Name]) -> Fraction {
-  sum_of(@debts.filter(debt => teams.has(debt.team)), debt => debt.used.plus(debt.unused))
+// In these, a pool of none stands for the whole cluster.
+fn Model.cost(self, pool: Name?) -> Fraction {
+  hosts = @machines.filter(host => pool is none or pool == pool_of(host))
+  sum_of(hosts, host => cost_for(host, host.end.ms() - host.start.ms()))
 }
 
-fn Model.weight(self, spread: Spread, team: Name) -> Fraction {
+fn Model.debts_of(self, teams: [Name], pool: Name?) -> List<Debt> {
+  @debts.filter(debt => teams.has(debt.team) and (pool is none or pool == debt.pool))
+}
+
+fn Model.charges(self, teams: [Name], pool: Name?) -> Fraction {
+  sum_of(@debts_of(teams, pool), debt => debt.used.plus(debt.unused))
+}
+
+// Returns the team's weight for a pool's idle cost, or for the cluster's shared services.
+fn Model.weight(self, team: Name, pool: Name?) -> Fraction {
+  own = if pool is some(name) { @policy.pools.get(name) else PoolPolicy {} } else { PoolPolicy {} }
+  spread = if pool is none { @policy.shared } else { own.idle else @policy.idle }
   match spread {
     :unassigned => Fraction(0)
-    :evenly => Fraction(1)
-    :by_charges => @charges([team])
-    :by_weights => Fraction(@policy.weights[team].units, 1000)
+    :evenly => {
+      counts = pool is none or pool == "default" or not @debts_of([team], pool).is_empty()
+      Fraction(if counts { 1 } else { 0 })
+    }
+    :by_charges => @charges([team], pool)
+    :by_weights => {
+      weight = if own.weights is some(weights) {
+        weights.get(team) else 0
+      } else {
+        @policy.weights[team]
+      }
+
+      Fraction(weight.units, 1000)
+    }
   }
 }
 
 // Returns the part of a cost that the team pays.
-fn Model.share(self, cost: Fraction, spread: Spread, team: Name) -> Fraction {
-  own = @weight(spread, team)
+fn Model.share(self, cost: Fraction, team: Name, pool: Name?) -> Fraction {
+  own = @weight(team, pool)
   if own.is_zero() { return own }
-  cost.times(own).over(sum_of(@teams, other => @weight(spread, other)))
+  cost.times(own).over(sum_of(@teams, other => @weight(other, pool)))
+}
+
+fn Model.pools(self) -> List<Name> { Set.of(@machines.map(pool_of)).keys().sorted() }
+
+fn Model.idle(self, pool: Name) -> Fraction {
+  @cost(pool).minus(@charges(@teams + @policy.system_teams, pool))
 }
 
 fn is_rounded(amount: Money, exact: Fraction) -> Bool {
@@ -269,24 +347,46 @@ fn Model.expect_workloads(self, statement: Statement) {
   }
 }
 
+// `exact` has an amount for each pool.
+fn Model.expect_idle(self, idle: Money, lines: [bills.PoolIdle], exact: [Fraction]) {
+  expect is_rounded(idle, sum_of(exact, part => part)) and lines.sum(line => line.idle) == idle
+  amounts = Map.of(lines, line => (line.pool, line.idle))
+  expect lines.map(line => line.pool) == @pools().filter(pool => (amounts.get(pool) else 0) > 0)
+  for at, pool in @pools() { expect is_rounded(amounts.get(pool) else 0, exact[at]) }
+}
+
+fn Model.expect_pools(self, actual: Bill) {
+  expect actual.pools.map(row => row.pool) == @pools()
+  for row in actual.pools {
+    paid = @debts_of(@teams, row.pool)
+    expect is_rounded(row.total, @cost(row.pool))
+    expect is_rounded(row.used, sum_of(paid, debt => debt.used))
+    expect is_rounded(row.unused, sum_of(paid, debt => debt.unused))
+    expect is_rounded(row.idle, @idle(row.pool))
+    expect is_rounded(row.shared, @charges(@policy.system_teams, row.pool))
+  }
+}
+
 fn Model.expect_amounts(self, actual: Bill) {
-  shared = @charges(@policy.system_teams)
-  idle = @total.minus(shared).minus(@charges(@teams))
-  var idle_left = idle, shared_left = shared
+  shared = @charges(@policy.system_teams, none)
+  var idle_left = @pools().map(pool => @idle(pool)), shared_left = shared
   for statement in actual.statements {
-    own_idle = @share(idle, @policy.idle, statement.team)
-    own_shared = @share(shared, @policy.shared, statement.team)
-    expect is_rounded(statement.idle, own_idle) and is_rounded(statement.shared, own_shared)
-    expect is_rounded(statement.total, @charges([statement.team]).plus(own_idle).plus(own_shared))
+    own_idle = @pools().map(pool => @share(@idle(pool), statement.team, pool))
+    own_shared = @share(shared, statement.team, none)
+    overhead = sum_of(own_idle, part => part).plus(own_shared)
+    @expect_idle(statement.idle, statement.idle_by_pool, own_idle)
+    expect is_rounded(statement.shared, own_shared)
+    expect is_rounded(statement.total, @charges([statement.team], none).plus(overhead))
     @expect_workloads(statement)
-    idle_left = idle_left.minus(own_idle)
+    for at, part in own_idle { idle_left[at] = idle_left[at].minus(part) }
     shared_left = shared_left.minus(own_shared)
   }
 
-  expect is_rounded(actual.unassigned.idle, idle_left)
+  @expect_idle(actual.unassigned.idle, actual.unassigned.idle_by_pool, idle_left)
   expect is_rounded(actual.unassigned.shared, shared_left)
-  expect is_rounded(actual.unassigned.total, idle_left.plus(shared_left))
-  expect is_rounded(actual.total, @total)
+  expect is_rounded(actual.unassigned.total, sum_of(idle_left, part => part).plus(shared_left))
+  expect is_rounded(actual.total, @cost(none))
+  @expect_pools(actual)
 }
 
 test "every amount is less than a cent from the model's" (
@@ -296,8 +396,8 @@ test "every amount is less than a cent from the model's" (
   choices: Choices,
 ) {
   (machines, records) = cluster(scale, periods, jobs)
-  model = Model(scale, machines, records, choices.policy())
-  actual = bill(machines, records, choices.policy())
+  model = Model(scale, machines, records, choices.policy(machines))
+  actual = bill(machines, records, choices.policy(machines))
   expect actual.statements.map(statement => statement.team) == model.teams
   for statement in actual.statements {
     own = records.filter(job => job.team == statement.team)
@@ -319,9 +419,13 @@ test "an idle cost that dwarfs the teams' charges is spread as precisely" (
   scale = Scale { ..drawn, prices: if drawn.prices == :dearest { :ordinary } else { drawn.prices } }
   (busy, records) = cluster(scale, periods, jobs)
   spare_price: Price = if is_near_largest_bill { 90_000 } else { busy[0].hourly_price }
-  machines = busy + [machine("spare", 0, 100_000_000, spare_price)]
-  policy = Policy { ..choices.policy(), idle: :by_charges }
+  machines = busy + [machine("spare", 0, 100_000_000, spare_price, busy[0].pool)]
+  policy = Policy { ..choices.policy(machines), idle: :by_charges }
   Model(scale, machines, records, policy).expect_amounts(bill(machines, records, policy))
+}
+
+fn reversed(weights: Weights) -> Weights {
+  Map.of(weights.entry_list().reversed(), entry => (entry.key, entry.value))
 }
 
 test "the order of the input, and how finely it's sampled, change nothing" (
@@ -337,11 +441,14 @@ test "the order of the input, and how finely it's sampled, change nothing" (
     }) + [Record { ..job, end: job.start }]  // This keeps a workload that ran for no time.
   })
 
-  policy = choices.policy()
+  policy = choices.policy(machines)
   reordered = Policy {
     ..policy,
     system_teams: policy.system_teams.reversed(),
-    weights: Map.of(policy.weights.entry_list().reversed(), entry => (entry.key, entry.value)),
+    weights: reversed(policy.weights),
+    pools: Map.of(policy.pools.entry_list().reversed(), entry => {
+      (entry.key, PoolPolicy { ..entry.value, weights: entry.value.weights.map(reversed) })
+    }),
   }
 
   expect bill(machines.reversed(), sampled.reversed(), reordered) == bill(machines, records, policy)
