@@ -279,10 +279,18 @@ fn Ledger.add_pool(
     }
 
     in_pool = Coverage(periods)
-    own = records_on(name, records_by_machine, records).filter(record => in_pool.has_any_of(record))
+    own = records_on(name, records_by_machine, records)
     proof finds_host(pool, records, name, in_pool)
-    @add_machine(edit account, periods, own, split, proof_only(pool))
-    spec done = done + own
+
+    // Most machines stay in one pool, and their records needn't be copied.
+    if own.all(record => in_pool.has_any_of(record)) {
+      @add_machine(edit account, periods, own, split, proof_only(pool))
+    } else {
+      here = own.filter(record => in_pool.has_any_of(record))
+      @add_machine(edit account, periods, here, split, proof_only(pool))
+    }
+
+    spec done = done + pool.host(name).records
   }
 
   cost = pricing.total_cost(machines) else panic("a pool costs no more than its cluster")
