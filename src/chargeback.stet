@@ -6,11 +6,12 @@ part proofs/chargeback
 import ./bills { idle_in }
 import ./dues { Cluster, Column, Payer }
 import ./inputs { Name }
-import ./ledger { Burden, Ledger }
+import ./ledger { Burden, Ledger, Overhead }
 import ./money { is_rounded_from, is_within_a_cent }
 import ./policies
 import ./pricing
 import ./problems
+import ./proofs/lists { sum_of_subset }
 import ./sharing { Sharing }
 import ./validity
 
@@ -74,7 +75,9 @@ pub fn bill(machines: [Machine], records: [Record], policy: Policy = Policy {}) 
 
   // Each pool is listed once, with what its machines cost and where that went.
   claim if succeeds {
-    is_permutation(result.pools.map(row => row.pool), cluster.pools())
+    names = result.pools.map(row => row.pool)
+    names.all_distinct(name => name)
+      and (every name: Name { names.has(name) == cluster.pools().has(name) })
       and every row in result.pools { shows_pool(row, cluster.pool(row.pool), policy.system_teams) }
   }
 
@@ -87,7 +90,9 @@ pub fn bill(machines: [Machine], records: [Record], policy: Policy = Policy {}) 
 
   // Rounding to cents leaves a millionth of a cent to spare on each team's total. That's room for
   // what its dues lost earlier, which precision.stet bounds.
-  claim if succeeds and result.statements.size < 100_000 {
+  claim if succeeds
+      and result.statements.size < 100_000
+      and cluster.pools().size < 100_000_000_000 {
     has_room_to_spare(result, Sharing { cluster, teams: result.teams() })
   }
 
@@ -95,6 +100,7 @@ pub fn bill(machines: [Machine], records: [Record], policy: Policy = Policy {}) 
   policy.apply(edit books, proof_only(cluster))
   rounded = bills.Bill(books)
   proof bill_shows_plan(rounded, books, cluster)
+  proof bill_shows_pools(rounded.pools, books, cluster)
   rounded
 }
 

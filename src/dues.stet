@@ -165,6 +165,8 @@ pub spec fn Pool.idle(self) -> Int { @cost() - @records.sum(record => @total_for
 
 // True if the record has at least a millisecond in one of those periods.
 pub spec fn ran_in(machines: [Machine], record: Record) -> Bool {
+  opaque
+
   any ms in record.start.ms()..record.end.ms() {
     any machine in machines { machine.name == record.machine and applies_at(machine, ms) }
   }
@@ -173,10 +175,19 @@ pub spec fn ran_in(machines: [Machine], record: Record) -> Bool {
 pub spec data Cluster { machines: List<Machine>, records: List<Record>, policy: Policy }
 
 pub spec fn Cluster.pools(self) -> [Name] {
+  opaque
+
+  claim result.all_distinct(name => name)
+  claim every name: Name {
+    result.has(name) == any machine in @machines { machine.pool_name() == name }
+  }
+
   distinct(@machines.map(machine => machine.pool_name()))
 }
 
 pub spec fn Cluster.pool(self, name: Name) -> Pool {
+  opaque
+
   machines = @machines.filter(machine => machine.pool_name() == name)
   split = @policy.pools.get(name)?.price_split else @policy.price_split
   Pool { machines, records: @records.filter(record => ran_in(machines, record)), split }

@@ -9,7 +9,7 @@ import ./money { Cost }
 import ./overlaps
 import ./policies { Policy }
 import ./pools { PoolAccount }
-import ./proofs/lists { sum_of_subset }
+import ./proofs/lists { filter_keeps_all, filters_commute, filters_join, sum_of_subset }
 import ./pricing { PriceSplit, exact_cost }
 import ./problems { Problem }
 import ./timeline { Charges }
@@ -182,6 +182,11 @@ pub fn Ledger.new(machines: [Machine], records: [Record], policy: Policy) -> Led
 
   var ledger = Ledger {}
   periods_by_pool = machines.group_by(machine => machine.pool_name())
+  prove every name, periods in periods_by_pool { cluster.pools().has(name) } by {
+    prove machines.has(periods[0]) and periods[0].pool_name() == name
+  }
+
+  prove every name: Name { periods_by_pool.has(name) == cluster.pools().has(name) }
   for name, periods in periods_by_pool {
     invariant every other: Name {
       ledger.pools.has(other) == (periods_by_pool.has(other) and not _rest.has(other))
@@ -192,10 +197,15 @@ pub fn Ledger.new(machines: [Machine], records: [Record], policy: Policy) -> Led
       account.holds_dues(cluster.pool(other), []) and cluster.pool(other).is_within_cost()
     }
 
+    proof still_priced_once(machines, machine => machine.pool_name() == name)
+    spec before = ledger
     account =
       ledger.add_pool(periods, records_by_machine, policy.split_in(name), proof_only(records))
+    prove ledger.adds_dues(before, cluster.pool(name), cluster.pool(name).records)
+    prove account.holds_dues(cluster.pool(name), []) and cluster.pool(name).is_within_cost()
     ledger.unassigned.add(:idle(name), account.idle)
     ledger.pools[name] = account
+    prove ledger.pools.keys() == before.pools.keys() + [name]
   }
 
   spec charged = ledger
@@ -270,9 +280,11 @@ fn Ledger.add_pool(
 
   var account = PoolAccount {}
   spec var done: List<Record> = []
+  spec var names: List<Name> = []
   periods_by_name = machines.group_by(machine => machine.name)
   for name, periods in periods_by_name {
-    invariant is_permutation(done, pool.records.filter(record => not _rest.has(record.machine)))
+    invariant every other, _ in periods_by_name { names.has(other) == not _rest.has(other) }
+    invariant is_permutation(done, pool.records.filter(record => names.has(record.machine)))
     invariant @adds_dues(old self, pool, done) and account.adds_dues(PoolAccount {}, pool, done)
     invariant every other, _ in periods_by_name {
       _rest.has(other) or pool.host(other).is_within_cost()
@@ -281,20 +293,32 @@ fn Ledger.add_pool(
     in_pool = Coverage(periods)
     own = records_on(name, records_by_machine, records)
     proof finds_host(pool, records, name, in_pool)
+    proof still_priced_once(machines, machine => machine.name == name)
+
+    spec before = self
+    spec account_before = account
 
     // Most machines stay in one pool, and their records needn't be copied.
     if own.all(record => in_pool.has_any_of(record)) {
+      proof filter_keeps_all(own, record => in_pool.has_any_of(record))
       @add_machine(edit account, periods, own, split, proof_only(pool))
     } else {
       here = own.filter(record => in_pool.has_any_of(record))
       @add_machine(edit account, periods, here, split, proof_only(pool))
     }
 
+    proof one_more_machine(pool.records, done, names, name)
+    proof dues_join(old self, before, self, pool, done, pool.host(name).records)
+    proof pool_dues_join(account_before, account, pool, done, pool.host(name).records)
     spec done = done + pool.host(name).records
+    spec names = names + [name]
   }
 
+  proof all_machines(pool, records, names)
+  proof in_any_order(old self, self, account, pool, done)
   cost = pricing.total_cost(machines) else panic("a pool costs no more than its cluster")
   account.idle = cost - account.used() - account.unused()
+  proof pool_holds_dues(account, pool)
   account
 }
 
@@ -312,6 +336,9 @@ fn Ledger.add_machine(
   claim pool.host(periods[0].name).is_within_cost()
 
   charges = timeline.charge(periods, records, split)
+  spec host = dues.Host { periods, records, split }
+  prove every i, record in records { charges[i].exact_total() == host.total_due(record) }
+  prove charges.sum(each => each.exact_total()) == records.sum(record => host.total_due(record))
   for at, record in records {
     invariant @adds_dues(old self, pool, records[..at])
     invariant account.adds_dues(old account, pool, records[..at])

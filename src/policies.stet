@@ -1,12 +1,15 @@
 // How idle capacity and system services are passed on to teams.
+part proofs/policies
+
 import big { Integer }
 import json { Json }
-import ./dues { Cluster, Payer }
+import ./dues { Cluster, Payer, Pool }
 import ./inputs { Name, default_pool }
-import ./ledger { Account, Burden, Ledger }
+import ./ledger { Account, Burden, Ledger, records_of_pool }
 import ./money { Cost }
 import ./pricing { PriceSplit }
 import ./problems { Problem }
+import ./proofs/lists { sum_of_subset }
 import ./sharing { Sharing, gets_statement }
 
 pub type Spread =
@@ -70,6 +73,9 @@ spec fn is_waiting(books: Ledger, plan: Sharing, burden: Burden) -> Bool {
 // True if the books have the plan's teams, and the right charges for each team and pool.
 spec fn is_charged(books: Ledger, plan: Sharing) -> Bool {
   plan.has_right_teams()
+    and (every team: Name {
+      if sharing.has_weight(team, plan.cluster.policy) { plan.teams.has(team) }
+    })
     and books.accounts.keys() == plan.teams
     and holds_only_dues(books, plan.cluster)
     and books.has_pools_of(plan.cluster, plan.cluster.policy.system_teams)
@@ -125,6 +131,14 @@ fn Policy.weighted_teams(self) -> Set<Name> {
 
   var teams = Set.of(@weights.keys())
   for _, pool in @pools {
+    invariant every team in teams { sharing.has_weight(team, self) }
+    invariant every team, _ in @weights { teams.has(team) }
+    invariant every name, own in @pools {
+      if not _rest.has(name) and own.weights is some(listed) {
+        every team, _ in listed { teams.has(team) }
+      }
+    }
+
     if pool.weights is some(weights) { teams.extend(weights.keys()) }
   }
 
@@ -225,6 +239,12 @@ fn Policy.spread_all(self, edit books: Ledger, plan: ProofOnly<Sharing>) {
 
     @spread(burden, edit books, plan)
   }
+
+  prove every pool: Name {
+    if not burdens.has(:idle(pool)) { is_spread(books, plan, :idle(pool)) }
+  } by {
+    absent_pool_costs_nothing(plan, pool)
+  }
 }
 
 fn Policy.spread(self, burden: Burden, edit books: Ledger, plan: ProofOnly<Sharing>) {
@@ -234,8 +254,17 @@ fn Policy.spread(self, burden: Burden, edit books: Ledger, plan: ProofOnly<Shari
 
   // The first team gets what doesn't divide, so the order mustn't depend on the input's.
   teams = @payers(burden, books, plan).sorted()
+  prove are_payers(teams, plan, burden)
   weights = teams.map(team => @weight(burden, team, books, plan))
-  books.assign_all(burden, teams, money.shares(books.unassigned.part(burden), weights))
+  prove every i, team in teams { weights[i].value() == plan.weight(burden, team) }
+  proof payers_have_all_weight(teams, plan, burden)
+  prove weights.sum(weight => weight.value()) == teams.sum(team => plan.weight(burden, team))
+  shares = money.shares(books.unassigned.part(burden), weights)
+  prove shares.sum() == plan.cost(burden) - plan.unassigned(burden)
+  prove every i, team in teams { plan.is_share(shares[i], burden, team) }
+  prove every team in plan.teams { teams.has(team) or plan.is_share(0, burden, team) }
+  books.assign_all(burden, teams, shares)
+  prove every team in plan.teams { plan.is_share(books.share(team, burden), burden, team) }
 }
 
 fn Policy.spread_of(self, burden: Burden) -> Spread {
@@ -256,8 +285,7 @@ fn Policy.weights_of(self, burden: Burden) -> read Weights { @own_weights(burden
 // Returns the teams that the burden is divided among.
 fn Policy.payers(self, burden: Burden, books: Ledger, plan: ProofOnly<Sharing>) -> List<Name> {
   proved require identical(plan.cluster.policy, self) and is_charged(books, plan)
-  claim result.all_distinct(team => team) and every team in result { plan.teams.has(team) }
-  claim every team in plan.teams { result.has(team) or plan.weight(burden, team) == 0 }
+  claim are_payers(result, plan, burden)
   claim if plan.spread(burden) == :evenly {
     every team in result { plan.weight(burden, team) == 1 }
   }
@@ -267,7 +295,11 @@ fn Policy.payers(self, burden: Burden, books: Ledger, plan: ProofOnly<Sharing>) 
     (:by_weights, _) => @weights_of(burden).keys()
     (_, :shared) => books.accounts.keys()
     (:evenly, :idle(pool)) if pool == default_pool => books.accounts.keys()
-    (_, :idle(pool)) => books.pools[pool].teams.keys()
+    (_, :idle(pool)) => {
+      account = books.pools[pool]
+      proof teams_of_pool(books, plan, pool)
+      account.teams.keys()
+    }
   }
 }
 
@@ -286,19 +318,11 @@ fn Policy.weight(
     (:unassigned, _) => Integer.from_int(0)
     (:evenly, _) => Integer.from_int(1)
     (:by_charges, :shared) => books.accounts[team].unrounded_charges()
-    (:by_charges, :idle(pool)) => books.pools[pool].teams[team].unrounded()
+    (:by_charges, :idle(pool)) => {
+      account = books.pools[pool]
+      proof teams_of_pool(books, plan, pool)
+      account.teams[team].unrounded()
+    }
     (:by_weights, _) => Integer.from_int(@weights_of(burden)[team].units)
-  }
-}
-
-proof fn one_more_team(cluster: Cluster, teams: [Name], at: Int) {
-  require 0 <= at < teams.size
-
-  spec is_new = cluster.has_record(Payer { team: teams[at] }) and not teams[..at].has(teams[at])
-  claim cluster.charges(teams[..at + 1])
-    == cluster.charges(teams[..at]) + if is_new { cluster.charges([teams[at]]) } else { 0 }
-
-  prove every record in cluster.records {
-    teams[..at + 1].has(record.team) == (teams[..at].has(record.team) or record.team == teams[at])
   }
 }

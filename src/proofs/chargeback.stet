@@ -7,8 +7,13 @@ proof fn bill_shows_plan(rounded: Bill, books: Ledger, cluster: Cluster) {
 
   spec plan = Sharing { cluster, teams: rounded.teams() }
   claim policies.is_applied(books, plan)
-  claim if rounded.statements.size < 100_000 and rounded.has_margins(books) {
+  claim shows_unassigned(rounded.unassigned, plan)
+  claim if rounded.statements.size < 100_000
+      and cluster.pools().size < 100_000_000_000
+      and rounded.has_margins(books) {
     has_room_to_spare(rounded, plan)
+  } by {
+    margins_leave_room(rounded, books, plan)
   }
 
   claim every statement in rounded.statements {
@@ -16,6 +21,7 @@ proof fn bill_shows_plan(rounded: Bill, books: Ledger, cluster: Cluster) {
   }
 
   order_of_teams_is_ignored(books, plan)
+  unassigned_idle_adds_up(books.unassigned, plan)
   prove every statement in rounded.statements {
     shows_dues(statement, cluster) and shows_shares(statement, plan)
   } by {
@@ -46,4 +52,78 @@ proof fn statement_shows_account(statement: Statement, account: ledger.Account, 
 
   claim shows_dues(statement, plan.cluster)
   claim shows_shares(statement, plan)
+
+  idle_adds_up(account.overhead, plan, account.team)
+}
+
+proof fn idle_adds_up(overhead: Overhead, plan: Sharing, team: Name) {
+  require every burden: Burden { plan.is_share(overhead.part(burden), burden, team) }
+  claim plan.idle_share(team)
+    <= overhead.exact_idle()
+    <= plan.idle_share(team) + plan.idle_slack(team)
+  claim plan.idle_slack(team) <= plan.teams.size * plan.cluster.pools().size
+
+  pools = plan.cluster.pools()
+  prove every pool: Name {
+    if not pools.has(pool) { overhead.part(:idle(pool)) == 0 }
+  } by {
+    policies.absent_pool_costs_nothing(plan, pool)
+  }
+
+  idle_is_in_pools(overhead, pools)
+  sum_le(pools, pool => plan.share(:idle(pool), team), pool => overhead.part(:idle(pool)))
+  sum_le(
+    pools,
+    pool => overhead.part(:idle(pool)),
+    pool => plan.share(:idle(pool), team) + plan.slack(:idle(pool), team),
+  )
+  sum_bounds(pools, pool => plan.slack(:idle(pool), team), 0, plan.teams.size)
+}
+
+proof fn unassigned_idle_adds_up(overhead: Overhead, plan: Sharing) {
+  require every burden: Burden { overhead.part(burden) == plan.unassigned(burden) }
+  claim overhead.exact_idle() == plan.unassigned_idle()
+
+  pools = plan.cluster.pools()
+  prove every pool: Name {
+    if not pools.has(pool) { overhead.part(:idle(pool)) == 0 }
+  } by {
+    policies.absent_pool_costs_nothing(plan, pool)
+  }
+
+  idle_is_in_pools(overhead, pools)
+}
+
+proof fn idle_is_in_pools(overhead: Overhead, pools: [Name]) {
+  require pools.all_distinct(pool => pool)
+  require every pool: Name { pools.has(pool) or overhead.part(:idle(pool)) == 0 }
+  claim overhead.exact_idle() == pools.sum(pool => overhead.part(:idle(pool)))
+
+  in_both = pools.filter(pool => overhead.idle.has(pool))
+  sum_of_subset(in_both, pools, pool => overhead.part(:idle(pool)))
+  sum_of_subset(in_both, overhead.idle.keys(), pool => overhead.part(:idle(pool)))
+  prove overhead.exact_idle() == overhead.idle.keys().sum(pool => overhead.part(:idle(pool)))
+}
+
+proof fn margins_leave_room(rounded: Bill, books: Ledger, plan: Sharing) {
+  require policies.is_applied(books, plan), rounded.has_margins(books)
+  require plan.teams.size < 100_000, plan.cluster.pools().size < 100_000_000_000
+  claim has_room_to_spare(rounded, plan)
+
+  prove every team, account in books.accounts {
+    plan.total(team) <= account.exact_total() <= plan.total(team) + money.cent / 1_000_000
+  } by {
+    idle_adds_up(account.overhead, plan, team)
+    prove plan.is_share(account.overhead.part(:shared), :shared, team)
+  }
+}
+
+proof fn bill_shows_pools(rows: [PoolCost], books: Ledger, cluster: Cluster) {
+  spec system_teams = cluster.policy.system_teams
+
+  require bills.settles_pools(rows, books.pools), books.has_pools_of(cluster, system_teams)
+
+  claim every row in rows { shows_pool(row, cluster.pool(row.pool), system_teams) } by {
+    prove books.pools[row.pool].holds_dues(cluster.pool(row.pool), system_teams)
+  }
 }

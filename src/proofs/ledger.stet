@@ -73,6 +73,165 @@ proof fn finds_host(pool: Pool, records: [Record], name: Name, in_pool: Coverage
     pool.host(name).records,
     records.filter(each => each.machine == name).filter(each => in_pool.has_any_of(each)),
   )
+
+  prove every ms: Int {
+    in_pool.has(ms)
+      == any each in pool.machines { each.name == name and validity.applies_at(each, ms) }
+  }
+
+  prove every record in records {
+    if record.machine == name {
+      in_pool.has_any_of(record) == dues.ran_in(pool.machines, record)
+    }
+  }
+
+  filters_commute(
+    records,
+    each => each.machine == name,
+    each => dues.ran_in(pool.machines, each),
+    each => in_pool.has_any_of(each),
+  )
+}
+
+proof fn still_priced_once(machines: [Machine], keeps: fn(Machine) -> Bool) {
+  require is_priced_once(machines)
+  claim is_priced_once(machines.filter(keeps))
+
+  prove every machine in machines {
+    every time: Moment {
+      validity.prices_at(machines.filter(keeps), machine.name, time)
+        <= validity.prices_at(machines, machine.name, time)
+    }
+  }
+}
+
+proof fn one_more_machine(records: [Record], done: [Record], names: [Name], name: Name) {
+  require is_permutation(done, records.filter(each => names.has(each.machine))), not names.has(name)
+
+  spec own = records.filter(each => each.machine == name)
+  spec both = records.filter(each => (names + [name]).has(each.machine))
+  claim is_permutation(done + own, both)
+
+  filters_join(
+    records,
+    each => names.has(each.machine),
+    each => each.machine == name,
+    each => (names + [name]).has(each.machine),
+  )
+}
+
+proof fn dues_join(
+  first: Ledger,
+  second: Ledger,
+  third: Ledger,
+  pool: Pool,
+  done: [Record],
+  more: [Record],
+) {
+  require second.adds_dues(first, pool, done), third.adds_dues(second, pool, more)
+  claim third.adds_dues(first, pool, done + more)
+}
+
+proof fn pool_dues_join(
+  before: PoolAccount,
+  after: PoolAccount,
+  pool: Pool,
+  done: [Record],
+  more: [Record],
+) {
+  require before.adds_dues(PoolAccount {}, pool, done), after.adds_dues(before, pool, more)
+  claim after.adds_dues(PoolAccount {}, pool, done + more)
+}
+
+proof fn all_machines(pool: Pool, records: [Record], names: [Name]) {
+  require identical(pool.records, records.filter(each => dues.ran_in(pool.machines, each)))
+  require every machine in pool.machines { names.has(machine.name) }
+  claim identical(pool.records.filter(record => names.has(record.machine)), pool.records)
+
+  prove every record in pool.records { dues.ran_in(pool.machines, record) }
+
+  filter_keeps_all(pool.records, record => names.has(record.machine))
+}
+
+proof fn in_any_order(
+  before: Ledger,
+  after: Ledger,
+  account: PoolAccount,
+  pool: Pool,
+  done: [Record],
+) {
+  require is_permutation(done, pool.records)
+  require after.adds_dues(before, pool, done), account.adds_dues(PoolAccount {}, pool, done)
+  claim after.adds_dues(before, pool, pool.records)
+  claim account.adds_dues(PoolAccount {}, pool, pool.records)
+}
+
+proof fn pool_holds_dues(account: PoolAccount, pool: Pool) {
+  require account.adds_dues(PoolAccount {}, pool, pool.records),
+    account.exact_total() == pool.cost()
+  claim account.holds_dues(pool, [])
+
+  prove every column: Column { account.amount(none, column) == pool.due_except([], column) }
+  prove pool.under_except([], :used) + pool.under_except([], :unused)
+    == pool.records.sum(record => pool.total_for(record))
+  prove every team: Name {
+    every column: Column {
+      account.amount(team, column) == pool.due(Payer { team }, column)
+    }
+  }
+}
+
+pub proof fn records_of_pool(cluster: Cluster, name: Name, payer: Payer) {
+  claim if cluster.pool(name).has_record(payer) { cluster.has_record(payer) }
+}
+
+pub proof fn absent_pool_is_empty(cluster: Cluster, name: Name) {
+  require not cluster.pools().has(name)
+  claim cluster.pool(name).idle() == 0
+
+  prove cluster.pool(name).machines.size == 0
+  prove cluster.pool(name).records.size == 0
+}
+
+proof fn ran_in_some_pool(cluster: Cluster, record: Record) {
+  require cluster.records.has(record), validity.is_priced(cluster.machines, record)
+  require record.start.ms() < record.end.ms()
+  claim any name in cluster.pools() { cluster.pool(name).records.has(record) }
+
+  start = record.start.ms()
+  prove cluster.machines.count(
+    each => each.name == record.machine and validity.applies_at(each, start)
+  ) > 0
+  if cluster.machines.first_where(
+    each => each.name == record.machine and validity.applies_at(each, start)
+  ) is some(period) {
+    pool = cluster.pool(period.pool_name())
+    prove pool.machines.has(period)
+    prove dues.ran_in(pool.machines, record)
+    prove pool.records.has(record) and cluster.pools().has(period.pool_name())
+  }
+}
+
+proof fn pools_add_up(cluster: Cluster) {
+  claim cluster.pools().sum(name => cluster.pool(name).cost()) == cluster.machines.sum(exact_cost)
+
+  prove every machine in cluster.machines {
+    exact_cost(machine) == cluster.pools().sum(name => cost_in(name, machine))
+  } by {
+    sum_of_subset([machine.pool_name()], cluster.pools(), name => cost_in(name, machine))
+  }
+
+  sum_by_rows_or_columns(
+    cluster.pools(),
+    cluster.machines,
+    cost_in,
+    name => cluster.pool(name).cost(),
+    exact_cost,
+  )
+}
+
+spec fn cost_in(pool: Name, machine: Machine) -> Int {
+  if machine.pool_name() == pool { exact_cost(machine) } else { 0 }
 }
 
 proof fn all_pools(charged: Ledger, books: Ledger, cluster: Cluster, done: [Name]) {
@@ -81,6 +240,42 @@ proof fn all_pools(charged: Ledger, books: Ledger, cluster: Cluster, done: [Name
   require every name: Name { done.has(name) == cluster.pools().has(name) }
   require every record in cluster.records { validity.is_priced(cluster.machines, record) }
   claim books.holds_dues(cluster) and books.exact_total() == cluster.machines.sum(exact_cost)
+
+  pools_add_up(cluster)
+  sum_of_subset(done, cluster.pools(), name => cluster.pool(name).cost())
+  prove every name: Name {
+    if not done.has(name) { cluster.pool(name).idle() == 0 }
+  } by {
+    absent_pool_is_empty(cluster, name)
+  }
+
+  prove every payer: Payer {
+    every column: Column { books.amount(payer, column) == cluster.due(payer, column) }
+  } by {
+    sum_of_subset(done, cluster.pools(), name => cluster.pool(name).due(payer, column))
+  }
+
+  prove every payer: Payer { books.lists(payer) == cluster.has_record(payer) } by {
+    no_record_is_left_out(cluster, payer)
+  }
+}
+
+proof fn no_record_is_left_out(cluster: Cluster, payer: Payer) {
+  require every record in cluster.records { validity.is_priced(cluster.machines, record) }
+  claim cluster.has_record(payer)
+    == ((any name in cluster.pools() { cluster.pool(name).has_record(payer) })
+      or cluster.records.count(each => payer.owns(each) and each.start.ms() == each.end.ms()) > 0)
+
+  prove every name: Name {
+    if cluster.pool(name).has_record(payer) { cluster.has_record(payer) }
+  } by {
+    records_of_pool(cluster, name, payer)
+  }
+
+  if cluster.records.first_where(each => payer.owns(each)) is some(record)
+      and record.start.ms() < record.end.ms() {
+    ran_in_some_pool(cluster, record)
+  }
 }
 
 // A team that ran nothing is due nothing, so an empty account is right for it.

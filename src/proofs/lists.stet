@@ -45,3 +45,43 @@ pub proof fn sum_of_subset(subset: [Name], names: [Name], term: fn(Name) -> Int)
     sum_of_subset(others, names[..names.size - 1], term)
   }
 }
+
+// `first` and `second` only have to agree on the items that are kept.
+pub proof fn filters_commute<T: Exact>(
+  items: [T],
+  keeps: fn(T) -> Bool,
+  first: fn(T) -> Bool,
+  second: fn(T) -> Bool,
+) {
+  require every item in items {
+    if keeps(item) { first(item) == second(item) }
+  }
+
+  claim identical(items.filter(first).filter(keeps), items.filter(keeps).filter(second))
+
+  if items.size > 0 {
+    filters_commute(items[..items.size - 1], keeps, first, second)
+  }
+}
+
+pub proof fn filters_join<T: Exact>(
+  items: [T],
+  first: fn(T) -> Bool,
+  second: fn(T) -> Bool,
+  either: fn(T) -> Bool,
+) {
+  require every item in items {
+    either(item) == (first(item) or second(item)) and not (first(item) and second(item))
+  }
+
+  claim is_permutation(items.filter(first) + items.filter(second), items.filter(either))
+
+  permutation_partition(items.filter(either), first, second)
+}
+
+pub proof fn filter_keeps_all<T: Exact>(items: [T], keeps: fn(T) -> Bool) {
+  require every item in items { keeps(item) }
+  claim identical(items.filter(keeps), items)
+
+  if items.size > 0 { filter_keeps_all(items[..items.size - 1], keeps) }
+}
