@@ -88,6 +88,13 @@ pub fn bill(machines: [Machine], records: [Record], policy: Policy = Policy {}) 
       and every statement in result.statements { shows_shares(statement, plan) }
   }
 
+  // Nobody pays for an idle pool that they had nothing to do with.
+  claim if succeeds {
+    every statement in result.statements {
+      every line in statement.idle_by_pool { may_pay_for(statement.team, line.pool, cluster) }
+    }
+  }
+
   // Rounding to cents leaves a millionth of a cent to spare on each team's total. That's room for
   // what its dues lost earlier, which precision.stet bounds.
   claim if succeeds
@@ -101,6 +108,7 @@ pub fn bill(machines: [Machine], records: [Record], policy: Policy = Policy {}) 
   rounded = bills.Bill(books)
   proof bill_shows_plan(rounded, books, cluster)
   proof bill_shows_pools(rounded.pools, books, cluster)
+  proof outsiders_pay_nothing(rounded, Sharing { cluster, teams: rounded.teams() })
   rounded
 }
 
@@ -150,6 +158,16 @@ pub spec fn shows_shares(statement: Statement, plan: Sharing) -> Bool {
       plan.total(team),
       plan.idle_slack(team) + plan.slack(:shared, team),
     )
+}
+
+// True if the team ran in the pool, has a weight that the pool follows, or shares `default` evenly.
+pub spec fn may_pay_for(team: Name, pool: Name, cluster: Cluster) -> Bool {
+  own = cluster.policy.pools.get(pool) else PoolPolicy {}
+  spread = own.idle else cluster.policy.idle
+  weights = own.weights else cluster.policy.weights
+  cluster.pool(pool).has_record(Payer { team })
+    or (spread == :by_weights and weights.get(team) is some(weight) and weight > 0)
+    or (spread == :evenly and pool == "default")
 }
 
 pub spec fn has_room_to_spare(rounded: Bill, plan: Sharing) -> Bool {

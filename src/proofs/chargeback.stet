@@ -127,3 +127,17 @@ proof fn bill_shows_pools(rows: [PoolCost], books: Ledger, cluster: Cluster) {
     prove books.pools[row.pool].holds_dues(cluster.pool(row.pool), system_teams)
   }
 }
+
+proof fn outsiders_pay_nothing(rounded: Bill, plan: Sharing) {
+  require every statement in rounded.statements {
+    statement.adds_up() and shows_shares(statement, plan)
+  }
+
+  claim every statement in rounded.statements {
+    every line in statement.idle_by_pool { may_pay_for(statement.team, line.pool, plan.cluster) }
+  } by {
+    prove idle_in(statement.idle_by_pool, line.pool) > 0
+    prove plan.weight(:idle(line.pool), statement.team) != 0
+    policies.absent_team_is_due_nothing(plan.cluster.pool(line.pool), statement.team)
+  }
+}

@@ -62,7 +62,7 @@ proof fn teams_of_pool(books: Ledger, plan: Sharing, name: Name) {
   prove books.pools[name].holds_dues(pool, plan.cluster.policy.system_teams)
 }
 
-proof fn absent_team_is_due_nothing(pool: Pool, team: Name) {
+pub proof fn absent_team_is_due_nothing(pool: Pool, team: Name) {
   claim pool.has_record(Payer { team }) or pool.under(team, :unrounded) == 0
 }
 
