@@ -223,7 +223,6 @@ fn pool_costs(pools: Map<Name, PoolAccount>, total: Money) -> List<PoolCost> {
   costs = entries.map(entry => entry.value.total())
   prove entries.sum(entry => entry.value.exact_total())
     == pools.values().sum(pool => pool.exact_total())
-  prove costs.sum() == entries.sum(entry => entry.value.exact_total())
   totals = round_parts(costs, total)
   rows =
     List.filled_by(entries.size, at => pool_cost(entries[at].key, entries[at].value, totals[at]))
@@ -267,18 +266,6 @@ fn idle_lines(overhead: Overhead, idle: Money) -> List<PoolIdle> {
   entries = overhead.idle.entry_list().sorted_by(entry => entry.key[..])
   amounts = round_parts(entries.map(entry => entry.value), idle)
   lines = List.filled_by(entries.size, at => PoolIdle { pool: entries[at].key, idle: amounts[at] })
-  prove every entry in entries { overhead.idle.get(entry.key) == entry.value }
-  prove entries.all_distinct(entry => entry.key)
-  prove lines.all_distinct(line => line.pool) and lines.sum(line => line.idle) == idle
-  prove every line in lines { is_within_a_cent(line.idle, overhead.part(:idle(line.pool))) }
-  prove every pool, _ in overhead.idle {
-    any entry in entries { entry.key == pool }
-  }
-
-  prove every pool, _ in overhead.idle {
-    any line in lines { line.pool == pool }
-  }
-
   proof zeros_can_be_left_out(lines, overhead, idle)
   lines.filter(line => line.idle > 0)
 }
@@ -295,7 +282,6 @@ proof fn zeros_can_be_left_out(lines: [PoolIdle], overhead: Overhead, idle: Mone
   claim settles_idle(kept, overhead)
 
   prove every line in lines { line.idle >= 0 }
-  prove every line in lines { line.idle == 0 or kept.has(line) }
 }
 
 fn statement_for(account: Account, total: Money) -> Statement {

@@ -28,7 +28,6 @@ pub fn Coverage.new(periods: [Machine]) -> Coverage {
   in_order = periods.sorted_by(period => period.start)
   var spans = List<Span>()
   for at, period in in_order {
-    invariant are_apart(spans)
     invariant every span in spans {
       every i in at..in_order.size { span.start <= in_order[i].start.ms() }
     }

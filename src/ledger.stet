@@ -9,7 +9,7 @@ import ./money { Cost }
 import ./overlaps
 import ./policies { Policy }
 import ./pools { PoolAccount }
-import ./proofs/lists { filter_keeps_all, filters_commute, filters_join, sum_of_subset }
+import ./proofs/lists { filter_keeps_all, filters_commute, sum_of_subset }
 import ./pricing { PriceSplit, exact_cost }
 import ./problems { Problem }
 import ./timeline { Charges }
@@ -354,9 +354,7 @@ fn Ledger.add_machine(
 fn Ledger.list_instant_records(edit self, records: [Record]) {
   claim @lists_instants(old self, records)
 
-  for at, record in records {
-    invariant @lists_instants(old self, records[..at])
-
+  for record in records {
     if record.start.ms() == record.end.ms() { @add_record(record, Charges {}) }
   }
 }
@@ -451,7 +449,6 @@ pub fn Ledger.assign_all(edit self, burden: Burden, teams: [Name], shares: [Cost
       teams[..at].has(other) or @share(other, burden) == (old self).share(other, burden)
     }
 
-    prove every i in 0..teams.size { i == at or teams[i] != team }
     @assign(team, burden, shares[at])
   }
 }

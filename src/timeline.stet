@@ -190,9 +190,7 @@ fn demands(intervals: [Interval], records: [Record]) -> (List<Demand>, List<Dema
   claim are_demands(result.1, intervals, records, :memory)
 
   var processor = List<Demand>(), memory = List<Demand>()
-  for at, record in records {
-    invariant are_demands(processor, intervals, records[..at], :processor)
-
+  for record in records {
     first = intervals.partition_point(interval => interval.start < record.start.ms())
     end = intervals.partition_point(interval => interval.start < record.end.ms())
 

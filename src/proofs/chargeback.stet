@@ -77,7 +77,6 @@ proof fn idle_adds_up(overhead: Overhead, plan: Sharing, team: Name) {
     pool => overhead.part(:idle(pool)),
     pool => plan.share(:idle(pool), team) + plan.slack(:idle(pool), team),
   )
-  sum_bounds(pools, pool => plan.slack(:idle(pool), team), 0, plan.teams.size)
 }
 
 proof fn unassigned_idle_adds_up(overhead: Overhead, plan: Sharing) {
@@ -100,7 +99,6 @@ proof fn idle_is_in_pools(overhead: Overhead, pools: [Name]) {
   claim overhead.exact_idle() == pools.sum(pool => overhead.part(:idle(pool)))
 
   in_both = pools.filter(pool => overhead.idle.has(pool))
-  sum_of_subset(in_both, pools, pool => overhead.part(:idle(pool)))
   sum_of_subset(in_both, overhead.idle.keys(), pool => overhead.part(:idle(pool)))
   prove overhead.exact_idle() == overhead.idle.keys().sum(pool => overhead.part(:idle(pool)))
 }
@@ -114,7 +112,6 @@ proof fn margins_leave_room(rounded: Bill, books: Ledger, plan: Sharing) {
     plan.total(team) <= account.exact_total() <= plan.total(team) + money.cent / 1_000_000
   } by {
     idle_adds_up(account.overhead, plan, team)
-    prove plan.is_share(account.overhead.part(:shared), :shared, team)
   }
 }
 
@@ -136,7 +133,6 @@ proof fn outsiders_pay_nothing(rounded: Bill, plan: Sharing) {
   claim every statement in rounded.statements {
     every line in statement.idle_by_pool { may_pay_for(statement.team, line.pool, plan.cluster) }
   } by {
-    prove idle_in(statement.idle_by_pool, line.pool) > 0
     prove plan.weight(:idle(line.pool), statement.team) != 0
     policies.absent_team_is_due_nothing(plan.cluster.pool(line.pool), statement.team)
   }

@@ -74,11 +74,7 @@ proof fn finds_host(pool: Pool, records: [Record], name: Name, in_pool: Coverage
     records.filter(each => each.machine == name).filter(each => in_pool.has_any_of(each)),
   )
 
-  prove every ms: Int {
-    in_pool.has(ms)
-      == any each in pool.machines { each.name == name and validity.applies_at(each, ms) }
-  }
-
+  // On this machine, the coverage picks out exactly the records that ran in the pool.
   prove every record in records {
     if record.machine == name {
       in_pool.has_any_of(record) == dues.ran_in(pool.machines, record)
@@ -111,13 +107,6 @@ proof fn one_more_machine(records: [Record], done: [Record], names: [Name], name
   spec own = records.filter(each => each.machine == name)
   spec both = records.filter(each => (names + [name]).has(each.machine))
   claim is_permutation(done + own, both)
-
-  filters_join(
-    records,
-    each => names.has(each.machine),
-    each => each.machine == name,
-    each => (names + [name]).has(each.machine),
-  )
 }
 
 proof fn dues_join(
@@ -149,8 +138,6 @@ proof fn all_machines(pool: Pool, records: [Record], names: [Name]) {
   claim identical(pool.records.filter(record => names.has(record.machine)), pool.records)
 
   prove every record in pool.records { dues.ran_in(pool.machines, record) }
-
-  filter_keeps_all(pool.records, record => names.has(record.machine))
 }
 
 proof fn in_any_order(
@@ -189,7 +176,6 @@ pub proof fn absent_pool_is_empty(cluster: Cluster, name: Name) {
   require not cluster.pools().has(name)
   claim cluster.pool(name).idle() == 0
 
-  prove cluster.pool(name).machines.size == 0
   prove cluster.pool(name).records.size == 0
 }
 
@@ -206,8 +192,6 @@ proof fn ran_in_some_pool(cluster: Cluster, record: Record) {
     each => each.name == record.machine and validity.applies_at(each, start)
   ) is some(period) {
     pool = cluster.pool(period.pool_name())
-    prove pool.machines.has(period)
-    prove dues.ran_in(pool.machines, record)
     prove pool.records.has(record) and cluster.pools().has(period.pool_name())
   }
 }
@@ -265,12 +249,6 @@ proof fn no_record_is_left_out(cluster: Cluster, payer: Payer) {
   claim cluster.has_record(payer)
     == ((any name in cluster.pools() { cluster.pool(name).has_record(payer) })
       or cluster.records.count(each => payer.owns(each) and each.start.ms() == each.end.ms()) > 0)
-
-  prove every name: Name {
-    if cluster.pool(name).has_record(payer) { cluster.has_record(payer) }
-  } by {
-    records_of_pool(cluster, name, payer)
-  }
 
   if cluster.records.first_where(each => payer.owns(each)) is some(record)
       and record.start.ms() < record.end.ms() {

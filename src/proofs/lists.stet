@@ -64,21 +64,6 @@ pub proof fn filters_commute<T: Exact>(
   }
 }
 
-pub proof fn filters_join<T: Exact>(
-  items: [T],
-  first: fn(T) -> Bool,
-  second: fn(T) -> Bool,
-  either: fn(T) -> Bool,
-) {
-  require every item in items {
-    either(item) == (first(item) or second(item)) and not (first(item) and second(item))
-  }
-
-  claim is_permutation(items.filter(first) + items.filter(second), items.filter(either))
-
-  permutation_partition(items.filter(either), first, second)
-}
-
 pub proof fn filter_keeps_all<T: Exact>(items: [T], keeps: fn(T) -> Bool) {
   require every item in items { keeps(item) }
   claim identical(items.filter(keeps), items)

@@ -58,8 +58,6 @@ proof fn teams_of_pool(books: Ledger, plan: Sharing, name: Name) {
       pool.due(Payer { team }, column) == charges.part(column)
     }
   }
-
-  prove books.pools[name].holds_dues(pool, plan.cluster.policy.system_teams)
 }
 
 pub proof fn absent_team_is_due_nothing(pool: Pool, team: Name) {
