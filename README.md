@@ -104,7 +104,7 @@ Also only tested:
 - that a cluster which names no pools gets the amounts and text that it did before there were pools
 - who wins a tie
 - which names and numbers a machine or a record may have
-- the policy's defaults, and the value of the bill's limit
+- the policy's defaults, that a machine with no pool is in `default`, and the value of the bill's limit
 - which problem a refusal names, and the order of statements, workloads and pools
 - reading the files, writing text or JSON, and the exit codes
 
