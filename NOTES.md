@@ -1,7 +1,7 @@
 # Notes
 
 ## Open questions
-None.
+- How should an invoice below the machines' cost be passed on, such as one with a discount or a credit? The ticket puts the difference in shared services and in `default`'s `shared`, which can make them negative, against rule 4. For now it's billed as far as the system teams' charges in `default` cover it, and a lower invoice is refused. Billing that one would take negative amounts, or a rule for which other costs give way.
 
 ## Rules that must always hold
 1. Team bills plus the unassigned remainder equal the cluster's bill to the cent, and so do the pools' totals.
@@ -12,13 +12,18 @@ None.
 6. Nobody is charged twice for the same time, and no record is silently left out.
 7. The order of the input makes no difference to anyone's bill.
 8. A team pays none of a pool's idle cost unless it ran there, has a weight that the pool follows, or shares `default` evenly.
-9. A cluster that names no pools gets the amounts and the text that it got before there were pools.
+9. Without an invoice, a cluster that names no pools gets the amounts and the text that it got before there were pools.
+10. A bill made with an invoice comes to that invoice, to the cent.
+11. An invoice equal to the machines' cost changes nobody's amounts.
+12. Without an invoice, the text and the JSON are exactly what they were before there were invoices.
 
 ## Other rules
-- The cluster's bill is each machine's price times the time that it applied, added up and then rounded once. Discounts have to be in the prices, and storage or traffic isn't covered.
+- The machines' cost is each machine's price times the time that it applied, added up and then rounded once. Without an invoice that's the cluster's bill, so discounts have to be in the prices, and storage or traffic isn't covered.
+- An invoice is too low if its difference would take `default`'s shared cost below 0, before that's rounded to cents. It's refused as input, with exit code 1, and the message gives the lowest invoice that can be billed. A shortfall of under a trillionth of a cent is put down to rounding the records' charges, and leaves that cost at 0.
+- `--invoice` takes digits, which may be followed by a point and one or two more. So `1e3`, `+5`, `.5`, `5.` and `1.500` are malformed.
 - Processor and memory are weighed and scaled separately, so a machine that is short of processor can still have idle memory.
 - The whole bill is refused if a machine has two prices at once, if a record names an unlisted machine or covers time in which its machine has no price, or if two records of one workload overlap on one machine.
-- A pool exists if any machine row is in it, even one that lasts no time. The policy may name no other pool, and that goes for `default` too.
+- A pool exists if any machine row is in it, even one that lasts no time. The policy may name no other pool, and that goes for `default` too. A `default` that's listed only for an invoice's difference follows no weights, so it makes no team need one.
 - A workload is known by its team and its name, compared exactly. Replicas that share a machine need different names, or one record for them all.
 - The command trims plain spaces and tabs around a cell. A name that still starts or ends with any kind of space, such as a no-break or zero-width one, is refused.
 - A period includes its start and not its end. Times are charged to the millisecond, and anything finer is dropped. An overlap is refused even if it lasts only a microsecond.
@@ -28,7 +33,7 @@ None.
 - Each of those teams needs a top-level weight, which may be 0, if shared services or any pool follow the top level's weights. A weight in a pool doesn't stand in for it. A system team can't have a weight anywhere.
 - A pool's `weights` replace the top level's whole, so with `{}` every team has 0. A pool's fields may be left out, but can't be `null`.
 - A cost stays unassigned if there's no team to pay it, or if all the weights or charges that it would follow are 0.
-- The cluster's bill rounds half a cent up. Below that, spare cents go to the largest fractions, which are compared to about a billionth of a cent. On a tie they go to the first team, workload or pool by name, and to the remainder last. A pool's parts tie in the order used, unused, idle, shared. Rounding the records' charges can still decide a tie, about once in ten million ties for each million records.
+- The machines' cost rounds half a cent up. Below the cluster's bill, spare cents go to the largest fractions, which are compared to about a billionth of a cent. On a tie they go to the first team, workload or pool by name, and to the remainder last. A pool's parts tie in the order used, unused, idle, shared. Rounding the records' charges can still decide a tie, about once in ten million ties for each million records.
 - A unit's price is kept to at least 30 significant digits, and a record's charge in each pool is rounded down to about 10^-22 of a cent. What that leaves counts as idle there. A spread by charges follows them as they were before that last rounding.
 - So that the arithmetic stays that precise, a quantity can be at most 1,000,000,000 and a cluster's bill at most 10,000,000,000,000. More is refused.
 - There's one currency, which has two decimal places and isn't named.
