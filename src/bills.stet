@@ -12,6 +12,7 @@ import ./pools { PoolAccount }
 // Statements and pools are in the order of their names.
 pub data Bill {
   total: Money,
+  machines: Money? = none,  // What the machines cost, if `total` is an invoice.
   statements: List<Statement>,
   unassigned: Remainder,
   pools: List<PoolCost>,
@@ -56,7 +57,8 @@ pub data Workload { name: Name, used: ByResource, unused: ByResource }
 pub data ByResource { processor: Money, memory: Money }
 
 // What a pool's machines cost. `used` and `unused` are the paying teams' charges there, and
-// `shared` is the system teams'.
+// `shared` is the system teams'. In `default`, `shared` and `total` include an invoice's
+// difference.
 pub data PoolCost {
   pool: Name,
   total: Money,
@@ -162,9 +164,9 @@ pub spec fn Bill.adds_up(self) -> Bool {
     and every statement in @statements { statement.adds_up() }
 }
 
-pub fn Bill.new(books: Ledger) -> Bill {
+pub fn Bill.new(books: Ledger, machines: Money? = none) -> Bill {
   proved require books.is_filed_by_team() and books.pools_total() == books.exact_total()
-  claim is_nearest_cent(result.total, books.exact_total())
+  claim is_nearest_cent(result.total, books.exact_total()) and result.machines == machines
   claim result.adds_up()
   claim result.unassigned.idle >= 0 and result.unassigned.shared >= 0
   claim every statement in result.statements { statement.has_no_credit() }
@@ -211,7 +213,7 @@ pub fn Bill.new(books: Ledger) -> Bill {
   prove statements.map(statement => statement.team) == accounts.map(account => account.team)
 
   unassigned = remainder_for(books.unassigned, amounts[accounts.size])
-  Bill { total, statements, unassigned, pools: pool_costs(books.pools, total) }
+  Bill { total, machines, statements, unassigned, pools: pool_costs(books.pools, total) }
 }
 
 fn pool_costs(pools: Map<Name, PoolAccount>, total: Money) -> List<PoolCost> {

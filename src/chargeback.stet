@@ -25,11 +25,17 @@ pub type Bill = bills.Bill
 pub type Statement = bills.Statement
 pub type PoolCost = bills.PoolCost
 pub type Money = money.Money
+pub type Invoice = money.Invoice
 pub type Problem = problems.Problem
 
-// Bills all the time that the machines have a price for. Both lists may be in any order.
-pub fn bill(machines: [Machine], records: [Record], policy: Policy = Policy {}) -> Bill
-    fails Problem uses nothing {
+// Bills all the time that the machines have a price for. Both lists may be in any order. With an
+// invoice, the bill comes to that amount, and the difference counts as shared services.
+pub fn bill(
+  machines: [Machine],
+  records: [Record],
+  policy: Policy = Policy {},
+  invoice: Invoice? = none,
+) -> Bill fails Problem uses nothing {
   spec cluster = Cluster { machines, records, policy }
 
   // All valid input is billed, and nothing else is.
@@ -104,8 +110,9 @@ pub fn bill(machines: [Machine], records: [Record], policy: Policy = Policy {}) 
   }
 
   var books = Ledger(machines, records, policy)
-  policy.apply(edit books, proof_only(cluster))
-  rounded = bills.Bill(books)
+  machines_cost = invoice.map(_ => books.rounded_total())
+  policy.apply(edit books, invoice, proof_only(cluster))
+  rounded = bills.Bill(books, machines_cost)
   proof bill_shows_plan(rounded, books, cluster)
   proof bill_shows_pools(rounded.pools, books, cluster)
   proof outsiders_pay_nothing(rounded, Sharing { cluster, teams: rounded.teams() })

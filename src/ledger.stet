@@ -4,8 +4,8 @@ part proofs/ledger
 import big { Integer }
 import ./coverage { Coverage }
 import ./dues { Cluster, Column, Heading, Payer, Pool }
-import ./inputs { Machine, Name, Record }
-import ./money { Cost }
+import ./inputs { Machine, Name, Record, default_pool }
+import ./money { Cost, Invoice, Money }
 import ./overlaps
 import ./policies { Policy }
 import ./pools { PoolAccount }
@@ -125,6 +125,14 @@ pub spec fn Ledger.exact_total(self) -> Int {
 }
 
 pub spec fn Ledger.pools_total(self) -> Int { @pools.values().sum(pool => pool.exact_total()) }
+
+pub fn Ledger.rounded_total(self) -> Money {
+  claim money.is_nearest_cent(result, @pools_total())
+
+  var total: Cost = 0
+  for _, pool in @pools { total += pool.total() }
+  money.round(total)
+}
 
 pub spec fn Ledger.amount(self, payer: Payer, column: Column) -> Int {
   if @accounts.get(payer.team) is some(account) {
@@ -394,6 +402,21 @@ fn Account.add(edit self, workload: Name, charges: Charges) {
   }
 
   @workloads.get_or_insert(workload, Charges {}).add(charges)
+}
+
+// Brings the books to the invoice, by adding the difference to the shared services in `default`.
+// Those mustn't have been spread yet.
+pub fn Ledger.match_invoice(edit self, invoice: Invoice) {
+  machines = @rounded_total()
+  if invoice == machines { return }
+
+  shared = @pools.get(default_pool)?.shared else 0
+  lowest = machines - Money.units(Int(shared / money.cent))
+  if invoice < lowest { fail Problem.invoice_too_low(lowest) }
+
+  difference = i128((invoice - machines).units) * money.cent
+  @unassigned.add(:shared, difference)
+  @pools.get_or_insert(default_pool, PoolAccount {}).shared += difference
 }
 
 pub fn Ledger.burdens(self) -> List<Burden> {

@@ -14,6 +14,9 @@ pub const cent: Cost = 10_000_000_000_000_000 * 3_600_000
 // The largest power of ten that a Cost can hold.
 pub const max_bill: Money = 10_000_000_000_000
 
+// What the provider charged for the whole cluster.
+pub type Invoice = Money where 0 <= it <= max_bill
+
 // Prices are worked out in parts of a Cost. A spread by charges can scale the smallest charge up to
 // the largest bill, so even the lowest price needs many digits. precision.stet proves it has them.
 pub type Parts = Integer where not it.negative

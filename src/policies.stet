@@ -6,7 +6,7 @@ import json { Json }
 import ./dues { Cluster, Payer, Pool }
 import ./inputs { Name, default_pool }
 import ./ledger { Account, Burden, Ledger, records_of_pool }
-import ./money { Cost }
+import ./money { Cost, Invoice }
 import ./pricing { PriceSplit }
 import ./problems { Problem }
 import ./proofs/lists { sum_of_subset }
@@ -86,7 +86,7 @@ pub spec fn holds_only_dues(books: Ledger, cluster: Cluster) -> Bool {
 }
 
 // `cluster` is what the books were made from.
-pub fn Policy.apply(self, edit books: Ledger, cluster: ProofOnly<Cluster>) {
+pub fn Policy.apply(self, edit books: Ledger, invoice: Invoice?, cluster: ProofOnly<Cluster>) {
   proved require books.is_unspread() and books.holds_dues(cluster)
   proved require books.has_pools_of(cluster, [])
   proved require identical(cluster.policy, self)
@@ -115,6 +115,9 @@ pub fn Policy.apply(self, edit books: Ledger, cluster: ProofOnly<Cluster>) {
   open_accounts(weighted, edit books, cluster)
   spec plan = Sharing { cluster, teams: books.accounts.keys() }
   @check_weights(books, cluster)
+
+  // This follows the checks, which mustn't see a `default` that's only there for the invoice.
+  if invoice is some(amount) { books.match_invoice(amount) }
   @spread_all(edit books, proof_only(plan))
 }
 

@@ -3,9 +3,9 @@ import ./inputs { Record }
 import ./samples { machine, record }
 
 // Returns "team idle shared" for each statement, and then the same for the remainder.
-fn overheads(policy: Policy, records: [Record]) -> List<Text> {
+fn overheads(policy: Policy, records: [Record], invoice: Invoice? = none) -> List<Text> {
   eight_gib = Policy { ..policy, price_split: :gib_per_core(8) }
-  bill = chargeback.bill([machine("a", 0, 2, 12)], records, eight_gib)
+  bill = chargeback.bill([machine("a", 0, 2, 12)], records, eight_gib, invoice)
   bill.statements.map(each => "{each.team} {each.idle} {each.shared}")
     + ["nobody {bill.unassigned.idle} {bill.unassigned.shared}"]
 }
@@ -49,7 +49,7 @@ test "what doesn't divide goes to the first team by name, whatever the order of 
   records = teams.map(team => record(team, 0, 1))
   policy = Policy { idle: :evenly }
   var books = Ledger(machines, records, policy)
-  policy.apply(edit books, proof_only(Cluster { machines, records, policy }))
+  policy.apply(edit books, none, proof_only(Cluster { machines, records, policy }))
   expect books.accounts["a"].overhead.total_idle() > books.accounts["g"].overhead.total_idle()
 }
 
@@ -136,4 +136,55 @@ test "a row that lasts no time is enough to make a pool" {
   policy.pools["gpu"] = PoolPolicy {}
   bill = chargeback.bill([machine("a", 1, 1, 12, pool: "gpu")], [], policy)
   expect bill.pools.map(each => "{each.pool} {each.total}") == ["gpu 0.00"]
+}
+
+test "an invoice's difference is spread with the shared services" {
+  (shared, expected): (Spread, List<Text>) = each(
+    (:by_charges, ["data 3.00 3.00", "web 9.00 9.00", "nobody 0.00 0.00"]),
+    (:evenly, ["data 3.00 6.00", "web 9.00 6.00", "nobody 0.00 0.00"]),
+    (:by_weights, ["data 3.00 12.00", "web 9.00 0.00", "nobody 0.00 0.00"]),
+    (:unassigned, ["data 3.00 0.00", "web 9.00 0.00", "nobody 0.00 12.00"]),
+  )
+
+  expect overheads(spreading(:by_charges, shared, [("web", 0), ("data", 1)]), busy(), 32)
+    == expected
+}
+
+test "a lower invoice comes off the shared services, and is refused if they can't cover it" {
+  policy = spreading(:by_charges, :evenly)
+  expect overheads(policy, busy(), 21) == ["data 3.00 0.50", "web 9.00 0.50", "nobody 0.00 0.00"]
+  expect overheads(policy, busy(), 20) == ["data 3.00 0.00", "web 9.00 0.00", "nobody 0.00 0.00"]
+  expect overheads(policy, busy(), 19.99) fails :invoice_too_low(20)
+  expect overheads(Policy {}, busy(), 0) fails :invoice_too_low(24)
+}
+
+test "shared services in another pool can't keep default's from going negative" {
+  machines = [
+    machine("a", 0, 2, 12, pool: "gpu"),
+    machine("b", 0, 2, 3, pool: each("default", "gpu")),
+  ]
+  expect chargeback.bill(
+    machines,
+    busy(),
+    spreading(:evenly, :evenly),
+    29.99,
+  ) fails :invoice_too_low(30)
+}
+
+test "a default that's listed only for the difference needs no weights, and can't be named" {
+  machines = [machine("a", 0, 2, 12, pool: "gpu")]
+  var policy = Policy { idle: :by_weights }
+  policy.pools["gpu"] = PoolPolicy { idle: :evenly }
+  bill = chargeback.bill(machines, busy(), policy, 25)
+  expect bill.pools.map(each => "{each.pool} {each.shared} {each.total}")
+    == ["default 1.00 1.00", "gpu 0.00 24.00"]
+
+  policy.pools["default"] = PoolPolicy {}
+  expect chargeback.bill(machines, busy(), policy, 25) fails :unknown_pool("default")
+}
+
+test "an empty cluster's invoice stays unassigned, even if it's the largest" {
+  bill = chargeback.bill([], [], invoice: money.max_bill)
+  expect bill.total == money.max_bill and bill.machines == 0
+  expect bill.unassigned.shared == money.max_bill and bill.pools[0].shared == money.max_bill
 }

@@ -1,6 +1,6 @@
 // The reasons to refuse a bill. Carrying on past any of them would charge somebody wrongly.
 import ./inputs { Machine, Name, Record }
-import ./money
+import ./money { Money }
 
 pub type Problem =
   | priced_twice(Machine)
@@ -11,6 +11,7 @@ pub type Problem =
   | unknown_pool(Name)
   | team_has_no_weight(Name)
   | system_team_has_weight(Name)
+  | invoice_too_low(Money)  // This holds the lowest invoice that could be billed.
 
 pub Problem is Shown {
   fn text(self) -> Text {
@@ -23,6 +24,8 @@ pub Problem is Shown {
       :unknown_pool(pool) => "the policy names pool {pool}, but no machine is in it"
       :team_has_no_weight(team) => "team {team} needs a weight in the policy, even if it's 0"
       :system_team_has_weight(team) => "{team} is a system team, so it can't have a weight"
+      :invoice_too_low(lowest) => "the invoice must be at least {lowest.text().with_commas()}, "
+        + "or shared services in pool default would cost less than nothing"
     }
   }
 }
