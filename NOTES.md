@@ -19,7 +19,7 @@
 
 ## Other rules
 - The machines' cost is each machine's price times the time that it applied, added up and then rounded once. Without an invoice that's the cluster's bill, so discounts have to be in the prices, and storage or traffic isn't covered.
-- An invoice is too low if its difference would take `default`'s shared cost below 0, before that's rounded to cents. It's refused as input, with exit code 1, and the message gives the lowest invoice that can be billed. A shortfall of under a trillionth of a cent is put down to rounding the records' charges, and leaves that cost at 0.
+- An invoice is too low if its difference would take `default`'s shared cost below 0, before that's rounded to cents. It's refused as input, with exit code 1, and the message gives the lowest invoice that can be billed. A shortfall of up to a trillionth of a cent is put down to rounding the records' charges, and leaves that cost at 0.
 - `--invoice` takes digits, which may be followed by a point and one or two more. So `1e3`, `+5`, `.5`, `5.` and `1.500` are malformed.
 - Processor and memory are weighed and scaled separately, so a machine that is short of processor can still have idle memory.
 - The whole bill is refused if a machine has two prices at once, if a record names an unlisted machine or covers time in which its machine has no price, or if two records of one workload overlap on one machine.

@@ -410,11 +410,13 @@ pub fn Ledger.match_invoice(edit self, invoice: Invoice) {
   machines = @rounded_total()
   if invoice == machines { return }
 
+  // Charges are rounded down, so a shared cost that the invoice cancels exactly can fall just
+  // short.
   shared = @pools.get(default_pool)?.shared else 0
-  lowest = machines - Money.units(Int(shared / money.cent))
+  lowest = machines - Money.units(Int((shared + money.dust) / money.cent))
   if invoice < lowest { fail Problem.invoice_too_low(lowest) }
 
-  difference = i128((invoice - machines).units) * money.cent
+  difference = max(i128((invoice - machines).units) * money.cent, -shared)
   @unassigned.add(:shared, difference)
   @pools.get_or_insert(default_pool, PoolAccount {}).shared += difference
 }

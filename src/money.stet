@@ -11,6 +11,9 @@ pub type Cost = i128 where it >= 0
 // A cent an hour, for an hour.
 pub const cent: Cost = 10_000_000_000_000_000 * 3_600_000
 
+// A trillionth of a cent, which is more than billions of records lose as their charges are rounded.
+pub const dust: Cost = cent / 1_000_000_000_000
+
 // The largest power of ten that a Cost can hold.
 pub const max_bill: Money = 10_000_000_000_000
 

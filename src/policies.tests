@@ -188,3 +188,21 @@ test "an empty cluster's invoice stays unassigned, even if it's the largest" {
   expect bill.total == money.max_bill and bill.machines == 0
   expect bill.unassigned.shared == money.max_bill and bill.pools[0].shared == money.max_bill
 }
+
+test "an invoice can cancel shared services exactly, though their charges were rounded down" {
+  // This is a quarter of the machine, and neither resource's part of that is a whole Cost.
+  records = [record("system", 0, 1, cores: (1, 1), gib: (4, 4)), record("web", 0, 1, cores: (1, 1))]
+  machines = [machine("a", 0, 1, 1)]
+  policy = Policy { system_teams: ["system"] }
+  bill = chargeback.bill(machines, records, policy, 0.75)
+  expect bill.total == 0.75 and bill.statements[0].shared == 0 and bill.pools[0].shared == 0
+  expect chargeback.bill(machines, records, policy, 0.74) fails :invoice_too_low(0.75)
+}
+
+test "shared services that only round up to a cent don't cover a cent" {
+  records = [record("system", 0, 1, cores: (4, 4), gib: (16, 16))]
+  policy = Policy { system_teams: ["system"] }
+  expect chargeback.bill([machine("a", 0, 1, 0.009999)], records, policy, 0) fails :invoice_too_low(
+    0.01
+  )
+}
