@@ -243,7 +243,13 @@ data Debt {
   unused: Fraction,
 }
 
-data Model { machines: List<Machine>, debts: List<Debt>, teams: List<Name>, policy: Policy }
+data Model {
+  machines: List<Machine>,
+  debts: List<Debt>,
+  teams: List<Name>,
+  policy: Policy,
+  invoice: Invoice? = none,
+}
 
 fn Model.new(scale: Scale, machines: [Machine], records: [Record], policy: Policy) -> Model {
   var debts = List<Debt>()
@@ -327,6 +333,31 @@ fn Model.idle(self, pool: Name) -> Fraction {
   @cost(pool).minus(@charges(@teams + @policy.system_teams, pool))
 }
 
+fn whole_cents(exact: Fraction) -> Money { Money.units(exact.times(Fraction(100)).floor()) }
+
+fn Model.machines_cost(self) -> Money { whole_cents(@cost(none).plus(Fraction(1, 200))) }
+
+fn Model.difference(self) -> Money {
+  if @invoice is some(amount) { amount - @machines_cost() } else { 0 }
+}
+
+// Any less would take default's shared cost more than a trillionth of a cent below 0.
+fn Model.lowest_invoice(self) -> Money {
+  shared = @charges(@policy.system_teams, "default")
+  @machines_cost() - whole_cents(shared.plus(Fraction(1, 100_000_000_000_000)))
+}
+
+// Adds the difference to a cost, if that's the whole cluster's or default's.
+fn Model.invoiced(self, cost: Fraction, pool: Name?) -> Fraction {
+  if pool is some(name) and name != "default" { return cost }
+
+  size = Fraction(@difference().abs().units, 100)
+  if @difference() >= 0 { return cost.plus(size) }
+
+  shared = @charges(@policy.system_teams, "default")
+  cost.minus(if shared.is_below(size) { shared } else { size })
+}
+
 fn is_rounded(amount: Money, exact: Fraction) -> Bool {
   amount >= 0
     and exact.is_below(Fraction(amount.units + 1, 100))
@@ -356,19 +387,21 @@ fn Model.expect_idle(self, idle: Money, lines: [bills.PoolIdle], exact: [Fractio
 }
 
 fn Model.expect_pools(self, actual: Bill) {
-  expect actual.pools.map(row => row.pool) == @pools()
+  var names = @pools()
+  if @difference() != 0 { names.push_unique("default") }
+  expect actual.pools.map(row => row.pool) == names.sorted()
   for row in actual.pools {
     paid = @debts_of(@teams, row.pool)
-    expect is_rounded(row.total, @cost(row.pool))
+    expect is_rounded(row.total, @invoiced(@cost(row.pool), row.pool))
     expect is_rounded(row.used, sum_of(paid, debt => debt.used))
     expect is_rounded(row.unused, sum_of(paid, debt => debt.unused))
     expect is_rounded(row.idle, @idle(row.pool))
-    expect is_rounded(row.shared, @charges(@policy.system_teams, row.pool))
+    expect is_rounded(row.shared, @invoiced(@charges(@policy.system_teams, row.pool), row.pool))
   }
 }
 
 fn Model.expect_amounts(self, actual: Bill) {
-  shared = @charges(@policy.system_teams, none)
+  shared = @invoiced(@charges(@policy.system_teams, none), none)
   var idle_left = @pools().map(pool => @idle(pool)), shared_left = shared
   for statement in actual.statements {
     own_idle = @pools().map(pool => @share(@idle(pool), statement.team, pool))
@@ -385,7 +418,8 @@ fn Model.expect_amounts(self, actual: Bill) {
   @expect_idle(actual.unassigned.idle, actual.unassigned.idle_by_pool, idle_left)
   expect is_rounded(actual.unassigned.shared, shared_left)
   expect is_rounded(actual.unassigned.total, sum_of(idle_left, part => part).plus(shared_left))
-  expect is_rounded(actual.total, @cost(none))
+  expect actual.total == (@invoice else @machines_cost())
+  expect actual.machines == @invoice.map(_ => @machines_cost())
   @expect_pools(actual)
 }
 
@@ -424,6 +458,57 @@ test "an idle cost that dwarfs the teams' charges is spread as precisely" (
   Model(scale, machines, records, policy).expect_amounts(bill(machines, records, policy))
 }
 
+// An invoice is drawn a few cents from one of these.
+type Landmark = lowest | halfway_down | machines_cost | largest | other(Invoice)
+type Nudge = Int where -2 <= it <= 2
+
+fn Model.invoice_near(self, landmark: Landmark, cents: Nudge) -> Invoice {
+  amount: Money = match landmark {
+    :lowest => @lowest_invoice()
+    :halfway_down => (@lowest_invoice() + @machines_cost()).div(2, :down)
+    :machines_cost => @machines_cost()
+    :largest => money.max_bill
+    :other(invoice) => invoice
+  }
+
+  Invoice((amount + Money.units(cents)).clamp(0, money.max_bill))
+}
+
+test "an invoice is billed as in the model, and is refused only if it's too low" (
+  scale: Scale,
+  periods: [Period; 5],
+  jobs: [Job; 16],
+  choices: Choices,
+  landmark: Landmark,
+  cents: Nudge,
+) {
+  (machines, records) = cluster(scale, periods, jobs)
+  policy = choices.policy(machines)
+  model = Model(scale, machines, records, policy)
+  invoice = model.invoice_near(landmark, cents)
+  actual = bill(machines, records, policy, invoice) catch problem {
+    expect problem == :invoice_too_low(model.lowest_invoice()) and invoice < model.lowest_invoice()
+    return
+  }
+
+  expect invoice >= model.lowest_invoice()
+  Model { ..model, invoice }.expect_amounts(actual)
+  expect bill(machines.reversed(), records.reversed(), policy, invoice) == actual
+}
+
+test "an invoice equal to the machines' cost changes nobody's amounts" (
+  scale: Scale,
+  periods: [Period; 5],
+  jobs: [Job; 16],
+  choices: Choices,
+) {
+  (machines, records) = cluster(scale, periods, jobs)
+  policy = choices.policy(machines)
+  plain = bill(machines, records, policy)
+  expect bill(machines, records, policy, Invoice(plain.total))
+    == Bill { ..plain, machines: plain.total }
+}
+
 fn reversed(weights: Weights) -> Weights {
   Map.of(weights.entry_list().reversed(), entry => (entry.key, entry.value))
 }
@@ -458,9 +543,11 @@ test "any sizes, prices and times are billed or refused, with no panic" (
   host: Machine,
   jobs: List<Record>,
   policy: Policy,
+  invoice: Invoice,
 ) {
   records = jobs.map(job => Record { ..job, machine: host.name, start: host.start, end: host.end })
   _ = bill([host], records, policy) catch _ { return }
+  _ = bill([host], records, policy, invoice) catch _ { return }
 }
 
 test "an empty cluster has an empty bill" {

@@ -36,6 +36,10 @@ pub fn Fraction.over(self, other: Fraction) -> Fraction {
   reduced(@top.mul(other.bottom), @bottom.mul(other.top))
 }
 
+pub fn Fraction.floor(self) -> Int {
+  Int(quotient(@top, @bottom).to_u64() else panic("it's too large"))
+}
+
 pub fn Fraction.is_zero(self) -> Bool { @top.is_zero() }
 
 pub fn Fraction.is_below(self, other: Fraction) -> Bool {
