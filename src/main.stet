@@ -1,21 +1,45 @@
-// chargeback MACHINES RECORDS [--policy FILE] [--json]
+// chargeback MACHINES RECORDS [--policy FILE] [--invoice AMOUNT] [--json]
 import cli
 import csv
 import io
 import json
 import system
-import ./chargeback { Machine, Policy, Record }
+import ./chargeback { Invoice, Machine, Policy, Record }
 import ./report
 
 // Turns machine prices and workload records into team bills.
 data Options {
-  machines: cli.File,  // CSV with each machine's size, hourly price and pool
-  records: cli.File,   // CSV with what each workload reserved and used
-  policy: cli.File?,   // JSON that says how to split prices and spread overheads
-  json: Bool,          // write the bill as JSON
+  machines: cli.File,      // CSV with each machine's size, hourly price and pool
+  records: cli.File,       // CSV with what each workload reserved and used
+  policy: cli.File?,       // JSON that says how to split prices and spread overheads
+  invoice: PlainInvoice?,  // what the provider charged, which the bill then comes to
+  json: Bool,              // write the bill as JSON
 }
 
-Options is cli.Cli { machines as "MACHINES", records as "RECORDS" }
+Options is cli.Cli {
+  machines as "MACHINES", records as "RECORDS", invoice as "--invoice AMOUNT"
+}
+
+// An invoice that's written as digits, with up to two more after a point. A Decimal alone would
+// also take 1e3, and 1.500, which in many countries means 1500.
+data PlainInvoice { amount: Invoice }
+
+PlainInvoice is StandIn {
+  rejection = "has to be a plain number from 0 to 10000000000000, with at most 2 decimal places"
+
+  fn stand_in(self) -> Text { @amount.text() }
+
+  fn from_stand_in(take text: Text) -> PlainInvoice? {
+    (whole, fraction) = text.cut('.')
+    if not is_digits(whole) { return none }
+    if fraction is some(places) and not (is_digits(places) and places.size <= 2) { return none }
+    PlainInvoice { amount: try Invoice.of(try chargeback.Money.read(text)) }
+  }
+}
+
+fn is_digits(text: Str) -> Bool {
+  not text.is_empty() and text.bytes.all(byte => byte.is_digit())
+}
 
 // Each case holds the message for the user.
 type Failure = invalid_input(Text) | read_failed(Text) | write_failed(Text)
@@ -49,7 +73,10 @@ fn run(options: Options) {
   policy = if options.policy is some(file) { read_policy(file) } else { Policy {} }
   machines = read_rows<Machine>(options.machines, optional_columns: ["pool"])
   records = read_rows<Record>(options.records)
-  bill = chargeback.bill(machines, records, policy) catch e { fail Failure.invalid_input("{e}") }
+  bill = chargeback.bill(machines, records, policy, options.invoice?.amount) catch e {
+    fail Failure.invalid_input("{e}")
+  }
+
   output = if options.json { "{json.encode(bill)}\n" } else { report.bill_text(bill) }
   io.with_stdout(add => add(output)) catch e {
     fail Failure.write_failed("the output is incomplete: {e.text()}")

@@ -25,6 +25,10 @@ pub fn summary_text(bill: Bill) -> Text {
   rest = bill.unassigned
   rows.push(row("(unassigned)", [none, none, rest.idle, rest.shared, rest.total]))
   rows.push(row("Cluster bill", [none, none, none, none, bill.total]))
+  if bill.machines is some(cost) {
+    rows.push(row("  of which machines", [none, none, none, none, cost]))
+  }
+
   columns(rows)
 }
 
