@@ -6,6 +6,7 @@ part proofs/chargeback
 import ./bills { idle_in }
 import ./dues { Cluster, Column, Payer }
 import ./inputs { Name }
+import ./invoices
 import ./ledger { Burden, Ledger, Overhead }
 import ./money { is_rounded_from, is_within_a_cent }
 import ./policies
@@ -42,11 +43,20 @@ pub fn bill(
   claim succeeds
     == (validity.can_be_charged(machines, records)
       and sharing.has_known_pools(cluster)
-      and sharing.has_right_weights(cluster))
+      and sharing.has_right_weights(cluster)
+      and not invoices.is_too_low(cluster, invoice))
 
-  // The cluster's bill is what its machines cost.
-  claim if succeeds {
+  // Without an invoice, the cluster's bill is what its machines cost.
+  claim if succeeds and invoice is none {
     money.is_nearest_cent(result.total, machines.sum(pricing.exact_cost))
+      and result.machines is none
+  }
+
+  // With one, it's the invoice, and what the machines cost is given beside it.
+  claim if succeeds and invoice is some(amount) {
+    result.total == amount
+      and result.machines is some(cost)
+      and money.is_nearest_cent(cost, machines.sum(pricing.exact_cost))
   }
 
   // Team bills plus the unassigned remainder equal it to the cent, and so do the pools' totals.
@@ -72,24 +82,31 @@ pub fn bill(
   }
 
   // Each team but the system's gets one statement, if it has a record or a weight.
-  claim if succeeds { Sharing { cluster, teams: result.teams() }.has_right_teams() }
+  claim if succeeds {
+    Sharing { cluster, invoice, teams: result.teams() }.has_right_teams()
+  }
 
   // Each charge reaches its own team, workload and heading.
   claim if succeeds {
     every statement in result.statements { shows_dues(statement, cluster) }
   }
 
-  // Each pool is listed once, with what its machines cost and where that went.
+  // Each pool is listed once, with what its machines cost and where that went. An invoice's
+  // difference counts in `default`, which is listed for it even if no machine is there.
   claim if succeeds {
     names = result.pools.map(row => row.pool)
+    has_difference = invoices.difference(cluster, invoice) != 0
     names.all_distinct(name => name)
-      and (every name: Name { names.has(name) == cluster.pools().has(name) })
-      and every row in result.pools { shows_pool(row, cluster.pool(row.pool), policy.system_teams) }
+      and (every name: Name {
+        names.has(name) == (cluster.pools().has(name) or (name == "default" and has_difference))
+      })
+      and every row in result.pools { shows_pool(row, cluster, invoice) }
   }
 
-  // Each pool's idle capacity, and the shared services, are spread as the policy says.
+  // Each pool's idle capacity, and the shared services with any invoice's difference, are spread as
+  // the policy says.
   claim if succeeds {
-    plan = Sharing { cluster, teams: result.teams() }
+    plan = Sharing { cluster, invoice, teams: result.teams() }
     shows_unassigned(result.unassigned, plan)
       and every statement in result.statements { shows_shares(statement, plan) }
   }
@@ -106,16 +123,17 @@ pub fn bill(
   claim if succeeds
       and result.statements.size < 100_000
       and cluster.pools().size < 100_000_000_000 {
-    has_room_to_spare(result, Sharing { cluster, teams: result.teams() })
+    has_room_to_spare(result, Sharing { cluster, invoice, teams: result.teams() })
   }
 
   var books = Ledger(machines, records, policy)
   machines_cost = invoice.map(_ => books.rounded_total())
   policy.apply(edit books, invoice, proof_only(cluster))
   rounded = bills.Bill(books, machines_cost)
-  proof bill_shows_plan(rounded, books, cluster)
-  proof bill_shows_pools(rounded.pools, books, cluster)
-  proof outsiders_pay_nothing(rounded, Sharing { cluster, teams: rounded.teams() })
+  proof bill_shows_plan(rounded, books, cluster, invoice)
+  proof bill_shows_pools(rounded.pools, books, cluster, invoice)
+  proof surcharge_meets_invoice(rounded.total, cluster, invoice)
+  proof outsiders_pay_nothing(rounded, Sharing { cluster, invoice, teams: rounded.teams() })
   rounded
 }
 
@@ -136,12 +154,15 @@ pub spec fn shows_dues(statement: Statement, cluster: Cluster) -> Bool {
     }
 }
 
-pub spec fn shows_pool(row: PoolCost, pool: dues.Pool, system_teams: [Name]) -> Bool {
-  is_within_a_cent(row.total, pool.cost())
+pub spec fn shows_pool(row: PoolCost, cluster: Cluster, invoice: Invoice?) -> Bool {
+  pool = cluster.pool(row.pool)
+  system_teams = cluster.policy.system_teams
+  surcharge = invoices.part_in(row.pool, invoices.surcharge(cluster, invoice))
+  is_within_a_cent(row.total, pool.cost() + surcharge)
     and is_within_a_cent(row.used, pool.under_except(system_teams, :used))
     and is_within_a_cent(row.unused, pool.under_except(system_teams, :unused))
     and is_within_a_cent(row.idle, pool.idle())
-    and is_within_a_cent(row.shared, pool.charges(system_teams))
+    and is_within_a_cent(row.shared, pool.charges(system_teams) + surcharge)
 }
 
 pub spec fn shows_unassigned(rest: bills.Remainder, plan: Sharing) -> Bool {

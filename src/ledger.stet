@@ -5,6 +5,7 @@ import big { Integer }
 import ./coverage { Coverage }
 import ./dues { Cluster, Column, Heading, Payer, Pool }
 import ./inputs { Machine, Name, Record, default_pool }
+import ./invoices
 import ./money { Cost, Invoice, Money }
 import ./overlaps
 import ./policies { Policy }
@@ -168,10 +169,20 @@ pub spec fn Ledger.holds_dues(self, cluster: Cluster) -> Bool {
     }
 }
 
-pub spec fn Ledger.has_pools_of(self, cluster: Cluster, system_teams: [Name]) -> Bool {
-  (every name: Name { @pools.has(name) == cluster.pools().has(name) })
-    and @pools_total() == cluster.machines.sum(exact_cost)
-    and every name, account in @pools { account.holds_dues(cluster.pool(name), system_teams) }
+// `surcharge` is what an invoice has added.
+pub spec fn Ledger.has_pools_of(
+  self,
+  cluster: Cluster,
+  system_teams: [Name],
+  surcharge: Int,
+) -> Bool {
+  (every name: Name {
+    @pools.has(name) == (cluster.pools().has(name) or invoices.part_in(name, surcharge) != 0)
+  })
+    and @pools_total() == cluster.machines.sum(exact_cost) + surcharge
+    and every name, account in @pools {
+      account.holds_dues(cluster.pool(name), system_teams, invoices.part_in(name, surcharge))
+    }
 }
 
 // Charges every record to its team. What's left of each machine is idle, and is still unassigned.
@@ -180,7 +191,7 @@ pub fn Ledger.new(machines: [Machine], records: [Record], policy: Policy) -> Led
   claim if succeeds { result.exact_total() == machines.sum(exact_cost) }
   claim if succeeds { result.is_unspread() and result.holds_dues(cluster) }
   claim if succeeds {
-    result.has_pools_of(cluster, []) and cluster.is_within_cost()
+    result.has_pools_of(cluster, [], 0) and cluster.is_within_cost()
   }
 
   claim succeeds == can_be_charged(machines, records)
@@ -202,7 +213,7 @@ pub fn Ledger.new(machines: [Machine], records: [Record], policy: Policy) -> Led
 
     invariant ledger.is_unspread() and ledger.holds_dues_in(ledger.pools.keys(), cluster)
     invariant every other, account in ledger.pools {
-      account.holds_dues(cluster.pool(other), []) and cluster.pool(other).is_within_cost()
+      account.holds_dues(cluster.pool(other), [], 0) and cluster.pool(other).is_within_cost()
     }
 
     proof still_priced_once(machines, machine => machine.pool_name() == name)
@@ -210,7 +221,7 @@ pub fn Ledger.new(machines: [Machine], records: [Record], policy: Policy) -> Led
     account =
       ledger.add_pool(periods, records_by_machine, policy.split_in(name), proof_only(records))
     prove ledger.adds_dues(before, cluster.pool(name), cluster.pool(name).records)
-    prove account.holds_dues(cluster.pool(name), []) and cluster.pool(name).is_within_cost()
+    prove account.holds_dues(cluster.pool(name), [], 0) and cluster.pool(name).is_within_cost()
     ledger.unassigned.add(:idle(name), account.idle)
     ledger.pools[name] = account
     prove ledger.pools.keys() == before.pools.keys() + [name]
@@ -283,7 +294,7 @@ fn Ledger.add_pool(
 ) -> PoolAccount {
   spec pool = Pool { machines, records: records.filter(each => dues.ran_in(machines, each)), split }
   proved require is_by_machine(records_by_machine, records) and is_priced_once(machines)
-  claim @adds_dues(old self, pool, pool.records) and result.holds_dues(pool, [])
+  claim @adds_dues(old self, pool, pool.records) and result.holds_dues(pool, [], 0)
   claim pool.is_within_cost()
 
   var account = PoolAccount {}
@@ -406,17 +417,35 @@ fn Account.add(edit self, workload: Name, charges: Charges) {
 
 // Brings the books to the invoice, by adding the difference to the shared services in `default`.
 // Those mustn't have been spread yet.
-pub fn Ledger.match_invoice(edit self, invoice: Invoice) {
+pub fn Ledger.match_invoice(edit self, invoice: Invoice, cluster: ProofOnly<Cluster>) {
+  spec system_teams = cluster.policy.system_teams
+  spec surcharge = invoices.surcharge(cluster, invoice)
+  proved require @has_pools_of(cluster, system_teams, 0)
+  claim fails == invoices.is_too_low(cluster, invoice)
+  claim identical(@accounts, old @accounts)
+  claim if succeeds { @exact_total() == (old self).exact_total() + surcharge }
+  claim if succeeds { @has_pools_of(cluster, system_teams, surcharge) }
+  claim if succeeds {
+    every burden: Burden {
+      @unassigned.part(burden)
+        == (old @unassigned).part(burden) + if burden == :shared { surcharge } else { 0 }
+    }
+  }
+
   machines = @rounded_total()
+  prove invoices.difference(cluster, invoice) == (invoice.units - machines.units) * money.cent
   if invoice == machines { return }
 
-  // Charges are rounded down, so a shared cost that the invoice cancels exactly can fall just
-  // short.
   shared = @pools.get(default_pool)?.shared else 0
+  proof absent_pool_is_empty(cluster, default_pool)
+  prove shared == invoices.shared_in_default(cluster)
+
+  // Charges are rounded down, so a shared cost that the invoice cancels can fall just short.
   lowest = machines - Money.units(Int((shared + money.dust) / money.cent))
   if invoice < lowest { fail Problem.invoice_too_low(lowest) }
 
   difference = max(i128((invoice - machines).units) * money.cent, -shared)
+  prove difference == surcharge and surcharge != 0
   @unassigned.add(:shared, difference)
   @pools.get_or_insert(default_pool, PoolAccount {}).shared += difference
 }

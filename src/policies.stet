@@ -5,6 +5,7 @@ import big { Integer }
 import json { Json }
 import ./dues { Cluster, Payer, Pool }
 import ./inputs { Name, default_pool }
+import ./invoices
 import ./ledger { Account, Burden, Ledger, records_of_pool }
 import ./money { Cost, Invoice }
 import ./pricing { PriceSplit }
@@ -54,7 +55,7 @@ pub spec fn is_applied(books: Ledger, plan: Sharing) -> Bool {
   plan.has_right_teams()
     and is_permutation(plan.teams, books.accounts.keys())
     and holds_only_dues(books, plan.cluster)
-    and books.has_pools_of(plan.cluster, plan.cluster.policy.system_teams)
+    and books.has_pools_of(plan.cluster, plan.cluster.policy.system_teams, plan.surcharge())
     and every burden: Burden { is_spread(books, plan, burden) }
 }
 
@@ -78,7 +79,7 @@ spec fn is_charged(books: Ledger, plan: Sharing) -> Bool {
     })
     and books.accounts.keys() == plan.teams
     and holds_only_dues(books, plan.cluster)
-    and books.has_pools_of(plan.cluster, plan.cluster.policy.system_teams)
+    and books.has_pools_of(plan.cluster, plan.cluster.policy.system_teams, plan.surcharge())
 }
 
 pub spec fn holds_only_dues(books: Ledger, cluster: Cluster) -> Bool {
@@ -88,14 +89,20 @@ pub spec fn holds_only_dues(books: Ledger, cluster: Cluster) -> Bool {
 // `cluster` is what the books were made from.
 pub fn Policy.apply(self, edit books: Ledger, invoice: Invoice?, cluster: ProofOnly<Cluster>) {
   proved require books.is_unspread() and books.holds_dues(cluster)
-  proved require books.has_pools_of(cluster, [])
+  proved require books.has_pools_of(cluster, [], 0)
   proved require identical(cluster.policy, self)
-  claim succeeds == (sharing.has_known_pools(cluster) and sharing.has_right_weights(cluster))
+  claim succeeds
+    == (sharing.has_known_pools(cluster)
+      and sharing.has_right_weights(cluster)
+      and not invoices.is_too_low(cluster, invoice))
 
-  // A policy only moves money.
-  claim if succeeds { books.exact_total() == (old books).exact_total() }
+  // A policy only moves money, and only an invoice adds any.
   claim if succeeds {
-    is_applied(books, Sharing { cluster, teams: books.accounts.keys() })
+    books.exact_total() == (old books).exact_total() + invoices.surcharge(cluster, invoice)
+  }
+
+  claim if succeeds {
+    is_applied(books, Sharing { cluster, invoice, teams: books.accounts.keys() })
   }
 
   prove every team: Name {
@@ -113,11 +120,12 @@ pub fn Policy.apply(self, edit books: Ledger, invoice: Invoice?, cluster: ProofO
   @share_system_teams(edit books, cluster)
   @share_in_pools(edit books, cluster)
   open_accounts(weighted, edit books, cluster)
-  spec plan = Sharing { cluster, teams: books.accounts.keys() }
+  spec plan = Sharing { cluster, invoice, teams: books.accounts.keys() }
+  prove plan.has_right_teams()
   @check_weights(books, cluster)
 
   // This follows the checks, which mustn't see a `default` that's only there for the invoice.
-  if invoice is some(amount) { books.match_invoice(amount) }
+  if invoice is some(amount) { books.match_invoice(amount, cluster) }
   @spread_all(edit books, proof_only(plan))
 }
 
@@ -179,8 +187,8 @@ fn Policy.share_system_teams(self, edit books: Ledger, cluster: ProofOnly<Cluste
 }
 
 fn Policy.share_in_pools(self, edit books: Ledger, cluster: ProofOnly<Cluster>) {
-  proved require books.has_pools_of(cluster, [])
-  claim books.has_pools_of(cluster, @system_teams)
+  proved require books.has_pools_of(cluster, [], 0)
+  claim books.has_pools_of(cluster, @system_teams, 0)
 
   for name, edit pool in books.pools { pool.share(@system_teams, proof_only(cluster.pool(name))) }
 }

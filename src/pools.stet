@@ -47,10 +47,11 @@ pub spec fn PoolAccount.adds_dues(
 }
 
 // True if each paying team that ran in the pool has its due, and the rest is idle or shared.
-pub spec fn PoolAccount.holds_dues(self, pool: Pool, system_teams: [Name]) -> Bool {
+// `surcharge` is what an invoice has added here.
+pub spec fn PoolAccount.holds_dues(self, pool: Pool, system_teams: [Name], surcharge: Int) -> Bool {
   @idle == pool.idle()
-    and @shared == pool.charges(system_teams)
-    and @exact_total() == pool.cost()
+    and @shared == pool.charges(system_teams) + surcharge
+    and @exact_total() == pool.cost() + surcharge
     and (every column: Column {
       @amount(none, column) == pool.due_except(system_teams, column)
     })
@@ -94,11 +95,11 @@ pub fn PoolAccount.add(edit self, team: Name, charges: Charges) {
 }
 
 pub fn PoolAccount.share(edit self, system_teams: [Name], pool: ProofOnly<Pool>) {
-  proved require @holds_dues(pool, [])
-  claim @holds_dues(pool, system_teams)
+  proved require @holds_dues(pool, [], 0)
+  claim @holds_dues(pool, system_teams, 0)
 
   for at, team in system_teams {
-    invariant @holds_dues(pool, system_teams[..at])
+    invariant @holds_dues(pool, system_teams[..at], 0)
 
     proof one_more_team(pool, system_teams, at)
     if @teams.swap_remove(team) is some(charges) { @shared += charges.total() }

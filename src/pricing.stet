@@ -32,6 +32,12 @@ claim every machine: Machine {
   }
 }
 
+pub proof fn costs_go_in_steps(machines: [Machine]) {
+  claim machines.sum(exact_cost) % rate_per_price_unit == 0
+
+  if machines.size > 0 { costs_go_in_steps(machines[..machines.size - 1]) }
+}
+
 // Returns what the machines cost together, or none if that's more than `money.max_bill`.
 pub fn total_cost(machines: [Machine]) -> Cost? {
   claim if result is some(total) { total == machines.sum(exact_cost) }

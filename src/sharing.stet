@@ -1,7 +1,9 @@
 // What a policy should pass on to each team, stated straight from the input. Only claims use this.
 import ./dues { Cluster, Payer }
 import ./inputs { Name }
+import ./invoices
 import ./ledger { Burden }
+import ./money { Invoice }
 import ./policies { Policy, Spread, Weights }
 
 // True if the team has a weight, at the top level or in any pool.
@@ -51,7 +53,9 @@ pub spec fn has_right_weights(cluster: Cluster) -> Bool {
 }
 
 // `teams` are those that get a statement.
-pub spec data Sharing { cluster: Cluster, teams: List<Name> }
+pub spec data Sharing { cluster: Cluster, invoice: Invoice?, teams: List<Name> }
+
+pub spec fn Sharing.surcharge(self) -> Int { invoices.surcharge(@cluster, @invoice) }
 
 pub spec fn Sharing.has_right_teams(self) -> Bool {
   @teams.all_distinct(team => team)
@@ -61,7 +65,7 @@ pub spec fn Sharing.has_right_teams(self) -> Bool {
 pub spec fn Sharing.cost(self, burden: Burden) -> Int {
   match burden {
     :idle(pool) => @cluster.pool(pool).idle()
-    :shared => @cluster.charges(@cluster.policy.system_teams)
+    :shared => @cluster.charges(@cluster.policy.system_teams) + @surcharge()
   }
 }
 

@@ -1,11 +1,11 @@
 // Joins what's proved of the books to what's proved of rounding them.
 part of chargeback
 
-proof fn bill_shows_plan(rounded: Bill, books: Ledger, cluster: Cluster) {
+proof fn bill_shows_plan(rounded: Bill, books: Ledger, cluster: Cluster, invoice: Invoice?) {
   require rounded.settles(books)
-  require policies.is_applied(books, Sharing { cluster, teams: books.accounts.keys() })
+  require policies.is_applied(books, Sharing { cluster, invoice, teams: books.accounts.keys() })
 
-  spec plan = Sharing { cluster, teams: rounded.teams() }
+  spec plan = Sharing { cluster, invoice, teams: rounded.teams() }
   claim policies.is_applied(books, plan)
   claim shows_unassigned(rounded.unassigned, plan)
   claim if rounded.statements.size < 100_000
@@ -115,14 +115,34 @@ proof fn margins_leave_room(rounded: Bill, books: Ledger, plan: Sharing) {
   }
 }
 
-proof fn bill_shows_pools(rows: [PoolCost], books: Ledger, cluster: Cluster) {
+proof fn bill_shows_pools(rows: [PoolCost], books: Ledger, cluster: Cluster, invoice: Invoice?) {
   spec system_teams = cluster.policy.system_teams
+  spec surcharge = invoices.surcharge(cluster, invoice)
 
-  require bills.settles_pools(rows, books.pools), books.has_pools_of(cluster, system_teams)
+  require bills.settles_pools(rows, books.pools),
+    books.has_pools_of(cluster, system_teams, surcharge)
 
-  claim every row in rows { shows_pool(row, cluster.pool(row.pool), system_teams) } by {
-    prove books.pools[row.pool].holds_dues(cluster.pool(row.pool), system_teams)
+  claim every row in rows { shows_pool(row, cluster, invoice) } by {
+    prove books.pools[row.pool].holds_dues(
+      cluster.pool(row.pool),
+      system_teams,
+      invoices.part_in(row.pool, surcharge),
+    )
   }
+}
+
+// A surcharge may be dust above the difference. That can't tip the total over half a cent, since
+// machines' costs go in far larger steps.
+proof fn surcharge_meets_invoice(total: Money, cluster: Cluster, invoice: Invoice?) {
+  spec surcharge = invoices.surcharge(cluster, invoice)
+
+  require not invoices.is_too_low(cluster, invoice)
+  require money.is_nearest_cent(total, cluster.machines.sum(pricing.exact_cost) + surcharge)
+
+  claim if invoice is some(amount) { total == amount } else { surcharge == 0 }
+  claim (surcharge == 0) == (invoices.difference(cluster, invoice) == 0)
+
+  pricing.costs_go_in_steps(cluster.machines)
 }
 
 proof fn outsiders_pay_nothing(rounded: Bill, plan: Sharing) {

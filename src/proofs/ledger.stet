@@ -156,7 +156,7 @@ proof fn in_any_order(
 proof fn pool_holds_dues(account: PoolAccount, pool: Pool) {
   require account.adds_dues(PoolAccount {}, pool, pool.records),
     account.exact_total() == pool.cost()
-  claim account.holds_dues(pool, [])
+  claim account.holds_dues(pool, [], 0)
 
   prove every column: Column { account.amount(none, column) == pool.due_except([], column) }
   prove pool.under_except([], :used) + pool.under_except([], :unused)
@@ -173,10 +173,12 @@ pub proof fn records_of_pool(cluster: Cluster, name: Name, payer: Payer) {
 }
 
 pub proof fn absent_pool_is_empty(cluster: Cluster, name: Name) {
-  require not cluster.pools().has(name)
-  claim cluster.pool(name).idle() == 0
-
-  prove cluster.pool(name).records.size == 0
+  spec pool = cluster.pool(name)
+  claim if not cluster.pools().has(name) {
+    pool.idle() == 0 and PoolAccount {}.holds_dues(pool, cluster.policy.system_teams, 0)
+  } by {
+    prove pool.records.size == 0
+  }
 }
 
 proof fn ran_in_some_pool(cluster: Cluster, record: Record) {

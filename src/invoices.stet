@@ -1,0 +1,33 @@
+// What an invoice should add to a bill, stated straight from the input. Only claims use this.
+import ./dues { Cluster }
+import ./money { Invoice, cent, dust }
+import ./pricing { exact_cost }
+
+// The invoice less the machines' cost to the nearest cent, as a Cost. With no invoice, it's 0.
+pub spec fn difference(cluster: Cluster, invoice: Invoice?) -> Int {
+  amount = invoice else return 0
+  (amount.units - (2 * cluster.machines.sum(exact_cost) + cent) / (2 * cent)) * cent
+}
+
+pub spec fn shared_in_default(cluster: Cluster) -> Int {
+  cluster.pool("default").charges(cluster.policy.system_teams)
+}
+
+// True if the difference would take the shared cost in `default` below 0, by more than dust.
+pub spec fn is_too_low(cluster: Cluster, invoice: Invoice?) -> Bool {
+  change = difference(cluster, invoice)
+  change < 0 and shared_in_default(cluster) + change < -dust
+}
+
+// What's added to shared services. It's the difference, but stops where those in `default` reach 0.
+pub spec fn surcharge(cluster: Cluster, invoice: Invoice?) -> Int {
+  opaque
+
+  change = difference(cluster, invoice)
+  if change >= 0 { change } else { max(change, -shared_in_default(cluster)) }
+}
+
+// How much of a surcharge counts in that pool.
+pub spec fn part_in(pool: Str, amount: Int) -> Int {
+  if pool == "default" { amount } else { 0 }
+}
