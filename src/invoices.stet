@@ -1,6 +1,6 @@
 // What an invoice should add to a bill, stated straight from the input. Only claims use this.
 import ./dues { Cluster }
-import ./money { Invoice, cent, dust }
+import ./money { Invoice, cent }
 import ./pricing { exact_cost }
 
 // The invoice less the machines' cost to the nearest cent, as a Cost. With no invoice, it's 0.
@@ -13,10 +13,11 @@ pub spec fn shared_in_default(cluster: Cluster) -> Int {
   cluster.pool("default").charges(cluster.policy.system_teams)
 }
 
-// True if the difference would take the shared cost in `default` below 0, by more than dust.
+// True if the difference would take the shared cost in `default` below 0, by more than a
+// trillionth of a cent.
 pub spec fn is_too_low(cluster: Cluster, invoice: Invoice?) -> Bool {
   change = difference(cluster, invoice)
-  change < 0 and shared_in_default(cluster) + change < -dust
+  change < 0 and shared_in_default(cluster) + change < -cent / 1_000_000_000_000
 }
 
 // What's added to shared services. It's the difference, but stops where those in `default` reach 0.

@@ -432,6 +432,11 @@ pub fn Ledger.match_invoice(edit self, invoice: Invoice, cluster: ProofOnly<Clus
     }
   }
 
+  // An invoice that's equal to the machines' cost changes nothing.
+  claim if money.is_nearest_cent(invoice, cluster.machines.sum(exact_cost)) {
+    succeeds and identical(self, old self)
+  }
+
   machines = @rounded_total()
   prove invoices.difference(cluster, invoice) == (invoice.units - machines.units) * money.cent
   if invoice == machines { return }
