@@ -27,3 +27,11 @@ counts=$(awk '/^Statement for/ { own = $3; sub("team", "pool", own) }
   /of which/ { if ($3 == own ? $4 == "18.00" : $3 ~ /^(odd|even)$/ && $4 == "0.12") right++; else wrong++ }
   END { print right + 0, wrong + 0 }' bill.txt)
 [ "$counts" = "150000 0" ] || { echo "right and wrong idle shares: $counts"; exit 1; }
+
+# The largest invoice is spread over all of those teams, and lists default for its difference alone.
+timeout 60 "$PROGRAM" machines.csv records.csv --invoice 10000000000000 > invoiced.txt
+amounts=$(tr -d , < invoiced.txt | awk '/^Cluster bill|of which machines|^default / { printf "%s ", $NF }
+  /Share of shared services/ && $NF == "199999975.52" { right++ }
+  END { print right + 0 }')
+[ "$amounts" = "10000000000000.00 1224000.00 9999998776000.00 50000" ] ||
+  { echo "wrong bill, machines' cost, default or count of right shares: $amounts"; exit 1; }
