@@ -54,9 +54,24 @@ Used and Unused are the paying teams' charges in the pool, and Shared is the sys
 
 The JSON always ends with these rows, as `pools`. Each statement, and the remainder, ends with `idle_by_pool`, which leaves out amounts of 0.00.
 
+### Matching the invoice
+
+A provider's invoice also covers things like the control plane and support. With `--invoice 427.30`, the cluster's bill is that amount. It's a plain number with at most two decimal places, up to 10,000,000,000,000.
+
+    Team                  Used  Unused   Idle  Shared   Total
+    data                 56.19    7.50  36.08   27.24  127.01
+    web                  75.61   81.32  88.88   54.48  300.29
+    (unassigned)                         0.00    0.00    0.00
+    Cluster bill                                       427.30
+      of which machines                                352.90
+
+The *difference* is the invoice less the machines' cost, which the JSON gives as `machines`. It's added to shared services, and spread with them by the policy's `shared`. Among the pools it counts in the Shared and Total of `default`. If no machine is in `default`, it's listed for that alone, unless the difference is 0.00.
+
+No amount can be negative, so an invoice can be below the machines' cost only by as much as the system teams were charged in `default`. A lower one is refused, and the message gives the lowest that can be billed.
+
 ## The library
 
-Import [src/chargeback.stet](src/chargeback.stet). `bill` does no input or output. It returns a [`Bill`](src/bills.stet) or fails with a [`Problem`](src/problems.stet), and [src/report.stet](src/report.stet) lays out a bill or one statement as text. For a statement's "of which" lines, pass `by_pool: report.names_pools(bill)`.
+Import [src/chargeback.stet](src/chargeback.stet). `bill` does no input or output. It returns a [`Bill`](src/bills.stet) or fails with a [`Problem`](src/problems.stet), and [src/report.stet](src/report.stet) lays out a bill or one statement as text. For a statement's "of which" lines, pass `by_pool: report.names_pools(bill)`. To match an invoice, pass `invoice: 427.30` to `bill`. For an amount from outside, `chargeback.Invoice.of(amount)` is none if it's negative or over the limit.
 
 ```stet
 import ./chargeback { Machine, Policy, Record }
@@ -78,18 +93,20 @@ fn main() {
 
 ## What's proved, and what's tested
 
-The main claims are on `bill`, in [src/chargeback.stet](src/chargeback.stet). They compare its answer with a second statement of the rules, which the code doesn't use: [what input is valid](src/validity.stet), [what each record is due](src/dues.stet), a millisecond at a time, and [what a policy passes on](src/sharing.stet).
+The main claims are on `bill`, in [src/chargeback.stet](src/chargeback.stet). They compare its answer with a second statement of the rules, which the code doesn't use: [what input is valid](src/validity.stet), [what each record is due](src/dues.stet), a millisecond at a time, [what a policy passes on](src/sharing.stet) and [what an invoice adds](src/invoices.stet).
 
 Proved, of every call that doesn't panic:
-- `bill` refuses its input if, and only if, a machine has two prices at once, a workload's records overlap on a machine, a record has an unlisted machine or unpriced time, the bill is over its limit, the policy names an unknown pool, a system team has a weight anywhere, or a team lacks one that the policy needs.
-- The cluster's bill is its machines' prices times their hours, to the nearest cent. Team bills plus the unassigned remainder equal it exactly, and so do the pools' totals.
+- `bill` refuses its input if, and only if, a machine has two prices at once, a workload's records overlap on a machine, a record has an unlisted machine or unpriced time, the machines cost more than the bill's limit, the policy names an unknown pool, a system team has a weight anywhere, a team lacks one that the policy needs, or the invoice would take the shared cost in `default` more than a trillionth of a cent below 0.
+- The machines' cost is their prices times their hours, to the nearest cent. Without an invoice, that's the cluster's bill. With one, the bill is exactly the invoice, and that cost is given beside it.
+- Team bills plus the unassigned remainder equal the cluster's bill exactly, and so do the pools' totals.
 - Every statement and every pool adds up, and so does each `idle_by_pool`. No amount is negative.
 - Each team with a record or a weight gets one statement, unless it's a system team, and nobody else does. It has one line for each of that team's workloads.
 - A record is due the greater of its reservation and its use, at the price that its pool's split gives each resource, scaled down while that resource is overcommitted. A machine's records are never due more than it cost in any pool. That's before rounding to cents.
 - Each used or unused amount, of a team or a workload, is less than a cent from what its own records are due. If they're due nothing, it's 0.
-- Each pool is listed once. Its total is less than a cent from what its machines cost, and its four parts from what is due or idle there.
-- A pool's idle cost is what no record is due there, and the shared cost is what the system teams' records are due anywhere. Each is divided by the weights that its policy gives, or stays unassigned if those are all 0. A team's shares and its total are less than a cent from that, give or take 10^-22 of a cent for each team in each cost that's spread. With no weight, or no cost to share, its share is 0.
+- Each pool is listed once. Its total is less than a cent from what its machines cost, and its four parts from what is due or idle there. An invoice's difference is added to the total and the shared cost of `default`, and of no other pool. No pool without a machine is listed, except `default` when there's a difference.
+- A pool's idle cost is what no record is due there, and the shared cost is what the system teams' records are due anywhere, plus an invoice's difference. Each is divided by the weights that its policy gives, or stays unassigned if those are all 0. A team's shares and its total are less than a cent from that, give or take 10^-22 of a cent for each team in each cost that's spread. With no weight, or no cost to share, its share is 0.
 - A team pays none of a pool's idle cost unless it ran there, has a weight above 0 that the pool follows, or shares `default` evenly.
+- In those rules, a difference that would take the shared cost in `default` below 0, by a trillionth of a cent or less, only takes it to 0.
 
 Proved of rounding:
 - The price of a millicore or a MiB is within one part in 10^30 of exact, however cheap, lopsided or overcommitted its machine is.
@@ -102,10 +119,12 @@ The proofs stop there. They don't add those small errors up over a team's record
 Also only tested:
 - that it makes no difference to reorder the input, or to cut a record into shorter ones with the same figures
 - that a cluster which names no pools gets the amounts and text that it did before there were pools
+- that an invoice equal to the machines' cost gives the same amounts as no invoice. It's proved that the step which adds the difference then changes nothing, but no proof compares the two bills.
+- that without an invoice, the text and the JSON are what they were before there were invoices
 - who wins a tie
 - which names and numbers a machine or a record may have
 - the policy's defaults, that a machine with no pool is in `default`, and the value of the bill's limit
-- which problem a refusal names, and the order of statements, workloads and pools
-- reading the files, writing text or JSON, and the exit codes
+- which problem a refusal names, the lowest invoice that it gives, and the order of statements, workloads and pools
+- reading the files and options, writing text or JSON, and the exit codes
 
 Overflow and the code's other internal checks aren't ruled out by proof. They're checked at run time, where one that failed would panic, and tested with extreme inputs.
