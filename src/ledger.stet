@@ -438,6 +438,8 @@ pub fn Ledger.match_invoice(edit self, invoice: Invoice, cluster: ProofOnly<Clus
   }
 
   machines = @rounded_total()
+
+  // Both sides round the same exact cost to the nearest cent.
   prove invoices.difference(cluster, invoice) == (invoice.units - machines.units) * money.cent
   if invoice == machines { return }
 

@@ -71,7 +71,11 @@ proof fn idle_adds_up(overhead: Overhead, plan: Sharing, team: Name) {
   }
 
   idle_is_in_pools(overhead, pools)
+
+  // Each pool's part is at least its share, which gives the lower bound.
   sum_le(pools, pool => plan.share(:idle(pool), team), pool => overhead.part(:idle(pool)))
+
+  // It's at most its share and its slack, which gives the upper one.
   sum_le(
     pools,
     pool => overhead.part(:idle(pool)),
