@@ -96,25 +96,33 @@ fn main() {
 The main claims are on `bill`, in [src/chargeback.stet](src/chargeback.stet). They compare its answer with a second statement of the rules, which the code doesn't use: [what input is valid](src/validity.stet), [what each record is due](src/dues.stet), a millisecond at a time, [what a policy passes on](src/sharing.stet) and [what an invoice adds](src/invoices.stet).
 
 Proved, of every call that doesn't panic:
-- `bill` refuses its input if, and only if, a machine has two prices at once, a workload's records overlap on a machine, a record has an unlisted machine or unpriced time, the machines cost more than the bill's limit, the policy names an unknown pool, a system team has a weight anywhere, a team lacks one that the policy needs, or the invoice would take the shared cost in `default` more than a trillionth of a cent below 0.
+- `bill` refuses its input in these cases, and no others:
+  - A machine has two prices at once, or the machines cost more than the bill's limit.
+  - A record names an unlisted machine, covers a millisecond with no price, or overlaps another record of its workload on that machine.
+  - The policy names an unknown pool, gives a system team a weight, or lacks a weight that it needs.
+  - The invoice would take the shared cost in `default` more than a trillionth of a cent below 0. A smaller shortfall leaves that cost at 0.
 - The machines' cost is their prices times their hours, to the nearest cent. Without an invoice, that's the cluster's bill. With one, the bill is exactly the invoice, and that cost is given beside it.
 - Team bills plus the unassigned remainder equal the cluster's bill exactly, and so do the pools' totals.
 - Every statement and every pool adds up, and so does each `idle_by_pool`. No amount is negative.
 - Each team with a record or a weight gets one statement, unless it's a system team, and nobody else does. It has one line for each of that team's workloads.
-- A record is due the greater of its reservation and its use, at the price that its pool's split gives each resource, scaled down while that resource is overcommitted. A machine's records are never due more than it cost in any pool. That's before rounding to cents.
-- Each used or unused amount, of a team or a workload, is less than a cent from what its own records are due. If they're due nothing, it's 0.
-- Each pool is listed once. Its total is less than a cent from what its machines cost, and its four parts from what is due or idle there. An invoice's difference is added to the total and the shared cost of `default`, and of no other pool. No pool without a machine is listed, except `default` when there's a difference.
-- A pool's idle cost is what no record is due there, and the shared cost is what the system teams' records are due anywhere, plus an invoice's difference. Each is divided by the weights that its policy gives, or stays unassigned if those are all 0. A team's shares and its total are less than a cent from that, give or take 10^-22 of a cent for each team in each cost that's spread. With no weight, or no cost to share, its share is 0.
+- A record's *charge*, before rounding to cents, is for the greater of its reservation and its use. Each resource is priced by the pool's `price_split`, and scaled down while it's overcommitted.
+- The charges on a machine never come to more than it cost, in any pool.
+- Each used or unused amount, of a team or a workload, is less than a cent from that part of its own records' charges. If that part is 0, so is the amount.
+- A pool's idle cost is what its machines cost, less the charges there. The shared cost is the system teams' charges in every pool, plus an invoice's difference.
+- Each of those costs is spread as its policy says, or stays unassigned if there's nobody to pay. A team's shares and its total are each less than a cent from what it then owes, give or take 10^-22 of a cent for each team in each cost that's spread. A team that owes none of a cost pays none of it.
 - A team pays none of a pool's idle cost unless it ran there, has a weight above 0 that the pool follows, or shares `default` evenly.
-- In those rules, a difference that would take the shared cost in `default` below 0, by a trillionth of a cent or less, only takes it to 0.
+- Each pool with a machine is listed once. Its total is less than a cent from what its machines cost, and its four parts from the charges and the idle cost there.
+- An invoice's difference is added to the total and the shared cost of `default`, and of no other pool. A pool with no machine is listed only for that.
 
 Proved of rounding:
 - The price of a millicore or a MiB is within one part in 10^30 of exact, however cheap, lopsided or overcommitted its machine is.
-- Given a resource's price, what a record is due for its use, and for its use and reservation together, differs from its exact fraction of that price by at most 2 × 10^-18 an hour, whatever the sizes.
-- With under 100,000 teams and 10^11 pools, rounding to cents moves a team's total by less than 0.999999 of a cent, which leaves room for that.
+- A record's charge for a resource is within 2 × 10^-18 an hour of its exact fraction of that resource's price. So is the part that it used.
+- With under 100,000 teams and 10^11 pools, rounding to cents moves a team's total by less than 0.999999 of a cent.
 - The function that rounds a total's parts gives spare cents to the largest fractions, give or take a billionth of a cent. It isn't proved that every level of a bill goes through it.
 
-The proofs stop there. They don't add those small errors up over a team's records, or follow them through a spread. So it's only tested that each amount is less than a cent from what exact arithmetic gives. That test uses a model in exact fractions, on generated clusters that reach the limits of size and price, and last from milliseconds to millennia.
+The proofs don't add those small errors up over a team's records, or follow them through a spread. So it's only tested that each amount is less than a cent from what exact arithmetic gives. That test uses a model in exact fractions, on generated clusters that reach the limits of size and price, and last from milliseconds to millennia.
+
+It's also only tested that each machine row is put in the pool that it names, or in `default` if it names none. The rules above are proved of whichever pool it's put in.
 
 Also only tested:
 - that it makes no difference to reorder the input, or to cut a record into shorter ones with the same figures
@@ -123,7 +131,7 @@ Also only tested:
 - that without an invoice, the text and the JSON are what they were before there were invoices
 - who wins a tie
 - which names and numbers a machine or a record may have
-- the policy's defaults, that a machine with no pool is in `default`, and the value of the bill's limit
+- the policy's defaults, and the value of the bill's limit
 - which problem a refusal names, the lowest invoice that it gives, and the order of statements, workloads and pools
 - reading the files and options, writing text or JSON, and the exit codes
 
