@@ -766,3 +766,29 @@ test "an invoice that's too low is refused, with the lowest that isn't" with sce
     )
   })
 }
+
+// Adds a last column, whose heading is the first of those cells.
+fn with_column(file: Str, cells: [Str]) -> Text {
+  var text = ""
+  for at, line in file.lines() { text += "{line},{cells[at]}\n" }
+  text
+}
+
+fn line_break_on(line: Int, cause: Str) -> Text {
+  "there's a line break inside a cell, on line {line} ({cause})"
+}
+
+const open_quote = "a quote isn't closed on that line"
+
+test "two ditto marks can't hide a record or a machine" with scenarios {
+  spare = "spare,2027-01-01T00:00:00Z,2027-02-01T00:00:00Z,4000,16384,1"
+  with_tool(() => {
+    write_file("noted", with_column(records_csv, ["note", "prod", `"`, `"`, "", ""]))
+    expect run_command("machines noted --policy policy")
+      == refusal("noted: {line_break_on(3, open_quote)}")
+
+    write_file("noted", with_column(machines_csv + spare, ["note", "", "prod", `"`, `"`]))
+    expect run_command("noted records --policy policy")
+      == refusal("noted: {line_break_on(4, open_quote)}")
+  })
+}
