@@ -792,3 +792,53 @@ test "two ditto marks can't hide a record or a machine" with scenarios {
       == refusal("noted: {line_break_on(4, open_quote)}")
   })
 }
+
+const lone_cr = "a CR isn't followed by an LF"
+
+// What an ignored column may hold, and why it's refused if it is.
+table Note       | cell: Str    | cause: Str? {
+  empty          | ""           | none
+  plain          | "prod"       | none
+  quoted_empty   | `""`         | none
+  quoted_comma   | `"prod, eu"` | none
+  doubled_quotes | `""""`       | none
+  ditto          | `"`          | open_quote
+  left_open      | `"a"",b`     | open_quote
+  quoted_lf      | "\"a\nb\""   | open_quote
+  quoted_crlf    | "\"\r\n\""   | open_quote
+  quoted_cr      | "\"a\r\""    | lone_cr
+  unquoted_cr    | "a\rb"       | lone_cr
+}
+
+table LineEnd | text: Str {
+  lf          | "\n"
+  crlf        | "\r\n"
+  blank_lines | "\n\r\n\n"
+}
+
+test "every line of a file is billed, or the first that breaks inside a cell is refused" (
+  is_machines: Bool,
+  has_byte_order_mark: Bool,
+  column: u8,
+  lines: [(Note?, LineEnd); 6],
+) with scenarios {
+  (file, original) = if is_machines { ("machines", machines_csv) } else { ("records", records_csv) }
+  var text: Text = if has_byte_order_mark { "\u{feff}" } else { "" }
+  var refusals = List<CommandResult>()
+  for at, row in original.lines() {
+    note = lines[at].0 else Note.plain
+    if note.cause is some(cause) {
+      refusals.push(refusal("{file}: {line_break_on(text.count("\n") + 1, cause)}"))
+    }
+
+    var cells = row.split(',').list()
+    cells.insert(Int(column) % (cells.size + 1), note.cell)
+    text += cells.join(",") + lines[at].1.text
+  }
+
+  with_tool(() => {
+    write_file(file, text)
+    expect run_command("machines records --policy policy")
+      == (refusals.first() else CommandResult { stdout: bill_txt })
+  })
+}
