@@ -1,6 +1,7 @@
 # Notes
 
 ## Open questions
+- Is a line of only commas blank, for rule 13? That's how a spreadsheet saves a blank row, and it can hide nothing. For now it's skipped, as it always was, if it has the header's number of cells.
 - How should an invoice below the machines' cost be passed on, such as one with a discount or a credit? The ticket puts the difference in shared services and in `default`'s `shared`, which can make them negative, against rule 4. For now it's billed as far as the system teams' charges in `default` cover it, and a lower invoice is refused. Billing that one would take negative amounts, or a rule for which other costs give way.
 
 ## Rules that must always hold
@@ -12,10 +13,12 @@
 6. Nobody is charged twice for the same time, and no record is silently left out.
 7. The order of the input makes no difference to anyone's bill.
 8. A team pays none of a pool's idle cost unless it ran there, has a weight that the pool follows, or shares `default` evenly.
-9. Without an invoice, a cluster that names no pools gets the amounts and the text that it got before there were pools.
+9. Without an invoice, an accepted cluster that names no pools gets the amounts and the text that it got before there were pools.
 10. A bill made with an invoice comes to that invoice, to the cent.
 11. An invoice equal to the machines' cost changes nobody's amounts.
-12. Without an invoice, the text and the JSON are exactly what they were before there were invoices.
+12. Without an invoice, the text and the JSON for accepted input are exactly what they were before there were invoices.
+13. Every nonblank line after a file's header is read as a row of its own, or the bill is refused.
+14. A new reason to refuse input leaves the text and the JSON exactly as they were for input that's still accepted.
 
 ## Other rules
 - The machines' cost is each machine's price times the time that it applied, added up and then rounded once. Without an invoice that's the cluster's bill, so discounts have to be in the prices, and storage or traffic isn't covered.

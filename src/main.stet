@@ -56,8 +56,34 @@ fn read_rows<Row: csv.Csv + Owned>(file: cli.File, optional_columns: [Str] = [])
     fail Failure.invalid_input("{file}: there's no header row")
   }
 
+  check_one_row_per_line(file, text)
   options = csv.RecordOptions { allow_missing: optional_columns, trim_cells: true }
   csv.decode<Row>(text, ',', options) catch e { fail Failure.invalid_input("{file}: {e}") }
+}
+
+// CSV lets a quoted cell span lines, so two stray quotes would hide the rows between them.
+fn check_one_row_per_line(file: cli.File, text: Str) {
+  lines = text.lines()
+  for at, line in lines {
+    has_ending = at + 1 < lines.size or text.ends_with("\n")
+    cause = if line.has('\r') {
+      "a CR isn't followed by an LF"
+    } else if has_ending and leaves_quote_open(line) {
+      "a quote isn't closed on that line"
+    } else {
+      continue
+    }
+
+    message = "there's a line break inside a cell, on line {at + 1} ({cause})"
+    fail Failure.invalid_input("{file}: {message}")
+  }
+}
+
+fn leaves_quote_open(line: Str) -> Bool {
+  // Counting first saves parsing every line twice.
+  if line.count(`"`) % 2 == 0 { return false }
+  _ = csv.rows(line, ',') catch e { return e.kind == :unclosed_quote }
+  false
 }
 
 fn read_policy(file: cli.File) -> Policy {

@@ -1,5 +1,7 @@
 // These tests run the real main on a simulated machine that has the files of example/.
 import server/scenarios { CommandResult, run_command, start_command, write_file }
+import ./inputs { Name }
+import ./samples { machine, record }
 
 const machines_csv: Str = embed "../example/machines.csv"
 const records_csv: Str = embed "../example/records.csv"
@@ -27,12 +29,20 @@ test "the example prints a summary and each team's statement" with scenarios {
 
 test "a name can't forge a line of the report, or control the terminal" with scenarios {
   with_tool(() => {
-    forged = "\"x\u{1b}[2J\nForged\""
-    write_file("records", records_csv.replace("web,cache", "{forged},{forged}"))
-    output = run_command("machines records").stdout
-    expect output.contains("Forged")
+    write_file("records", records_csv.replace("web,cache", "x\u{1b}[2JWiped,x\u{1b}[2JWiped"))
+    write_file("policy", `{"weights": {"x\u001b[2J\nForged": 1}}`)
+    output = run_command("machines records --policy policy").stdout
+    expect output.count("Wiped") == 3 and output.count("Forged") == 2
     expect not output.contains("\nForged") and not output.contains("\u{1b}")
   })
+}
+
+test "a team, a workload or a pool from the library can't forge a line either" {
+  forged: Name = "x\u{1b}[2J\nForged"
+  job = Record { ..record(forged, 0, 1, cores: (1, 1)), workload: forged }
+  output = report.bill_text(chargeback.bill([machine("a", 0, 1, 1, pool: forged)], [job]))
+  expect output.count("Forged") == 5
+  expect not output.contains("\nForged") and not output.contains("\u{1b}")
 }
 
 test "a bill is written as JSON" with scenarios {
@@ -325,7 +335,7 @@ test "naming the default pool changes nothing in the text" with scenarios {
   })
 }
 
-test "a pool's name follows the rules for names, and can't forge a line" with scenarios {
+test "a pool's name follows the rules for names, and can't control the terminal" with scenarios {
   with_tool(() => {
     rest = "2027-01-01T00:00:00Z,2027-02-01T00:00:00Z,8000,32768,1"
     write_cluster("node-1,gpu\u{a0},{rest}", "")
@@ -337,9 +347,11 @@ test "a pool's name follows the rules for names, and can't forge a line" with sc
       .contains(`"pools":[{"pool":"default","total":1488.00,`)
 
     write_cluster("node-1,\"x\u{1b}[2J\nForged\",{rest}", records_csv.lines()[1])
+    expect run_command("machines records") == refusal("machines: {line_break_on(2, open_quote)}")
+
+    write_cluster("node-1,x\u{1b}[2JWiped,{rest}", records_csv.lines()[1])
     output = run_command("machines records").stdout
-    expect output.count("Forged") == 2
-    expect not output.contains("\nForged") and not output.contains("\u{1b}")
+    expect output.count("Wiped") == 2 and not output.contains("\u{1b}")
   })
 }
 
@@ -840,5 +852,25 @@ test "every line of a file is billed, or the first that breaks inside a cell is 
     write_file(file, text)
     expect run_command("machines records --policy policy")
       == (refusals.first() else CommandResult { stdout: bill_txt })
+  })
+}
+
+test "a stray quote that takes in no line break isn't blamed on one" with scenarios {
+  with_tool(() => {
+    write_file("cut", records_csv + `"we`)
+    expect run_command("machines cut") == refusal("cut: a quote isn't closed, on line 7")
+
+    write_file("inches", records_csv.replace("cache", `19" rack`))
+    expect run_command("machines inches") == refusal(
+      "inches: an unquoted cell contains a quote, on line 3 "
+        + "(put the whole cell in quotes, and double any quote inside it)"
+    )
+  })
+}
+
+test "a spreadsheet's blank row is skipped, like a blank line" with scenarios {
+  with_tool(() => {
+    write_file("records", records_csv.replace("\ndata", "\n,,,,,,,,\ndata"))
+    expect run_command("machines records --policy policy") == CommandResult { stdout: bill_txt }
   })
 }
