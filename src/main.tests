@@ -874,3 +874,21 @@ test "a spreadsheet's blank row is skipped, like a blank line" with scenarios {
     expect run_command("machines records --policy policy") == CommandResult { stdout: bill_txt }
   })
 }
+
+fn machines_with_pools(heading: Str) -> Text {
+  with_column(machines_csv, [heading, "general", "spot", "spot"])
+}
+
+fn misnamed_pool_column(heading: Str) -> CommandResult {
+  refusal(
+    "machines: there's a column \"{heading}\", but pools are only read from one named \"pool\""
+  )
+}
+
+test "a column of pools under another heading is refused" with scenarios {
+  heading = each("Pool", "node_pool", "Node_Pool")
+  with_tool(() => {
+    write_file("machines", machines_with_pools(heading))
+    expect run_command("machines records --policy policy") == misnamed_pool_column(heading)
+  })
+}
