@@ -892,3 +892,91 @@ test "a column of pools under another heading is refused" with scenarios {
     expect run_command("machines records --policy policy") == misnamed_pool_column(heading)
   })
 }
+
+// Other columns of a machines file, and how a refusal gives those that mention a pool.
+table Extra   | heading: Str | shown: Str? {
+  capitalized | "Pool"       | "Pool"
+  padded      | " POOLS\t"   | "POOLS"
+  prefixed    | "node_pool"  | "node_pool"
+  in_a_word   | `"spOoLer"`  | "spOoLer"
+  no_break    | "pool\u{a0}" | "pool\u{a0}"
+  form_feed   | "pool\u{c}"  | `pool\x0c`
+  zone        | "zone"       | none
+  nearly      | "po ol"      | none
+}
+
+test "pools are billed if there's a column for them, and a heading like it is never just ignored" (
+  extras: List<Extra>,
+  pool_position: u8?,
+) with scenarios {
+  others = Set.of(extras).keys()
+  var columns = others.map(extra => [extra.heading, "x", "y", "z"])
+  if pool_position is some(at) {
+    columns.insert(Int(at) % (columns.size + 1), [" pool\t", "general", "spot", "spot"])
+  }
+
+  var text: Text = machines_csv
+  for cells in columns { text = with_column(text, cells) }
+  with_tool(() => {
+    write_file("machines", text)
+    write_file("pooled", machines_with_pools("pool"))
+    expected = if pool_position is not none {
+      CommandResult { stdout: run_command("pooled records --policy policy").stdout }
+    } else if others.filter_map(extra => extra.shown).first() is some(heading) {
+      misnamed_pool_column(heading)
+    } else {
+      CommandResult { stdout: bill_txt }
+    }
+
+    expect run_command("machines records --policy policy") == expected
+  })
+}
+
+test "beside a pool column others are ignored, and so are quoted commas and doubled quotes"
+    with scenarios {
+  owned = with_column(machines_csv, ["Pool_owner", "ops", "ops", "ops"])
+  machines = with_column(owned, ["pool", "general", "spot", "spot"])
+  records = with_column(records_csv, ["note", `"prod, eu"`, `""""`, `""""`, "", ""])
+  expected = """
+    Team           Used  Unused    Idle  Shared   Total
+    data          56.19    7.50   19.10    2.44   85.23
+    web           75.61   81.32  105.86    4.88  267.67
+    (unassigned)                   0.00    0.00    0.00
+    Cluster bill                                 352.90
+
+    Pool      Used  Unused    Idle  Shared   Total
+    general  83.90   82.33  112.15    7.32  285.70
+    spot     47.90    6.49   12.81    0.00   67.20
+
+    Statement for data
+      Used capacity             56.19
+      Reserved but unused        7.50
+      Share of idle machines    19.10
+        of which general         6.28
+        of which spot           12.82
+      Share of shared services   2.44
+      Total                     85.23
+
+      Workload  CPU used  Memory used  CPU unused  Memory unused
+      training     37.73        10.17        0.00           6.49
+      reports       7.09         1.20        1.01           0.00
+
+    Statement for web
+      Used capacity              75.61
+      Reserved but unused        81.32
+      Share of idle machines    105.86
+        of which general        105.86
+      Share of shared services    4.88
+      Total                     267.67
+
+      Workload    CPU used  Memory used  CPU unused  Memory unused
+      storefront     20.76        18.63       71.49           6.21
+      cache          14.99        21.23        0.00           3.62
+    """
+  with_tool(() => {
+    write_file("machines", machines.replace("\n", "\r\n"))
+    write_file("records", records.replace("\n", "\r\n"))
+    expect run_command("machines records --policy policy")
+      == CommandResult { stdout: "{expected}\n" }
+  })
+}
