@@ -57,6 +57,7 @@ fn read_rows<Row: csv.Csv + Owned>(file: cli.File, optional_columns: [Str] = [])
   }
 
   check_one_row_per_line(file, text)
+  for column in optional_columns { check_not_misnamed(file, text, column) }
   options = csv.RecordOptions { allow_missing: optional_columns, trim_cells: true }
   csv.decode<Row>(text, ',', options) catch e { fail Failure.invalid_input("{file}: {e}") }
 }
@@ -85,6 +86,22 @@ fn leaves_quote_open(line: Str) -> Bool {
   _ = csv.rows(line, ',') catch e { return e.kind == :unclosed_quote }
   false
 }
+
+// Unknown columns are ignored, so an optional one under a similar heading would pass for absent.
+fn check_not_misnamed(file: cli.File, text: Str, column: Str) {
+  reader = csv.named_reader(text, ',') catch e { fail Failure.invalid_input("{file}: {e}") }
+  headings = reader.names.map(name => name.trim_chars(cell_padding))
+  if headings.has(column) { return }
+
+  if headings.first_where(heading => heading.lower_ascii().contains(column)) is some(heading) {
+    message =
+      "there's a column \"{heading}\", but {column}s are only read from one named \"{column}\""
+    fail Failure.invalid_input("{file}: {message}")
+  }
+}
+
+// What `trim_cells` removes.
+const cell_padding = ascii_set(" \t")
 
 fn read_policy(file: cli.File) -> Policy {
   text = read_text(file)
