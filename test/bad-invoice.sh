@@ -27,3 +27,8 @@ expect_refused() {
 
 expect_refused -427.30 'chargeback.Invoice.of(amount)'
 expect_refused 10_000_000_000_000.01 'chargeback.Invoice.of(amount)'
+
+# Refusing only the results of Invoice.of wouldn't do: any optional can stand for a bad amount.
+expect_refused 0 'chargeback.Money.read("427,30")'
+expect_refused 0 'chargeback.Money.read("427,30").map(each => chargeback.Invoice(each))'
+expect_refused 0 none
