@@ -18,7 +18,8 @@
 11. An invoice equal to the machines' cost changes nobody's amounts.
 12. Without an invoice, the text and the JSON for accepted input are exactly what they were before there were invoices.
 13. Every nonblank line after a file's header is read as a row of its own, or the bill is refused.
-14. A new reason to refuse input leaves the text and the JSON exactly as they were for input that's still accepted.
+14. A bad invoice is never taken for no invoice.
+15. A new reason to refuse input leaves the text and the JSON exactly as they were for input that's still accepted.
 
 ## Other rules
 - The machines' cost is each machine's price times the time that it applied, added up and then rounded once. Without an invoice that's the cluster's bill, so discounts have to be in the prices, and storage or traffic isn't covered.

@@ -71,7 +71,7 @@ No amount can be negative, so an invoice can be below the machines' cost only by
 
 ## The library
 
-Import [src/chargeback.stet](src/chargeback.stet). `bill` does no input or output. It returns a [`Bill`](src/bills.stet) or fails with a [`Problem`](src/problems.stet), and [src/report.stet](src/report.stet) lays out a bill or one statement as text. For a statement's "of which" lines, pass `by_pool: report.names_pools(bill)`. To match an invoice, pass `invoice: 427.30` to `bill`. For an amount from outside, `chargeback.Invoice.of(amount)` is none if it's negative or over the limit.
+Import [src/chargeback.stet](src/chargeback.stet). `bill` does no input or output. It returns a [`Bill`](src/bills.stet) or fails with a [`Problem`](src/problems.stet), and [src/report.stet](src/report.stet) lays out a bill or one statement as text. For a statement's "of which" lines, pass `by_pool: report.names_pools(bill)`.
 
 ```stet
 import ./chargeback { Machine, Policy, Record }
@@ -88,6 +88,17 @@ fn main() {
   bill = chargeback.bill([node], [api], Policy { idle: :unassigned })
   web = bill.statements[0]
   Console.print("{web.total} of {bill.total}, with {web.unused} unused")  // 1.90 of 4.60, with 0.75 unused
+}
+```
+
+To match an invoice, pass `invoice: :given(427.30)` to `bill`. Check an amount from outside with `Invoice.of`, which is none if it's negative or over the limit. `bill` takes no optional, so the call won't compile until you've dealt with that none:
+
+```stet
+type BadInvoice { amount: chargeback.Money }
+
+fn bill_for(machines: [Machine], records: [Record], amount: chargeback.Money) -> chargeback.Bill {
+  checked = chargeback.Invoice.of(amount) else fail BadInvoice { amount }
+  chargeback.bill(machines, records, invoice: :given(checked))
 }
 ```
 

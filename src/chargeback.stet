@@ -29,31 +29,43 @@ pub type Money = money.Money
 pub type Invoice = money.Invoice
 pub type Problem = problems.Problem
 
+// Whether there's an invoice to match. As an optional, it would take the none from a failed check
+// of the amount to mean that there isn't.
+pub type Invoicing = absent | given(Invoice)
+
+pub fn Invoicing.amount(self) -> Invoice? {
+  match self {
+    :absent => none
+    :given(amount) => amount
+  }
+}
+
 // Bills all the time that the machines have a price for. Both lists may be in any order. With an
 // invoice, the bill comes to that amount, and the difference counts as shared services.
 pub fn bill(
   machines: [Machine],
   records: [Record],
   policy: Policy = Policy {},
-  invoice: Invoice? = none,
+  invoice: Invoicing = :absent,
 ) -> Bill fails Problem uses nothing {
   spec cluster = Cluster { machines, records, policy }
+  spec invoiced = invoice.amount()
 
   // All valid input is billed, and nothing else is.
   claim succeeds
     == (validity.can_be_charged(machines, records)
       and sharing.has_known_pools(cluster)
       and sharing.has_right_weights(cluster)
-      and not invoices.is_too_low(cluster, invoice))
+      and not invoices.is_too_low(cluster, invoiced))
 
   // Without an invoice, the cluster's bill is what its machines cost.
-  claim if succeeds and invoice is none {
+  claim if succeeds and invoice is :absent {
     money.is_nearest_cent(result.total, machines.sum(pricing.exact_cost))
       and result.machines is none
   }
 
   // With one, it's the invoice, and what the machines cost is given beside it.
-  claim if succeeds and invoice is some(amount) {
+  claim if succeeds and invoice is :given(amount) {
     result.total == amount
       and result.machines is some(cost)
       and money.is_nearest_cent(cost, machines.sum(pricing.exact_cost))
@@ -83,7 +95,7 @@ pub fn bill(
 
   // Each team but the system's gets one statement, if it has a record or a weight.
   claim if succeeds {
-    Sharing { cluster, invoice, teams: result.teams() }.has_right_teams()
+    Sharing { cluster, invoice: invoiced, teams: result.teams() }.has_right_teams()
   }
 
   // Each charge reaches its own team, workload and heading.
@@ -95,18 +107,18 @@ pub fn bill(
   // difference counts in `default`, which is listed for it even if no machine is there.
   claim if succeeds {
     names = result.pools.map(row => row.pool)
-    has_difference = invoices.difference(cluster, invoice) != 0
+    has_difference = invoices.difference(cluster, invoiced) != 0
     names.all_distinct(name => name)
       and (every name: Name {
         names.has(name) == (cluster.pools().has(name) or (name == "default" and has_difference))
       })
-      and every row in result.pools { shows_pool(row, cluster, invoice) }
+      and every row in result.pools { shows_pool(row, cluster, invoiced) }
   }
 
   // Each pool's idle capacity, and the shared services with any invoice's difference, are spread as
   // the policy says.
   claim if succeeds {
-    plan = Sharing { cluster, invoice, teams: result.teams() }
+    plan = Sharing { cluster, invoice: invoiced, teams: result.teams() }
     shows_unassigned(result.unassigned, plan)
       and every statement in result.statements { shows_shares(statement, plan) }
   }
@@ -123,17 +135,22 @@ pub fn bill(
   claim if succeeds
       and result.statements.size < 100_000
       and cluster.pools().size < 100_000_000_000 {
-    has_room_to_spare(result, Sharing { cluster, invoice, teams: result.teams() })
+    has_room_to_spare(result, Sharing { cluster, invoice: invoiced, teams: result.teams() })
   }
 
   var books = Ledger(machines, records, policy)
-  machines_cost = invoice.map(_ => books.rounded_total())
-  policy.apply(edit books, invoice, proof_only(cluster))
+  machines_cost = invoice.amount().map(_ => books.rounded_total())
+  policy.apply(edit books, invoice.amount(), proof_only(cluster))
   rounded = bills.Bill(books, machines_cost)
-  proof bill_shows_plan(rounded, books, cluster, invoice)
-  proof bill_shows_pools(rounded.pools, books, cluster, invoice)
-  proof surcharge_meets_invoice(rounded.total, cluster, invoice)
-  proof outsiders_pay_nothing(rounded, Sharing { cluster, invoice, teams: rounded.teams() })
+  proof bill_shows_plan(rounded, books, cluster, invoiced)
+  proof bill_shows_pools(rounded.pools, books, cluster, invoiced)
+  proof surcharge_meets_invoice(rounded.total, cluster, invoiced)
+  proof outsiders_pay_nothing(rounded, Sharing {
+    cluster,
+    invoice: invoiced,
+    teams: rounded.teams(),
+  })
+
   rounded
 }
 

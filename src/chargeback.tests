@@ -486,14 +486,14 @@ test "an invoice is billed as in the model, and is refused only if it's too low"
   policy = choices.policy(machines)
   model = Model(scale, machines, records, policy)
   invoice = model.invoice_near(landmark, cents)
-  actual = bill(machines, records, policy, invoice) catch problem {
+  actual = bill(machines, records, policy, :given(invoice)) catch problem {
     expect problem == :invoice_too_low(model.lowest_invoice()) and invoice < model.lowest_invoice()
     return
   }
 
   expect invoice >= model.lowest_invoice()
   Model { ..model, invoice }.expect_amounts(actual)
-  expect bill(machines.reversed(), records.reversed(), policy, invoice) == actual
+  expect bill(machines.reversed(), records.reversed(), policy, :given(invoice)) == actual
 }
 
 test "an invoice equal to the machines' cost changes nobody's amounts" (
@@ -505,7 +505,7 @@ test "an invoice equal to the machines' cost changes nobody's amounts" (
   (machines, records) = cluster(scale, periods, jobs)
   policy = choices.policy(machines)
   plain = bill(machines, records, policy)
-  expect bill(machines, records, policy, Invoice(plain.total))
+  expect bill(machines, records, policy, :given(Invoice(plain.total)))
     == Bill { ..plain, machines: plain.total }
 }
 
@@ -547,7 +547,7 @@ test "any sizes, prices and times are billed or refused, with no panic" (
 ) {
   records = jobs.map(job => Record { ..job, machine: host.name, start: host.start, end: host.end })
   _ = bill([host], records, policy) catch _ { return }
-  _ = bill([host], records, policy, invoice) catch _ { return }
+  _ = bill([host], records, policy, :given(invoice)) catch _ { return }
 }
 
 test "an empty cluster has an empty bill" {

@@ -4,7 +4,7 @@ import csv
 import io
 import json
 import system
-import ./chargeback { Invoice, Machine, Policy, Record }
+import ./chargeback { Invoice, Invoicing, Machine, Policy, Record }
 import ./report
 
 // Turns machine prices and workload records into team bills.
@@ -116,7 +116,8 @@ fn run(options: Options) {
   policy = if options.policy is some(file) { read_policy(file) } else { Policy {} }
   machines = read_rows<Machine>(options.machines, optional_columns: ["pool"])
   records = read_rows<Record>(options.records)
-  bill = chargeback.bill(machines, records, policy, options.invoice?.amount) catch e {
+  invoice: Invoicing = if options.invoice is some(plain) { :given(plain.amount) } else { :absent }
+  bill = chargeback.bill(machines, records, policy, invoice) catch e {
     fail Failure.invalid_input("{e}")
   }
 

@@ -1,9 +1,9 @@
-import ./chargeback
+import ./chargeback { Invoicing }
 import ./inputs { Record }
 import ./samples { machine, record }
 
 // Returns "team idle shared" for each statement, and then the same for the remainder.
-fn overheads(policy: Policy, records: [Record], invoice: Invoice? = none) -> List<Text> {
+fn overheads(policy: Policy, records: [Record], invoice: Invoicing = :absent) -> List<Text> {
   eight_gib = Policy { ..policy, price_split: :gib_per_core(8) }
   bill = chargeback.bill([machine("a", 0, 2, 12)], records, eight_gib, invoice)
   bill.statements.map(each => "{each.team} {each.idle} {each.shared}")
@@ -146,16 +146,18 @@ test "an invoice's difference is spread with the shared services" {
     (:unassigned, ["data 3.00 0.00", "web 9.00 0.00", "nobody 0.00 12.00"]),
   )
 
-  expect overheads(spreading(:by_charges, shared, [("web", 0), ("data", 1)]), busy(), 32)
+  expect overheads(spreading(:by_charges, shared, [("web", 0), ("data", 1)]), busy(), :given(32))
     == expected
 }
 
 test "a lower invoice comes off the shared services, and is refused if they can't cover it" {
   policy = spreading(:by_charges, :evenly)
-  expect overheads(policy, busy(), 21) == ["data 3.00 0.50", "web 9.00 0.50", "nobody 0.00 0.00"]
-  expect overheads(policy, busy(), 20) == ["data 3.00 0.00", "web 9.00 0.00", "nobody 0.00 0.00"]
-  expect overheads(policy, busy(), 19.99) fails :invoice_too_low(20)
-  expect overheads(Policy {}, busy(), 0) fails :invoice_too_low(24)
+  expect overheads(policy, busy(), :given(21))
+    == ["data 3.00 0.50", "web 9.00 0.50", "nobody 0.00 0.00"]
+  expect overheads(policy, busy(), :given(20))
+    == ["data 3.00 0.00", "web 9.00 0.00", "nobody 0.00 0.00"]
+  expect overheads(policy, busy(), :given(19.99)) fails :invoice_too_low(20)
+  expect overheads(Policy {}, busy(), :given(0)) fails :invoice_too_low(24)
 }
 
 test "shared services in another pool can't keep default's from going negative" {
@@ -167,7 +169,7 @@ test "shared services in another pool can't keep default's from going negative" 
     machines,
     busy(),
     spreading(:evenly, :evenly),
-    29.99,
+    :given(29.99),
   ) fails :invoice_too_low(30)
 }
 
@@ -175,16 +177,16 @@ test "a default that's listed only for the difference needs no weights, and can'
   machines = [machine("a", 0, 2, 12, pool: "gpu")]
   var policy = Policy { idle: :by_weights }
   policy.pools["gpu"] = PoolPolicy { idle: :evenly }
-  bill = chargeback.bill(machines, busy(), policy, 25)
+  bill = chargeback.bill(machines, busy(), policy, :given(25))
   expect bill.pools.map(each => "{each.pool} {each.shared} {each.total}")
     == ["default 1.00 1.00", "gpu 0.00 24.00"]
 
   policy.pools["default"] = PoolPolicy {}
-  expect chargeback.bill(machines, busy(), policy, 25) fails :unknown_pool("default")
+  expect chargeback.bill(machines, busy(), policy, :given(25)) fails :unknown_pool("default")
 }
 
 test "an empty cluster's invoice stays unassigned, even if it's the largest" {
-  bill = chargeback.bill([], [], invoice: money.max_bill)
+  bill = chargeback.bill([], [], invoice: :given(money.max_bill))
   expect bill.total == money.max_bill and bill.machines == 0
   expect bill.unassigned.shared == money.max_bill and bill.pools[0].shared == money.max_bill
 }
@@ -194,15 +196,18 @@ test "an invoice can cancel shared services exactly, though their charges were r
   records = [record("system", 0, 1, cores: (1, 1), gib: (4, 4)), record("web", 0, 1, cores: (1, 1))]
   machines = [machine("a", 0, 1, 1)]
   policy = Policy { system_teams: ["system"] }
-  bill = chargeback.bill(machines, records, policy, 0.75)
+  bill = chargeback.bill(machines, records, policy, :given(0.75))
   expect bill.total == 0.75 and bill.statements[0].shared == 0 and bill.pools[0].shared == 0
-  expect chargeback.bill(machines, records, policy, 0.74) fails :invoice_too_low(0.75)
+  expect chargeback.bill(machines, records, policy, :given(0.74)) fails :invoice_too_low(0.75)
 }
 
 test "shared services that only round up to a cent don't cover a cent" {
   records = [record("system", 0, 1, cores: (4, 4), gib: (16, 16))]
   policy = Policy { system_teams: ["system"] }
-  expect chargeback.bill([machine("a", 0, 1, 0.009999)], records, policy, 0) fails :invoice_too_low(
-    0.01
-  )
+  expect chargeback.bill(
+    [machine("a", 0, 1, 0.009999)],
+    records,
+    policy,
+    :given(0),
+  ) fails :invoice_too_low(0.01)
 }

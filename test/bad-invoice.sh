@@ -22,7 +22,7 @@ END
 expect_refused() {
   write_caller "$1" "$2"
   if stet check caller.stet > errors 2>&1; then echo "invoice: $2 compiles for $1"; exit 1; fi
-  grep -q "^caller.stet:5:.*type" errors || { cat errors; exit 1; }
+  grep -q "^caller.stet:5:.*type-mismatch" errors || { cat errors; exit 1; }
 }
 
 expect_refused -427.30 'chargeback.Invoice.of(amount)'
@@ -32,3 +32,8 @@ expect_refused 10_000_000_000_000.01 'chargeback.Invoice.of(amount)'
 expect_refused 0 'chargeback.Money.read("427,30")'
 expect_refused 0 'chargeback.Money.read("427,30").map(each => chargeback.Invoice(each))'
 expect_refused 0 none
+expect_refused -427.30 ':given(chargeback.Invoice.of(amount))'
+
+# The safe way does compile.
+write_caller 427.30 ':given(chargeback.Invoice.of(amount) else return)'
+stet check caller.stet
