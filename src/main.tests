@@ -980,3 +980,17 @@ test "beside a pool column others are ignored, and so are quoted commas and doub
       == CommandResult { stdout: "{expected}\n" }
   })
 }
+
+const shared_evenly = `{"system_teams": ["kube-system"], "shared": "evenly"}`
+
+test "a record that lasts no time is refused if its machine had no price then" with scenarios {
+  with_tool(() => {
+    stale = "old,x,node-1,2020-01-01T00:00:00Z,2020-01-01T00:00:00Z,0,0,0,0"
+    write_file("records", records_csv + stale)
+    write_file("policy", shared_evenly)
+    expect run_command("machines records --policy policy --invoice 427.30") == refusal(
+      "old/x on node-1 from 2020-01-01T00:00:00.000Z to 2020-01-01T00:00:00.000Z: "
+        + "the machine has no price for some of that time"
+    )
+  })
+}
