@@ -175,7 +175,8 @@ fn can_add_machine(scale: Scale, machines: [Machine], next: Machine) -> Bool {
 
 fn can_add_record(scale: Scale, machines: [Machine], records: [Record], next: Record) -> Bool {
   own = records.filter(each => each.team == next.team and each.workload == next.workload)
-  machines.any(each => each.name == next.machine)
+  rows = machines.filter(each => each.name == next.machine)
+  (next.start < next.end or rows.any(row => row.start <= next.start <= row.end))
     and scale.ticks(next.start, next.end).all(time => {
       priced_at(machines, next.machine, time).size == 1
         and running_at(own, next.machine, time).is_empty()
@@ -569,6 +570,33 @@ test "the largest bill is divided on the smallest machine and on the largest" {
 test "time is charged to the millisecond" {
   brief = Record { ..record("web", 0, 0, cores: (4, 4), gib: (16, 16)), end: hour(0) + 2900us }
   expect bill([machine("a", 0, 1, 3_600_000)], [brief]).statements[0].used == 2
+}
+
+// Times go in steps of 0.4 ms, from 2 ms before 1970.
+type FineSteps = Int where 0 <= it <= 12
+
+fn fine_time(steps: Int) -> Moment { Moment.from_ms(-2) + 400us * steps }
+fn whole_ms(steps: Int) -> Int { steps * 400 / 1000 }
+
+test "a record that lasts no time has to be within a row of its machine, to the millisecond" (
+  edges: [FineSteps; 4],
+) {
+  times = edges.sorted()
+  rows = [(times[2], times[3]), (times[0], times[1])]
+  machines = [machine("b", -1, 1, 1)] + rows.map(row => {
+    Machine { ..machine("a", 0, 0, 1), start: fine_time(row.0), end: fine_time(row.1) }
+  })
+
+  for start in 0..=14 {
+    for end in [start, start + 1].filter(steps => whole_ms(steps) == whole_ms(start)) {
+      instant = Record { ..record("web", 0, 0), start: fine_time(start), end: fine_time(end) }
+      if rows.any(row => whole_ms(row.0) <= whole_ms(start) <= whole_ms(row.1)) {
+        expect bill(machines, [instant]).statements.map(statement => statement.team) == ["web"]
+      } else {
+        expect bill(machines, [instant]) fails :unpriced_time(_)
+      }
+    }
+  }
 }
 
 test "by default, a core costs as much as 7.5 GiB" {

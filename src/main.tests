@@ -994,3 +994,30 @@ test "a record that lasts no time is refused if its machine had no price then" w
     )
   })
 }
+
+test "a record that lasts no time at the very end of its machine's last row earns a share"
+    with scenarios {
+  expected = `{"total":427.30,"machines":352.90,"statements":[{"team":"batch","total":27.24,`
+    + `"used":0.00,"unused":0.00,"idle":0.00,"shared":27.24,"workloads":[{"name":"probe",`
+    + `"used":{"processor":0.00,"memory":0.00},"unused":{"processor":0.00,"memory":0.00}}],`
+    + `"idle_by_pool":[]},{"team":"data","total":127.01,"used":56.19,"unused":7.50,`
+    + `"idle":36.08,"shared":27.24,"workloads":[{"name":"reports","used":{"processor":7.09,`
+    + `"memory":1.20},"unused":{"processor":1.01,"memory":0.00}},{"name":"training",`
+    + `"used":{"processor":37.73,"memory":10.17},"unused":{"processor":0.00,`
+    + `"memory":6.49}}],"idle_by_pool":[{"pool":"default","idle":36.08}]},{"team":"web",`
+    + `"total":273.05,"used":75.61,"unused":81.32,"idle":88.88,"shared":27.24,`
+    + `"workloads":[{"name":"cache","used":{"processor":14.99,"memory":21.23},`
+    + `"unused":{"processor":0.00,"memory":3.62}},{"name":"storefront",`
+    + `"used":{"processor":20.76,"memory":18.63},"unused":{"processor":71.49,`
+    + `"memory":6.21}}],"idle_by_pool":[{"pool":"default","idle":88.88}]}],`
+    + `"unassigned":{"total":0.00,"idle":0.00,"shared":0.00,"idle_by_pool":[]},`
+    + `"pools":[{"pool":"default","total":427.30,"used":131.80,"unused":88.82,`
+    + `"idle":124.96,"shared":81.72}]}`
+  with_tool(() => {
+    probe = "batch,probe,spot-1,2027-01-20T00:00:00Z,2027-01-20T00:00:00Z,0,0,0,0"
+    write_file("records", records_csv + probe)
+    write_file("policy", shared_evenly)
+    expect run_command("machines records --policy policy --invoice 427.30 --json")
+      == CommandResult { stdout: "{expected}\n" }
+  })
+}

@@ -45,11 +45,19 @@ pub spec fn is_priced(machines: [Machine], record: Record) -> Bool {
   }
 }
 
+// True if the record starts within one of its machine's periods, counting both ends. This places
+// one that lasts no time, which `is_priced` says nothing about.
+pub spec fn starts_in_a_period(machines: [Machine], record: Record) -> Bool {
+  machines.count(each => {
+    each.name == record.machine and each.start.ms() <= record.start.ms() <= each.end.ms()
+  }) > 0
+}
+
 // True if nothing is priced or recorded twice, and nothing ran without a price.
 pub spec fn is_consistent(machines: [Machine], records: [Record]) -> Bool {
-  is_priced_once(machines)
-    and is_recorded_once(records)
-    and every record in records { is_priced(machines, record) }
+  is_priced_once(machines) and is_recorded_once(records) and every record in records {
+    is_priced(machines, record) and starts_in_a_period(machines, record)
+  }
 }
 
 pub spec fn can_be_charged(machines: [Machine], records: [Record]) -> Bool {
