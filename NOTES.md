@@ -31,6 +31,7 @@
 - A workload is known by its team and its name, compared exactly. Replicas that share a machine need different names, or one record for them all.
 - The command trims plain spaces and tabs around a cell. A name that still starts or ends with any kind of space, such as a no-break or zero-width one, is refused.
 - A period includes its start and not its end. Times are charged to the millisecond, and anything finer is dropped. An overlap is refused even if it lasts only a microsecond.
+- A record that lasts no time, once those finer parts are dropped, is refused as having no price unless its moment lies within one of its machine's rows, counting both ends. That row may last no time either.
 - A team ran in a pool if one of its records has a millisecond there once those finer parts are dropped, even if it reserved and used nothing.
 - Each pool's idle cost, and the whole cluster's shared cost, are added up over the whole bill and then spread. System teams take no share of either, and their unused reservations count as shared.
 - Every other team that has a record or a weight gets a statement, even if the weight is in a pool that doesn't follow it. It then counts when shared services or `default` are spread evenly.

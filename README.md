@@ -110,6 +110,7 @@ Proved, of every call that doesn't panic:
 - `bill` refuses its input in these cases, and no others:
   - A machine has two prices at once, or the machines cost more than the bill's limit.
   - A record names an unlisted machine, covers a millisecond with no price, or overlaps another record of its workload on that machine.
+  - A record lasts no time, and isn't within one of its machine's rows, to the millisecond and counting both ends.
   - The policy names an unknown pool, gives a system team a weight, or lacks a weight that it needs.
   - The invoice would take the shared cost in `default` more than a trillionth of a cent below 0. A smaller shortfall leaves that cost at 0.
 - The machines' cost is their prices times their hours, to the nearest cent. Without an invoice, that's the cluster's bill. With one, the bill is exactly the invoice, and that cost is given beside it.

@@ -20,9 +20,14 @@ spec fn is_in_any(spans: [Span], ms: Int) -> Bool {
 
 pub spec fn Coverage.has(self, ms: Int) -> Bool { is_in_any(@spans, ms) }
 
-pub fn Coverage.new(periods: [Machine]) -> Coverage {
+spec fn covers(period: Machine, ms: Int, with_ends: Bool) -> Bool {
+  applies_at(period, ms) or (with_ends and ms == period.end.ms())
+}
+
+// `with_ends` adds the millisecond in which each period ends.
+pub fn Coverage.new(periods: [Machine], with_ends: Bool = false) -> Coverage {
   claim every ms: Int {
-    result.has(ms) == any period in periods { applies_at(period, ms) }
+    result.has(ms) == any period in periods { covers(period, ms, with_ends) }
   }
 
   in_order = periods.sorted_by(period => period.start)
@@ -33,10 +38,10 @@ pub fn Coverage.new(periods: [Machine]) -> Coverage {
     }
 
     invariant every ms: Int {
-      is_in_any(spans, ms) == any each in in_order[..at] { applies_at(each, ms) }
+      is_in_any(spans, ms) == any each in in_order[..at] { covers(each, ms, with_ends) }
     }
 
-    (start, end) = (period.start.ms(), period.end.ms())
+    (start, end) = (period.start.ms(), period.end.ms() + if with_ends { 1 } else { 0 })
     if start < end { join(edit spans, Span { start, end }) }
   }
 
@@ -74,6 +79,12 @@ pub fn Coverage.has_any_of(self, record: Record) -> Bool {
   span = @first_ending_after(start) else return false
   prove @has(max(start, span.start))
   max(start, span.start) < end
+}
+
+pub fn Coverage.has_start_of(self, record: Record) -> Bool {
+  claim result == @has(record.start.ms())
+
+  @first_ending_after(record.start.ms()) is some(span) and span.start <= record.start.ms()
 }
 
 fn Coverage.first_ending_after(self, ms: Int) -> Span? {

@@ -14,7 +14,9 @@ import ./proofs/lists { filter_keeps_all, filters_commute, sum_of_subset }
 import ./pricing { PriceSplit, exact_cost }
 import ./problems { Problem }
 import ./timeline { Charges }
-import ./validity { can_be_charged, is_consistent, is_one_machine, is_priced_once }
+import ./validity {
+  can_be_charged, is_consistent, is_one_machine, is_priced_once, starts_in_a_period,
+}
 
 // The costs that no team's own workloads account for. The idle cost is kept by pool.
 pub data Overhead { idle: Map<Name, Cost> = Map(), shared: Cost = 0 }
@@ -279,8 +281,13 @@ fn check_machine(periods: [Machine], records: [Record]) {
   overlaps.check_priced_once(periods)
   overlaps.check_recorded_once(records)
   priced = Coverage(periods)
-  if records.first_where(record => not priced.has_all_of(record)) is some(stray) {
-    fail Problem.unpriced_time(stray)
+
+  // A record that lasts no time has no millisecond to price, but still earns its team a statement.
+  priced_with_ends = Coverage(periods, with_ends: true)
+  for record in records {
+    if not (priced.has_all_of(record) and priced_with_ends.has_start_of(record)) {
+      fail Problem.unpriced_time(record)
+    }
   }
 }
 

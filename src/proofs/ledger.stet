@@ -298,6 +298,7 @@ proof fn host_counts_the_same(machines: [Machine], records: [Record], name: Name
 
   claim every record in own {
     validity.is_priced(periods, record) == validity.is_priced(machines, record)
+      and starts_in_a_period(periods, record) == starts_in_a_period(machines, record)
   }
 }
 
@@ -321,6 +322,7 @@ proof fn consistent_on_all(machines: [Machine], records: [Record], names: [Name]
 
   prove every record in records {
     validity.is_priced(machines, record)
+      and starts_in_a_period(machines, record)
       and every time: Moment { validity.records_at(records, record, time) <= 1 }
   } by {
     host_counts_the_same(machines, records, record.machine)
