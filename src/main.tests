@@ -1021,3 +1021,14 @@ test "a record that lasts no time at the very end of its machine's last row earn
       == CommandResult { stdout: "{expected}\n" }
   })
 }
+
+const no_invisible = "can't contain an invisible character"
+
+test "an invisible mark can't make a second team" with scenarios {
+  with_tool(() => {
+    write_file("records", records_csv.replace("web,cache", "web\u{200e},cache"))
+    write_file("policy", `{"system_teams": ["kube-system"]}`)
+    expect run_command("machines records --policy policy")
+      == refusal("records: team: {no_invisible}, on line 3")
+  })
+}
