@@ -1032,3 +1032,29 @@ test "an invisible mark can't make a second team" with scenarios {
       == refusal("records: team: {no_invisible}, on line 3")
   })
 }
+
+test "an invisible character in any name is located as a stray space is" with scenarios {
+  (file, contents): (Str, Text) = each(
+    ("machines", machines_csv.replace("spot-1", "spot-1#")),
+    ("machines", machines_with_pools("pool").replace("general", "general#")),
+    ("records", records_csv.replace("data", "#data")),
+    ("records", records_csv.replace("cache", "cache#")),
+    ("records", records_csv.replace("spot-1", "spot-1#")),
+    ("policy", `{"system_teams": ["ops", "kube-system#"]}`),
+    ("policy", `{"weights": {"web#": 1}}`),
+    ("policy", `{"pools": {"default#": {}}}`),
+    ("policy", `{"pools": {"default": {"weights": {"web#": 1}}}}`),
+  )
+
+  mark = each("\u{ad}", "\u{200b}", "\u{feff}")
+  with_tool(() => {
+    write_file(file, contents.replace("#", "\u{a0}"))
+    for_a_space = run_command("machines records --policy policy").stderr
+    expected = for_a_space.replace("can't be empty, or start or end with a space", no_invisible)
+    expect expected.contains(no_invisible)
+
+    write_file(file, contents.replace("#", mark))
+    expect run_command("machines records --policy policy")
+      == CommandResult { exit_code: 1, stderr: expected.replace("\u{a0}", mark) }
+  })
+}
