@@ -29,7 +29,7 @@
 - The whole bill is refused if a machine has two prices at once, if a record names an unlisted machine or covers time in which its machine has no price, or if two records of one workload overlap on one machine.
 - A pool exists if any machine row is in it, even one that lasts no time. The policy may name no other pool, and that goes for `default` too. A `default` that's listed only for an invoice's difference follows no weights, so it makes no team need one.
 - A workload is known by its team and its name, compared exactly. Replicas that share a machine need different names, or one record for them all.
-- The command trims plain spaces and tabs around a cell. A name that still starts or ends with any kind of space, such as a no-break or zero-width one, is refused.
+- The command trims plain spaces and tabs around a cell. A name that still starts or ends with any kind of space, such as a no-break one, is refused.
 - A period includes its start and not its end. Times are charged to the millisecond, and anything finer is dropped. An overlap is refused even if it lasts only a microsecond.
 - A record that lasts no time, once those finer parts are dropped, is refused as having no price unless its moment lies within one of its machine's rows, counting both ends. That row may last no time either.
 - A team ran in a pool if one of its records has a millisecond there once those finer parts are dropped, even if it reserved and used nothing.

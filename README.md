@@ -23,6 +23,8 @@ It exits with 1 if it refuses the input, 2 for a wrong option or a file that it 
 
 **[Machines](example/machines.csv)** have a row for each period in which a machine had one size, one price and one `pool`. A blank cell, or no such column, means the pool `default`. But a file with no such column is refused if another heading contains "pool" in any case, as `Node_Pool` does. **[Records](example/records.csv)** say what a workload reserved on a machine between two times, and what it used on average. A burst above the reservation is only charged if it shows in that average, so shorter records catch more. Times are in RFC 3339, and needn't line up with each other. Prices have up to 6 decimal places, and millicores and MiB up to 3. Other columns are ignored. A cell may be quoted, but none may hold a line break, even in a heading or an ignored column. A file needn't end with a line break, so one that was cut short in its last number or pool name is billed with what's left.
 
+**Names** are compared exactly. In the files, the policy and the library, a name can't start or end with a space, or have an invisible character (Unicode's "default ignorable") anywhere in it. The joiners U+200C and U+200D and the variation selectors are allowed.
+
 **The [policy](example/policy.json)** is optional, and so is each of its fields.
 
 | Field | Meaning | Default |

@@ -2,17 +2,23 @@
 import csv
 import unicode
 
-// Names are compared exactly, so a stray space would otherwise make a second team.
-pub type Name = Text where is_name(it), "can't be empty, or start or end with a space"
+// Names are compared exactly, so an invisible mark or a stray space would make a second team.
+pub type Name = Text
+  where is_visible(it), "can't contain an invisible character",
+    is_trimmed(it), "can't be empty, or start or end with a space"
 
-fn is_name(text: Str) -> Bool {
-  not text.is_empty() and unicode.trim_where(text, is_space) == text
+fn is_visible(text: Str) -> Bool { text.is_ascii() or not text.chars.any(is_invisible) }
+
+fn is_invisible(char: Char) -> Bool {
+  // Some scripts need these.
+  is_joiner = char is '\u{200c}' | '\u{200d}'
+  is_variation_selector = char is '\u{180b}'..='\u{180d}' | '\u{180f}'
+    or char is '\u{fe00}'..='\u{fe0f}' | '\u{e0100}'..='\u{e01ef}'
+
+  unicode.is_default_ignorable(char) and not is_joiner and not is_variation_selector
 }
 
-// `Char.is_space` leaves out the spaces that have no width.
-fn is_space(char: Char) -> Bool {
-  char.is_space() or char is '\u{200b}' | '\u{2060}' | '\u{feff}'
-}
+fn is_trimmed(text: Str) -> Bool { not text.is_empty() and unicode.trim(text) == text }
 
 pub type Price = Decimal(6) where it >= 0
 
