@@ -770,11 +770,16 @@ test "the lowest invoice that can be billed is, and so is the largest" with scen
 }
 
 test "an invoice that's too low is refused, with the lowest that isn't" with scenarios {
-  amount = each("345.58", "0")
+  (pool, amount, lowest) =
+    each(("", "345.58", "345.59"), ("", "0", "345.59"), ("general", "352.89", "352.90"))
+
   with_tool(() => {
+    if pool != "" {
+      write_file("machines", with_column(machines_csv, ["pool", pool, pool, pool]))
+    }
+
     expect run_command("machines records --policy policy --invoice {amount}") == refusal(
-      "the invoice must be at least 345.59, "
-        + "or shared services in pool default would cost less than nothing"
+      "the invoice is too far below the machines' cost of 352.90, and must be at least {lowest}"
     )
   })
 }
