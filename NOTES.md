@@ -2,7 +2,6 @@
 
 ## Open questions
 - Is a line of only commas blank, for rule 13? That's how a spreadsheet saves a blank row, and it can hide nothing. For now it's skipped, as it always was, if it has the header's number of cells.
-- How should an invoice below the machines' cost be passed on, such as one with a discount or a credit? The ticket puts the difference in shared services and in `default`'s `shared`, which can make them negative, against rule 4. For now it's billed as far as the system teams' charges in `default` cover it, and a lower invoice is refused. Billing that one would take negative amounts, or a rule for which other costs give way.
 
 ## Rules that must always hold
 1. Team bills plus the unassigned remainder equal the cluster's bill to the cent, and so do the pools' totals.
@@ -23,7 +22,7 @@
 
 ## Other rules
 - The machines' cost is each machine's price times the time that it applied, added up and then rounded once. Without an invoice that's the cluster's bill, so discounts have to be in the prices, and storage or traffic isn't covered.
-- An invoice is too low if its difference would take `default`'s shared cost below 0, before that's rounded to cents. It's refused as input, with exit code 1, and the message gives the lowest invoice that can be billed. A shortfall of up to a trillionth of a cent is put down to rounding the records' charges, and leaves that cost at 0.
+- An invoice is too low if its difference would take `default`'s shared cost below 0, before that's rounded to cents. It's refused as input, with exit code 1, and the message gives the machines' cost and the lowest invoice that can be billed, but names no pool. A shortfall of up to a trillionth of a cent is put down to rounding the records' charges, and leaves that cost at 0.
 - `--invoice` takes digits, which may be followed by a point and one or two more. So `1e3`, `+5`, `.5`, `5.` and `1.500` are malformed.
 - Processor and memory are weighed and scaled separately, so a machine that is short of processor can still have idle memory.
 - The whole bill is refused if a machine has two prices at once, if a record names an unlisted machine or covers time in which its machine has no price, or if two records of one workload overlap on one machine.

@@ -69,7 +69,7 @@ A provider's invoice also covers things like the control plane and support. With
 
 The *difference* is the invoice less the machines' cost, which the JSON gives as `machines`. It's added to shared services, and spread with them by the policy's `shared`. Among the pools it counts in the Shared and Total of `default`. If no machine is in `default`, it's listed for that alone, unless the difference is 0.00.
 
-No amount can be negative, so an invoice can be below the machines' cost only by as much as the system teams were charged in `default`. A lower one is refused, and the message gives the lowest that can be billed.
+No amount can be negative, so an invoice can be below the machines' cost only by as much as the system teams were charged in `default`. A lower one is refused, and the message gives the machines' cost and the lowest invoice that can be billed. A larger discount belongs in the prices.
 
 ## The library
 

@@ -488,7 +488,8 @@ test "an invoice is billed as in the model, and is refused only if it's too low"
   model = Model(scale, machines, records, policy)
   invoice = model.invoice_near(landmark, cents)
   actual = bill(machines, records, policy, :given(invoice)) catch problem {
-    expect problem == :invoice_too_low(model.lowest_invoice()) and invoice < model.lowest_invoice()
+    expect problem == :invoice_too_low(model.lowest_invoice(), model.machines_cost())
+    expect invoice < model.lowest_invoice()
     return
   }
 

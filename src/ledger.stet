@@ -456,7 +456,7 @@ pub fn Ledger.match_invoice(edit self, invoice: Invoice, cluster: ProofOnly<Clus
 
   // Charges are rounded down, so a shared cost that the invoice cancels can fall just short.
   lowest = machines - Money.units(Int((shared + money.dust) / money.cent))
-  if invoice < lowest { fail Problem.invoice_too_low(lowest) }
+  if invoice < lowest { fail Problem.invoice_too_low(lowest, machines) }
 
   difference = max(i128((invoice - machines).units) * money.cent, -shared)
   prove difference == surcharge and surcharge != 0

@@ -156,8 +156,8 @@ test "a lower invoice comes off the shared services, and is refused if they can'
     == ["data 3.00 0.50", "web 9.00 0.50", "nobody 0.00 0.00"]
   expect overheads(policy, busy(), :given(20))
     == ["data 3.00 0.00", "web 9.00 0.00", "nobody 0.00 0.00"]
-  expect overheads(policy, busy(), :given(19.99)) fails :invoice_too_low(20)
-  expect overheads(Policy {}, busy(), :given(0)) fails :invoice_too_low(24)
+  expect overheads(policy, busy(), :given(19.99)) fails :invoice_too_low(20, 24)
+  expect overheads(Policy {}, busy(), :given(0)) fails :invoice_too_low(24, 24)
 }
 
 test "shared services in another pool can't keep default's from going negative" {
@@ -170,7 +170,7 @@ test "shared services in another pool can't keep default's from going negative" 
     busy(),
     spreading(:evenly, :evenly),
     :given(29.99),
-  ) fails :invoice_too_low(30)
+  ) fails :invoice_too_low(30, 30)
 }
 
 test "a default that's listed only for the difference needs no weights, and can't be named" {
@@ -198,7 +198,7 @@ test "an invoice can cancel shared services exactly, though their charges were r
   policy = Policy { system_teams: ["system"] }
   bill = chargeback.bill(machines, records, policy, :given(0.75))
   expect bill.total == 0.75 and bill.statements[0].shared == 0 and bill.pools[0].shared == 0
-  expect chargeback.bill(machines, records, policy, :given(0.74)) fails :invoice_too_low(0.75)
+  expect chargeback.bill(machines, records, policy, :given(0.74)) fails :invoice_too_low(0.75, 1)
 }
 
 test "shared services that only round up to a cent don't cover a cent" {
@@ -209,5 +209,5 @@ test "shared services that only round up to a cent don't cover a cent" {
     records,
     policy,
     :given(0),
-  ) fails :invoice_too_low(0.01)
+  ) fails :invoice_too_low(0.01, 0.01)
 }

@@ -11,7 +11,7 @@ pub type Problem =
   | unknown_pool(Name)
   | team_has_no_weight(Name)
   | system_team_has_weight(Name)
-  | invoice_too_low(Money)  // This holds the lowest invoice that could be billed.
+  | invoice_too_low(lowest: Money, machines_cost: Money)
 
 pub Problem is Shown {
   fn text(self) -> Text {
@@ -24,8 +24,8 @@ pub Problem is Shown {
       :unknown_pool(pool) => "the policy names pool {pool}, but no machine is in it"
       :team_has_no_weight(team) => "team {team} needs a weight in the policy, even if it's 0"
       :system_team_has_weight(team) => "{team} is a system team, so it can't have a weight"
-      :invoice_too_low(lowest) => "the invoice must be at least {lowest.text().with_commas()}, "
-        + "or shared services in pool default would cost less than nothing"
+      :invoice_too_low(lowest, cost) => "the invoice is too far below the machines' cost of "
+        + "{cost.text().with_commas()}, and must be at least {lowest.text().with_commas()}"
     }
   }
 }
