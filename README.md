@@ -71,6 +71,14 @@ The *difference* is the invoice less the machines' cost, which the JSON gives as
 
 No amount can be negative, so an invoice can be below the machines' cost only by as much as the system teams were charged in `default`. A lower one is refused, and the message gives the machines' cost and the lowest invoice that can be billed. A larger discount belongs in the prices.
 
+### Limits
+
+These slips can change the bills, and aren't refused:
+- A quantity in the wrong unit, such as memory in bytes, is billed as given if it's within the limit of 1,000,000,000.
+- The time of missing records is billed as idle.
+- A misspelled name in a pool's weights is billed as a team.
+- Other names that only look alike, such as an accent written in two ways, are different names.
+
 ## The library
 
 Import [src/chargeback.stet](src/chargeback.stet). `bill` does no input or output. It returns a [`Bill`](src/bills.stet) or fails with a [`Problem`](src/problems.stet), and [src/report.stet](src/report.stet) lays out a bill or one statement as text. For a statement's "of which" lines, pass `by_pool: report.names_pools(bill)`.
@@ -140,13 +148,15 @@ It's also only tested that each machine row is put in the pool that it names, or
 
 Also only tested:
 - that it makes no difference to reorder the input, or to cut a record into shorter ones with the same figures
-- that a cluster which names no pools gets the amounts and text that it did before there were pools
+- that an accepted cluster which names no pools gets the amounts and text that it did before there were pools
 - that an invoice equal to the machines' cost gives the same amounts as no invoice. It's proved that the step which adds the difference then changes nothing, but no proof compares the two bills.
-- that without an invoice, the text and the JSON are what they were before there were invoices
+- that without an invoice, the text and the JSON for accepted input are what they were before there were invoices
 - who wins a tie
-- which names and numbers a machine or a record may have
+- which names and numbers a machine, a record or a policy may have
+- that the none from a failed check can't be passed as an invoice
 - the policy's defaults, and the value of the bill's limit
-- which problem a refusal names, the lowest invoice that it gives, and the order of statements, workloads and pools
-- reading the files and options, writing text or JSON, and the exit codes
+- which problem a refusal names, the amounts that it gives, and the order of statements, workloads and pools
+- that every nonblank line after a file's header is read as a row of its own, or the bill is refused. A spreadsheet's blank row, which has only commas, is skipped.
+- the rest of reading the files and options, writing text or JSON, and the exit codes
 
 Overflow and the code's other internal checks aren't ruled out by proof. They're checked at run time, where one that failed would panic, and tested with extreme inputs.
