@@ -18,6 +18,7 @@ pub fn check_priced_once(periods: [Machine]) {
   }
 
   for at in 1..lasting.size {
+    // The periods are in order, so comparing neighbors rules out every overlap so far.
     invariant every j in 0..min(at, lasting.size) {
       every i in 0..j { lasting[i].end <= lasting[j].start }
     }

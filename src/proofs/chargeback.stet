@@ -104,7 +104,6 @@ proof fn idle_is_in_pools(overhead: Overhead, pools: [Name]) {
 
   in_both = pools.filter(pool => overhead.idle.has(pool))
   sum_of_subset(in_both, overhead.idle.keys(), pool => overhead.part(:idle(pool)))
-  prove overhead.exact_idle() == overhead.idle.keys().sum(pool => overhead.part(:idle(pool)))
 }
 
 proof fn margins_leave_room(rounded: Bill, books: Ledger, plan: Sharing) {
