@@ -34,6 +34,8 @@ pub type Problem = problems.Problem
 pub type Invoicing = absent | given(Invoice)
 
 pub fn Invoicing.amount(self) -> Invoice? {
+  claim self == if result is some(amount) { Invoicing.given(amount) } else { :absent }
+
   match self {
     :absent => none
     :given(amount) => amount
