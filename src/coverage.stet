@@ -4,7 +4,8 @@ import ./validity { applies_at }
 
 data Span { start: Int, end: Int } where start < end
 
-pub type Coverage { spans: List<Span> }
+// `instants` are the times of the periods that last no time, and so make no span.
+pub type Coverage { spans: List<Span>, instants: Set<Int> }
   // The spans are in order, and there's a gap after each.
   claim are_apart(@spans)
 
@@ -20,32 +21,41 @@ spec fn is_in_any(spans: [Span], ms: Int) -> Bool {
 
 pub spec fn Coverage.has(self, ms: Int) -> Bool { is_in_any(@spans, ms) }
 
-spec fn covers(period: Machine, ms: Int, with_ends: Bool) -> Bool {
-  applies_at(period, ms) or (with_ends and ms == period.end.ms())
+// True if that time is within a period, counting both of its ends.
+pub spec fn Coverage.touches(self, ms: Int) -> Bool {
+  @has(ms) or @has(ms - 1) or @instants.has(ms)
 }
 
-// `with_ends` adds the millisecond in which each period ends.
-pub fn Coverage.new(periods: [Machine], with_ends: Bool = false) -> Coverage {
+pub fn Coverage.new(periods: [Machine]) -> Coverage {
   claim every ms: Int {
-    result.has(ms) == any period in periods { covers(period, ms, with_ends) }
+    result.has(ms) == any period in periods { applies_at(period, ms) }
+  }
+
+  claim every ms: Int {
+    result.touches(ms) == any period in periods { period.start.ms() <= ms <= period.end.ms() }
   }
 
   in_order = periods.sorted_by(period => period.start)
-  var spans = List<Span>()
+  var spans = List<Span>(), instants = Set<Int>()
   for at, period in in_order {
     invariant every span in spans {
       every i in at..in_order.size { span.start <= in_order[i].start.ms() }
     }
 
     invariant every ms: Int {
-      is_in_any(spans, ms) == any each in in_order[..at] { covers(each, ms, with_ends) }
+      is_in_any(spans, ms) == any each in in_order[..at] { applies_at(each, ms) }
     }
 
-    (start, end) = (period.start.ms(), period.end.ms() + if with_ends { 1 } else { 0 })
-    if start < end { join(edit spans, Span { start, end }) }
+    invariant every ms: Int {
+      instants.has(ms)
+        == any each in in_order[..at] { each.start.ms() == ms and each.end.ms() == ms }
+    }
+
+    (start, end) = (period.start.ms(), period.end.ms())
+    if start < end { join(edit spans, Span { start, end }) } else { instants.add(start) }
   }
 
-  Coverage { spans }
+  Coverage { spans, instants }
 }
 
 fn join(edit spans: List<Span>, next: Span) {
@@ -62,16 +72,17 @@ fn join(edit spans: List<Span>, next: Span) {
   }
 }
 
-// True if every millisecond of the record is covered.
+// True if the record lies within the periods. One that lasts no time may be at either end of one.
 pub fn Coverage.has_all_of(self, record: Record) -> Bool {
-  claim result == every ms in record.start.ms()..record.end.ms() { @has(ms) }
+  claim result
+    == (@touches(record.start.ms()) and every ms in record.start.ms()..record.end.ms() { @has(ms) })
 
   (start, end) = (record.start.ms(), record.end.ms())
-  start == end
-    or (@first_ending_after(start) is some(span) and span.start <= start and end <= span.end)
+  (@first_ending_after(start - 1) is some(span) and span.start <= start and end <= span.end)
+    or (start == end and @instants.has(start))
 }
 
-// True if at least one is.
+// True if at least one millisecond of the record is covered.
 pub fn Coverage.has_any_of(self, record: Record) -> Bool {
   claim result == any ms in record.start.ms()..record.end.ms() { @has(ms) }
 
@@ -79,12 +90,6 @@ pub fn Coverage.has_any_of(self, record: Record) -> Bool {
   span = @first_ending_after(start) else return false
   prove @has(max(start, span.start))
   max(start, span.start) < end
-}
-
-pub fn Coverage.has_start_of(self, record: Record) -> Bool {
-  claim result == @has(record.start.ms())
-
-  @first_ending_after(record.start.ms()) is some(span) and span.start <= record.start.ms()
 }
 
 fn Coverage.first_ending_after(self, ms: Int) -> Span? {

@@ -6,7 +6,9 @@ type Hours = Int where 0 <= it <= 6
 test "coverage agrees with looking at each hour" (rows: List<(Hours, Hours)>, job: (Hours, Hours)) {
   coverage = Coverage(rows.map(row => machine("a", row.0, row.0 + row.1, 1)))
   covered = List.filled_by(job.1, at => rows.any(row => row.0 <= job.0 + at < row.0 + row.1))
-  expect coverage.has_all_of(record("web", job.0, job.0 + job.1)) == not covered.has(false)
+  starts_in_a_row = rows.any(row => row.0 <= job.0 <= row.0 + row.1)
+  expect coverage.has_all_of(record("web", job.0, job.0 + job.1))
+    == (starts_in_a_row and not covered.has(false))
   expect coverage.has_any_of(record("web", job.0, job.0 + job.1)) == covered.has(true)
 }
 

@@ -281,13 +281,8 @@ fn check_machine(periods: [Machine], records: [Record]) {
   overlaps.check_priced_once(periods)
   overlaps.check_recorded_once(records)
   priced = Coverage(periods)
-
-  // A record that lasts no time has no millisecond to price, but still earns its team a statement.
-  priced_with_ends = Coverage(periods, with_ends: true)
   for record in records {
-    if not (priced.has_all_of(record) and priced_with_ends.has_start_of(record)) {
-      fail Problem.unpriced_time(record)
-    }
+    if not priced.has_all_of(record) { fail Problem.unpriced_time(record) }
   }
 }
 
