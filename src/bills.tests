@@ -1,10 +1,8 @@
 import ./chargeback { Policy }
 import ./inputs { Machine, Price, Record }
-import ./samples { machine, record }
+import ./samples { ledger_of, machine, record }
 
-fn bill_for(only: Machine, records: [Record]) -> Bill {
-  Bill(Ledger([only], records, Policy { price_split: :gib_per_core(8) }))
-}
+fn bill_for(only: Machine, records: [Record]) -> Bill { Bill(ledger_of([only], records)) }
 
 test "a statement shows the cost of reserving too much" {
   bill = bill_for(machine("a", 0, 2, 12), [record("web", 0, 2, cores: (3, 1), gib: (8, 6))])
@@ -70,7 +68,7 @@ test "they still tie after a year on 2,000 machines" {
     records.append(thirds.map(job => Record { ..job, machine: "node {at}" }))
   }
 
-  bill = Bill(Ledger(machines, records, Policy { price_split: :gib_per_core(8) }))
+  bill = Bill(ledger_of(machines, records))
   expect bill.statements.map(each => each.total) == [5_840_000.34, 5_840_000.33, 5_840_000.33]
 }
 
@@ -85,8 +83,7 @@ test "many workloads that each cost less than a cent don't skew the headings" {
 
 test "pools are in order of name, and the first gets a tied spare cent" {
   machines = ["c", "a", "b"].map(name => machine(name, 0, 1, 0.333, pool: name))
-  expect Bill(Ledger(machines, [], Policy { price_split: :gib_per_core(8) })).pools
-      .map(each => "{each.pool} {each.total}")
+  expect Bill(ledger_of(machines, [])).pools.map(each => "{each.pool} {each.total}")
     == ["a 0.34", "b 0.33", "c 0.33"]
 }
 

@@ -4,6 +4,7 @@
 part proofs/chargeback
 
 import ./bills { idle_in }
+import ./checks
 import ./dues { Cluster, Column, Payer }
 import ./inputs { Name }
 import ./invoices
@@ -140,7 +141,7 @@ pub fn bill(
     has_room_to_spare(result, Sharing { cluster, invoice: invoiced, teams: result.teams() })
   }
 
-  var books = Ledger(machines, records, policy)
+  var books = Ledger(checks.check(machines, records), policy)
   machines_cost = invoice.amount().map(_ => books.rounded_total())
   policy.apply(edit books, invoice.amount(), proof_only(cluster))
   rounded = bills.Bill(books, machines_cost)

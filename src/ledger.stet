@@ -2,21 +2,19 @@
 part proofs/ledger
 
 import big { Integer }
+import ./checks { CheckedInput }
 import ./coverage { Coverage }
 import ./dues { Cluster, Column, Heading, Payer, Pool }
 import ./inputs { Machine, Name, Record, default_pool }
 import ./invoices
 import ./money { Cost, Invoice, Money }
-import ./overlaps
 import ./policies { Policy }
 import ./pools { PoolAccount }
 import ./proofs/lists { filter_keeps_all, filters_commute, sum_of_subset }
 import ./pricing { PriceSplit, exact_cost }
 import ./problems { Problem }
 import ./timeline { Charges }
-import ./validity {
-  can_be_charged, is_consistent, is_one_machine, is_priced_once, starts_in_a_period,
-}
+import ./validity { is_one_machine, is_priced_once }
 
 // The costs that no team's own workloads account for. The idle cost is kept by pool.
 pub data Overhead { idle: Map<Name, Cost> = Map(), shared: Cost = 0 }
@@ -188,23 +186,16 @@ pub spec fn Ledger.has_pools_of(
 }
 
 // Charges every record to its team. What's left of each machine is idle, and is still unassigned.
-pub fn Ledger.new(machines: [Machine], records: [Record], policy: Policy) -> Ledger {
-  spec cluster = Cluster { machines, records, policy }
-  claim if succeeds { result.exact_total() == machines.sum(exact_cost) }
-  claim if succeeds { result.is_unspread() and result.holds_dues(cluster) }
-  claim if succeeds {
-    result.has_pools_of(cluster, [], 0) and cluster.is_within_cost()
-  }
-
-  claim succeeds == can_be_charged(machines, records)
-
-  records_by_machine = records.group_by(record => record.machine)
-  check_cluster(machines, records, records_by_machine)
+pub fn Ledger.new(input: CheckedInput, policy: Policy) -> Ledger {
+  spec cluster = Cluster { machines: input.machines, records: input.records, policy }
+  claim result.exact_total() == input.machines.sum(exact_cost)
+  claim result.is_unspread() and result.holds_dues(cluster)
+  claim result.has_pools_of(cluster, [], 0) and cluster.is_within_cost()
 
   var ledger = Ledger {}
-  periods_by_pool = machines.group_by(machine => machine.pool_name())
+  periods_by_pool = input.machines.group_by(machine => machine.pool_name())
   prove every name, periods in periods_by_pool { cluster.pools().has(name) } by {
-    prove machines.has(periods[0]) and periods[0].pool_name() == name
+    prove input.machines.has(periods[0]) and periods[0].pool_name() == name
   }
 
   prove every name: Name { periods_by_pool.has(name) == cluster.pools().has(name) }
@@ -218,10 +209,9 @@ pub fn Ledger.new(machines: [Machine], records: [Record], policy: Policy) -> Led
       account.holds_dues(cluster.pool(other), [], 0) and cluster.pool(other).is_within_cost()
     }
 
-    proof still_priced_once(machines, machine => machine.pool_name() == name)
+    proof still_priced_once(input.machines, machine => machine.pool_name() == name)
     spec before = ledger
-    account =
-      ledger.add_pool(periods, records_by_machine, policy.split_in(name), proof_only(records))
+    account = ledger.add_pool(periods, input, policy.split_in(name))
     prove ledger.adds_dues(before, cluster.pool(name), cluster.pool(name).records)
     prove account.holds_dues(cluster.pool(name), [], 0) and cluster.pool(name).is_within_cost()
     ledger.unassigned.add(:idle(name), account.idle)
@@ -230,72 +220,21 @@ pub fn Ledger.new(machines: [Machine], records: [Record], policy: Policy) -> Led
   }
 
   spec charged = ledger
-  ledger.list_instant_records(records)
+  ledger.list_instant_records(input.records)
   proof all_pools(charged, ledger, cluster, ledger.pools.keys())
   ledger
-}
-
-fn check_cluster(
-  machines: [Machine],
-  records: [Record],
-  records_by_machine: Map<Name, List<Record>>,
-) {
-  proved require is_by_machine(records_by_machine, records)
-  claim succeeds == can_be_charged(machines, records)
-
-  if pricing.total_cost(machines) is none { fail Problem.bill_too_large }
-
-  periods_by_name = machines.group_by(machine => machine.name)
-  if records.first_where(record => not periods_by_name.has(record.machine)) is some(stray) {
-    fail Problem.unknown_machine(stray)
-  }
-
-  for name, periods in periods_by_name {
-    invariant every other, _ in periods_by_name {
-      _rest.has(other) or is_consistent_on(machines, records, other)
-    }
-
-    own = records_on(name, records_by_machine, proof_only(records))
-    proof consistent_on_each(machines, records, name)
-    check_machine(periods, own)
-  }
-
-  proof consistent_on_all(machines, records, periods_by_name.keys())
-}
-
-fn records_on(
-  machine: Name,
-  records_by_machine: Map<Name, List<Record>>,
-  records: ProofOnly<List<Record>>,
-) -> [Record] {
-  proved require is_by_machine(records_by_machine, records)
-  claim identical(result, records.filter(record => record.machine == machine))
-
-  if records_by_machine.get(machine) is some(own) { own[..] } else { [] }
-}
-
-fn check_machine(periods: [Machine], records: [Record]) {
-  proved require is_one_machine(periods, records)
-  claim succeeds == is_consistent(periods, records)
-
-  overlaps.check_priced_once(periods)
-  overlaps.check_recorded_once(records)
-  priced = Coverage(periods)
-  for record in records {
-    if not priced.has_all_of(record) { fail Problem.unpriced_time(record) }
-  }
 }
 
 // Charges the teams for their time in one pool's periods, and returns that pool's account.
 fn Ledger.add_pool(
   edit self,
   machines: [Machine],
-  records_by_machine: Map<Name, List<Record>>,
+  input: CheckedInput,
   split: PriceSplit,
-  records: ProofOnly<List<Record>>,
 ) -> PoolAccount {
+  spec records = input.records
   spec pool = Pool { machines, records: records.filter(each => dues.ran_in(machines, each)), split }
-  proved require is_by_machine(records_by_machine, records) and is_priced_once(machines)
+  proved require is_priced_once(machines)
   claim @adds_dues(old self, pool, pool.records) and result.holds_dues(pool, [], 0)
   claim pool.is_within_cost()
 
@@ -312,7 +251,7 @@ fn Ledger.add_pool(
     }
 
     in_pool = Coverage(periods)
-    own = records_on(name, records_by_machine, records)
+    own = input.records_on(name)
     proof finds_host(pool, records, name, in_pool)
     proof still_priced_once(machines, machine => machine.name == name)
 

@@ -1,10 +1,11 @@
 import ./chargeback { Invoicing }
+import ./checks
 import ./inputs { Record }
-import ./samples { machine, record }
+import ./samples { eight_gib_a_core, machine, record }
 
 // Returns "team idle shared" for each statement, and then the same for the remainder.
 fn overheads(policy: Policy, records: [Record], invoice: Invoicing = :absent) -> List<Text> {
-  eight_gib = Policy { ..policy, price_split: :gib_per_core(8) }
+  eight_gib = Policy { ..policy, price_split: eight_gib_a_core }
   bill = chargeback.bill([machine("a", 0, 2, 12)], records, eight_gib, invoice)
   bill.statements.map(each => "{each.team} {each.idle} {each.shared}")
     + ["nobody {bill.unassigned.idle} {bill.unassigned.shared}"]
@@ -48,7 +49,7 @@ test "what doesn't divide goes to the first team by name, whatever the order of 
   machines = [machine("a", 0, 1, 1)]
   records = teams.map(team => record(team, 0, 1))
   policy = Policy { idle: :evenly }
-  var books = Ledger(machines, records, policy)
+  var books = Ledger(checks.check(machines, records), policy)
   policy.apply(edit books, none, proof_only(Cluster { machines, records, policy }))
   expect books.accounts["a"].overhead.total_idle() > books.accounts["g"].overhead.total_idle()
 }
@@ -87,7 +88,7 @@ fn idle_shares(policy: Policy) -> List<Text> {
   machines = [machine("a", 0, 2, 12), machine("g", 0, 2, 12, pool: "gpu")]
   on_gpu = [record("ml", 0, 1, cores: (3, 3)), record("data", 0, 1, cores: (1, 1))]
   records = busy() + on_gpu.map(job => Record { ..job, machine: "g" })
-  eight_gib = Policy { ..policy, price_split: :gib_per_core(8), system_teams: ["system"] }
+  eight_gib = Policy { ..policy, price_split: eight_gib_a_core, system_teams: ["system"] }
   bill = chargeback.bill(machines, records, eight_gib)
   bill.statements.flat_map(
     each => each.idle_by_pool.map(line => "{each.team} {line.pool} {line.idle}")

@@ -1,5 +1,12 @@
 // Short ways to write inputs in tests. Times are in hours.
+import ./checks
 import ./inputs { Machine, Name, Price, Quantity, Record }
+import ./ledger { Ledger }
+import ./policies { Policy }
+import ./pricing { PriceSplit }
+
+// On a `machine` that costs 12 an hour, a core then costs 2 and a GiB costs 0.25.
+pub const eight_gib_a_core: PriceSplit = :gib_per_core(8)
 
 pub fn hour(count: Int) -> Moment { Moment.epoch() + 1h * count }
 
@@ -42,4 +49,9 @@ pub fn record(
     mib_reserved: Quantity(gib.0 * 1024),
     mib_used: Quantity(gib.1 * 1024),
   }
+}
+
+// The books with every record charged at 8 GiB a core, and nothing spread.
+pub fn ledger_of(machines: [Machine], records: [Record]) -> Ledger {
+  Ledger(checks.check(machines, records), Policy { price_split: eight_gib_a_core })
 }

@@ -1,10 +1,9 @@
 import ./money { Money }
-import ./samples { machine, record }
+import ./samples { eight_gib_a_core, machine, record }
 
-// Returns used and unused processor, and then used and unused memory, for each record. At a price
-// of 12, a core costs 2 an hour and a GiB costs 0.25.
+// Returns used and unused processor, and then used and unused memory, for each record.
 fn amounts(periods: [Machine], records: [Record]) -> List<List<Money>> {
-  charge(periods, records, :gib_per_core(8)).map(each => {
+  charge(periods, records, eight_gib_a_core).map(each => {
     [each.processor.used, each.processor.unused, each.memory.used, each.memory.unused].map(
       money.round
     )

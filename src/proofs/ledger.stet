@@ -3,12 +3,6 @@ part of ledger
 
 spec fn Ledger.assigned(self) -> Int { @accounts.values().sum(account => account.exact_total()) }
 
-spec fn is_by_machine(groups: Map<Name, List<Record>>, records: [Record]) -> Bool {
-  (every record in records { groups.has(record.machine) }) and every name, group in groups {
-    identical(group, records.filter(each => each.machine == name))
-  }
-}
-
 // True if these books differ from `before` only in what the teams' workloads are charged.
 spec fn Ledger.only_charges(self, before: Ledger) -> Bool {
   identical(@unassigned, before.unassigned)
@@ -271,60 +265,4 @@ pub proof fn account_holds_dues(books: Ledger, cluster: Cluster, team: Name) {
 
 proof fn headings_add_up(cluster: Cluster, team: Name) {
   claim cluster.charges([team]) == cluster.under(team, :used) + cluster.under(team, :unused)
-}
-
-spec fn is_consistent_on(machines: [Machine], records: [Record], name: Name) -> Bool {
-  opaque
-
-  is_consistent(
-    machines.filter(each => each.name == name),
-    records.filter(each => each.machine == name),
-  )
-}
-
-// The other machines make no difference to what's priced or recorded on this one.
-proof fn host_counts_the_same(machines: [Machine], records: [Record], name: Name) {
-  spec periods = machines.filter(each => each.name == name)
-  spec own = records.filter(each => each.machine == name)
-  claim every time: Moment {
-    validity.prices_at(periods, name, time) == validity.prices_at(machines, name, time)
-  }
-
-  claim every record in own {
-    every time: Moment {
-      validity.records_at(own, record, time) == validity.records_at(records, record, time)
-    }
-  }
-
-  claim every record in own {
-    validity.is_priced(periods, record) == validity.is_priced(machines, record)
-      and starts_in_a_period(periods, record) == starts_in_a_period(machines, record)
-  }
-}
-
-proof fn consistent_on_each(machines: [Machine], records: [Record], name: Name) {
-  claim if is_consistent(machines, records) { is_consistent_on(machines, records, name) }
-
-  host_counts_the_same(machines, records, name)
-}
-
-proof fn consistent_on_all(machines: [Machine], records: [Record], names: [Name]) {
-  require every name in names { is_consistent_on(machines, records, name) }
-  require every machine in machines { names.has(machine.name) }
-  require every record in records { names.has(record.machine) }
-  claim is_consistent(machines, records)
-
-  prove every machine in machines {
-    every time: Moment { validity.prices_at(machines, machine.name, time) <= 1 }
-  } by {
-    host_counts_the_same(machines, records, machine.name)
-  }
-
-  prove every record in records {
-    validity.is_priced(machines, record)
-      and starts_in_a_period(machines, record)
-      and every time: Moment { validity.records_at(records, record, time) <= 1 }
-  } by {
-    host_counts_the_same(machines, records, record.machine)
-  }
 }
