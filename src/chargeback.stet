@@ -4,6 +4,7 @@
 part proofs/chargeback
 
 import ./bills { idle_in }
+import ./charging
 import ./checks
 import ./dues { Cluster, Column, Payer }
 import ./inputs { Name }
@@ -13,6 +14,7 @@ import ./money { is_rounded_from, is_within_a_cent }
 import ./policies
 import ./pricing
 import ./problems
+import ./proofs/clusters { absent_team_is_due_nothing }
 import ./proofs/lists { sum_of_subset }
 import ./sharing { Sharing }
 import ./validity
@@ -141,7 +143,7 @@ pub fn bill(
     has_room_to_spare(result, Sharing { cluster, invoice: invoiced, teams: result.teams() })
   }
 
-  var books = Ledger(checks.check(machines, records), policy)
+  var books = charging.charge(checks.check(machines, records), policy)
   machines_cost = invoice.amount().map(_ => books.rounded_total())
   policy.apply(edit books, invoice.amount(), proof_only(cluster))
   rounded = bills.Bill(books, machines_cost)

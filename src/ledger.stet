@@ -1,20 +1,14 @@
 // Where all of a cluster's cost has gone, before anything is rounded to cents.
-part proofs/ledger
-
 import big { Integer }
-import ./checks { CheckedInput }
-import ./coverage { Coverage }
-import ./dues { Cluster, Column, Heading, Payer, Pool }
-import ./inputs { Machine, Name, Record, default_pool }
+import ./dues { Cluster, Column, Heading, Payer }
+import ./inputs { Name, Record, default_pool }
 import ./invoices
 import ./money { Cost, Invoice, Money }
-import ./policies { Policy }
 import ./pools { PoolAccount }
-import ./proofs/lists { filter_keeps_all, filters_commute, sum_of_subset }
-import ./pricing { PriceSplit, exact_cost }
+import ./pricing { exact_cost }
 import ./problems { Problem }
+import ./proofs/clusters { absent_pool_is_empty }
 import ./timeline { Charges }
-import ./validity { is_one_machine, is_priced_once }
 
 // The costs that no team's own workloads account for. The idle cost is kept by pool.
 pub data Overhead { idle: Map<Name, Cost> = Map(), shared: Cost = 0 }
@@ -38,7 +32,7 @@ pub fn Overhead.part(self, burden: Burden) -> Cost {
   }
 }
 
-fn Overhead.add(edit self, burden: Burden, change: i128) {
+pub fn Overhead.add(edit self, burden: Burden, change: i128) {
   claim @exact_total() == (old self).exact_total() + change
   claim every other: Burden {
     @part(other) == (old self).part(other) + if other == burden { change } else { 0 }
@@ -185,141 +179,7 @@ pub spec fn Ledger.has_pools_of(
     }
 }
 
-// Charges every record to its team. What's left of each machine is idle, and is still unassigned.
-pub fn Ledger.new(input: CheckedInput, policy: Policy) -> Ledger {
-  spec cluster = Cluster { machines: input.machines, records: input.records, policy }
-  claim result.exact_total() == input.machines.sum(exact_cost)
-  claim result.is_unspread() and result.holds_dues(cluster)
-  claim result.has_pools_of(cluster, [], 0) and cluster.is_within_cost()
-
-  var ledger = Ledger {}
-  periods_by_pool = input.machines.group_by(machine => machine.pool_name())
-  prove every name, periods in periods_by_pool { cluster.pools().has(name) } by {
-    prove input.machines.has(periods[0]) and periods[0].pool_name() == name
-  }
-
-  prove every name: Name { periods_by_pool.has(name) == cluster.pools().has(name) }
-  for name, periods in periods_by_pool {
-    invariant every other: Name {
-      ledger.pools.has(other) == (periods_by_pool.has(other) and not _rest.has(other))
-    }
-
-    invariant ledger.is_unspread() and ledger.holds_dues_in(ledger.pools.keys(), cluster)
-    invariant every other, account in ledger.pools {
-      account.holds_dues(cluster.pool(other), [], 0) and cluster.pool(other).is_within_cost()
-    }
-
-    proof still_priced_once(input.machines, machine => machine.pool_name() == name)
-    spec before = ledger
-    account = ledger.add_pool(periods, input, policy.split_in(name))
-    prove ledger.adds_dues(before, cluster.pool(name), cluster.pool(name).records)
-    prove account.holds_dues(cluster.pool(name), [], 0) and cluster.pool(name).is_within_cost()
-    ledger.unassigned.add(:idle(name), account.idle)
-    ledger.pools[name] = account
-    prove ledger.pools.keys() == before.pools.keys() + [name]
-  }
-
-  spec charged = ledger
-  ledger.list_instant_records(input.records)
-  proof all_pools(charged, ledger, cluster, ledger.pools.keys())
-  ledger
-}
-
-// Charges the teams for their time in one pool's periods, and returns that pool's account.
-fn Ledger.add_pool(
-  edit self,
-  machines: [Machine],
-  input: CheckedInput,
-  split: PriceSplit,
-) -> PoolAccount {
-  spec records = input.records
-  spec pool = Pool { machines, records: records.filter(each => dues.ran_in(machines, each)), split }
-  proved require is_priced_once(machines)
-  claim @adds_dues(old self, pool, pool.records) and result.holds_dues(pool, [], 0)
-  claim pool.is_within_cost()
-
-  var account = PoolAccount {}
-  spec var done: List<Record> = []
-  spec var names: List<Name> = []
-  periods_by_name = machines.group_by(machine => machine.name)
-  for name, periods in periods_by_name {
-    invariant every other, _ in periods_by_name { names.has(other) == not _rest.has(other) }
-    invariant is_permutation(done, pool.records.filter(record => names.has(record.machine)))
-    invariant @adds_dues(old self, pool, done) and account.adds_dues(PoolAccount {}, pool, done)
-    invariant every other, _ in periods_by_name {
-      _rest.has(other) or pool.host(other).is_within_cost()
-    }
-
-    in_pool = Coverage(periods)
-    own = input.records_on(name)
-    proof finds_host(pool, records, name, in_pool)
-    proof still_priced_once(machines, machine => machine.name == name)
-
-    spec before = self
-    spec account_before = account
-
-    // Most machines stay in one pool, and their records needn't be copied.
-    if own.all(record => in_pool.has_any_of(record)) {
-      proof filter_keeps_all(own, record => in_pool.has_any_of(record))
-      @add_machine(edit account, periods, own, split, proof_only(pool))
-    } else {
-      here = own.filter(record => in_pool.has_any_of(record))
-      @add_machine(edit account, periods, here, split, proof_only(pool))
-    }
-
-    proof one_more_machine(pool.records, done, names, name)
-    proof dues_join(old self, before, self, pool, done, pool.host(name).records)
-    proof pool_dues_join(account_before, account, pool, done, pool.host(name).records)
-    spec done = done + pool.host(name).records
-    spec names = names + [name]
-  }
-
-  proof all_machines(pool, records, names)
-  proof in_any_order(old self, self, account, pool, done)
-  cost = pricing.total_cost(machines) else panic("a pool costs no more than its cluster")
-  account.idle = cost - account.used() - account.unused()
-  proof pool_holds_dues(account, pool)
-  account
-}
-
-fn Ledger.add_machine(
-  edit self,
-  edit account: PoolAccount,
-  periods: [Machine],
-  records: [Record],
-  split: PriceSplit,
-  pool: ProofOnly<Pool>,
-) {
-  proved require is_one_machine(periods, records) and is_priced_once(periods)
-  proved require identical(pool.host(periods[0].name), dues.Host { periods, records, split })
-  claim @adds_dues(old self, pool, records) and account.adds_dues(old account, pool, records)
-  claim pool.host(periods[0].name).is_within_cost()
-
-  charges = timeline.charge(periods, records, split)
-  spec host = dues.Host { periods, records, split }
-  prove every i, record in records { charges[i].exact_total() == host.total_due(record) }
-  prove charges.sum(each => each.exact_total()) == records.sum(record => host.total_due(record))
-  for at, record in records {
-    invariant @adds_dues(old self, pool, records[..at])
-    invariant account.adds_dues(old account, pool, records[..at])
-
-    prove every column: Column { charges[at].part(column) == pool.due_for(record, column) }
-    prove charges[at].exact_total() == pool.total_for(record)
-    @add_record(record, charges[at])
-    account.add(record.team, charges[at])
-  }
-}
-
-// A record that lasts no time ran in no pool, but its workload still gets a line.
-fn Ledger.list_instant_records(edit self, records: [Record]) {
-  claim @lists_instants(old self, records)
-
-  for record in records {
-    if record.start.ms() == record.end.ms() { @add_record(record, Charges {}) }
-  }
-}
-
-fn Ledger.add_record(edit self, record: Record, charges: Charges) {
+pub fn Ledger.add_record(edit self, record: Record, charges: Charges) {
   claim @exact_total() == (old self).exact_total() + charges.exact_total()
   claim identical(@unassigned, old @unassigned) and identical(@pools, old @pools)
   claim if (old self).is_unspread() { @is_unspread() }

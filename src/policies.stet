@@ -6,10 +6,13 @@ import json { Json }
 import ./dues { Cluster, Payer, Pool }
 import ./inputs { Name, default_pool }
 import ./invoices
-import ./ledger { Account, Burden, Ledger, records_of_pool }
+import ./ledger { Account, Burden, Ledger }
 import ./money { Cost, Invoice }
 import ./pricing { PriceSplit }
 import ./problems { Problem }
+import ./proofs/clusters {
+  absent_pool_is_empty, absent_team_is_due_nothing, account_holds_dues, records_of_pool,
+}
 import ./proofs/lists { sum_of_subset }
 import ./sharing { Sharing, gets_statement }
 
@@ -108,7 +111,7 @@ pub fn Policy.apply(self, edit books: Ledger, invoice: Invoice?, cluster: ProofO
   prove every team: Name {
     (books.accounts.get(team) else Account { team }).holds_dues(cluster)
   } by {
-    ledger.account_holds_dues(books, cluster, team)
+    account_holds_dues(books, cluster, team)
   }
 
   @check_pools(books)

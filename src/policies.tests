@@ -1,4 +1,5 @@
 import ./chargeback { Invoicing }
+import ./charging
 import ./checks
 import ./inputs { Record }
 import ./samples { eight_gib_a_core, machine, record }
@@ -49,7 +50,7 @@ test "what doesn't divide goes to the first team by name, whatever the order of 
   machines = [machine("a", 0, 1, 1)]
   records = teams.map(team => record(team, 0, 1))
   policy = Policy { idle: :evenly }
-  var books = Ledger(checks.check(machines, records), policy)
+  var books = charging.charge(checks.check(machines, records), policy)
   policy.apply(edit books, none, proof_only(Cluster { machines, records, policy }))
   expect books.accounts["a"].overhead.total_idle() > books.accounts["g"].overhead.total_idle()
 }

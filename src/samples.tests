@@ -1,4 +1,5 @@
 // Short ways to write inputs in tests. Times are in hours.
+import ./charging
 import ./checks
 import ./inputs { Machine, Name, Price, Quantity, Record }
 import ./ledger { Ledger }
@@ -53,5 +54,5 @@ pub fn record(
 
 // The books with every record charged at 8 GiB a core, and nothing spread.
 pub fn ledger_of(machines: [Machine], records: [Record]) -> Ledger {
-  Ledger(checks.check(machines, records), Policy { price_split: eight_gib_a_core })
+  charging.charge(checks.check(machines, records), Policy { price_split: eight_gib_a_core })
 }

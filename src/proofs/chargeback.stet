@@ -157,6 +157,6 @@ proof fn outsiders_pay_nothing(rounded: Bill, plan: Sharing) {
     every line in statement.idle_by_pool { may_pay_for(statement.team, line.pool, plan.cluster) }
   } by {
     prove plan.weight(:idle(line.pool), statement.team) != 0
-    policies.absent_team_is_due_nothing(plan.cluster.pool(line.pool), statement.team)
+    absent_team_is_due_nothing(plan.cluster.pool(line.pool), statement.team)
   }
 }

@@ -60,10 +60,6 @@ proof fn teams_of_pool(books: Ledger, plan: Sharing, name: Name) {
   }
 }
 
-pub proof fn absent_team_is_due_nothing(pool: Pool, team: Name) {
-  claim pool.has_record(Payer { team }) or pool.under(team, :unrounded) == 0
-}
-
 spec fn are_payers(teams: [Name], plan: Sharing, burden: Burden) -> Bool {
   teams.all_distinct(team => team)
     and (every team in teams { plan.teams.has(team) })
@@ -86,5 +82,5 @@ pub proof fn absent_pool_costs_nothing(plan: Sharing, name: Name) {
     plan.share(:idle(name), team) == 0 and plan.slack(:idle(name), team) == 0
   }
 
-  ledger.absent_pool_is_empty(plan.cluster, name)
+  absent_pool_is_empty(plan.cluster, name)
 }

@@ -1,58 +1,61 @@
 // Shows that charging a pool and a machine at a time leaves every record's due in the books.
-part of ledger
+part of charging
 
-spec fn Ledger.assigned(self) -> Int { @accounts.values().sum(account => account.exact_total()) }
-
-// True if these books differ from `before` only in what the teams' workloads are charged.
-spec fn Ledger.only_charges(self, before: Ledger) -> Bool {
-  identical(@unassigned, before.unassigned)
-    and identical(@pools, before.pools)
-    and if before.is_unspread() { @is_unspread() }
+spec fn assigned(books: Ledger) -> Int {
+  books.accounts.values().sum(account => account.exact_total())
 }
 
-// True if these books are `before` with the dues of those records added.
-spec fn Ledger.adds_dues(self, before: Ledger, pool: Pool, records: [Record]) -> Bool {
-  @only_charges(before)
-    and @assigned() == before.assigned() + records.sum(record => pool.total_for(record))
+// True if the books differ from `before` only in what the teams' workloads are charged.
+spec fn only_charges(books: Ledger, before: Ledger) -> Bool {
+  identical(books.unassigned, before.unassigned)
+    and identical(books.pools, before.pools)
+    and if before.is_unspread() { books.is_unspread() }
+}
+
+// True if the books are `before` with the dues of those records added.
+spec fn adds_dues(books: Ledger, before: Ledger, pool: Pool, records: [Record]) -> Bool {
+  only_charges(books, before)
+    and assigned(books) == assigned(before) + records.sum(record => pool.total_for(record))
     and (every payer: Payer {
-      @lists(payer) == (before.lists(payer) or records.count(record => payer.owns(record)) > 0)
+      books.lists(payer) == (before.lists(payer) or records.count(record => payer.owns(record)) > 0)
     })
     and every payer: Payer {
       every column: Column {
-        @amount(payer, column)
+        books.amount(payer, column)
           == before.amount(payer, column)
             + records.sum(each => if payer.owns(each) { pool.due_for(each, column) } else { 0 })
       }
     }
 }
 
-spec fn Ledger.lists_instants(self, before: Ledger, records: [Record]) -> Bool {
-  @only_charges(before)
-    and @assigned() == before.assigned()
+spec fn lists_instants(books: Ledger, before: Ledger, records: [Record]) -> Bool {
+  only_charges(books, before)
+    and assigned(books) == assigned(before)
     and (every payer: Payer {
-      @lists(payer)
+      books.lists(payer)
         == (before.lists(payer)
           or records.count(each => payer.owns(each) and each.start.ms() == each.end.ms()) > 0)
     })
     and every payer: Payer {
-      every column: Column { @amount(payer, column) == before.amount(payer, column) }
+      every column: Column { books.amount(payer, column) == before.amount(payer, column) }
     }
 }
 
-// This is `holds_dues`, for the named pools.
-spec fn Ledger.holds_dues_in(self, names: [Name], cluster: Cluster) -> Bool {
-  @unassigned.shared == 0
+// This is `Ledger.holds_dues`, for the named pools.
+spec fn holds_dues_in(books: Ledger, names: [Name], cluster: Cluster) -> Bool {
+  books.unassigned.shared == 0
     and (every name: Name {
-      @unassigned.part(:idle(name)) == if names.has(name) { cluster.pool(name).idle() } else { 0 }
+      books.unassigned.part(:idle(name))
+        == if names.has(name) { cluster.pool(name).idle() } else { 0 }
     })
-    and @pools_total() == @exact_total()
-    and @exact_total() == names.sum(name => cluster.pool(name).cost())
+    and books.pools_total() == books.exact_total()
+    and books.exact_total() == names.sum(name => cluster.pool(name).cost())
     and (every payer: Payer {
-      @lists(payer) == any name in names { cluster.pool(name).has_record(payer) }
+      books.lists(payer) == any name in names { cluster.pool(name).has_record(payer) }
     })
     and every payer: Payer {
       every column: Column {
-        @amount(payer, column) == names.sum(name => cluster.pool(name).due(payer, column))
+        books.amount(payer, column) == names.sum(name => cluster.pool(name).due(payer, column))
       }
     }
 }
@@ -111,8 +114,8 @@ proof fn dues_join(
   done: [Record],
   more: [Record],
 ) {
-  require second.adds_dues(first, pool, done), third.adds_dues(second, pool, more)
-  claim third.adds_dues(first, pool, done + more)
+  require adds_dues(second, first, pool, done), adds_dues(third, second, pool, more)
+  claim adds_dues(third, first, pool, done + more)
 }
 
 proof fn pool_dues_join(
@@ -142,8 +145,8 @@ proof fn in_any_order(
   done: [Record],
 ) {
   require is_permutation(done, pool.records)
-  require after.adds_dues(before, pool, done), account.adds_dues(PoolAccount {}, pool, done)
-  claim after.adds_dues(before, pool, pool.records)
+  require adds_dues(after, before, pool, done), account.adds_dues(PoolAccount {}, pool, done)
+  claim adds_dues(after, before, pool, pool.records)
   claim account.adds_dues(PoolAccount {}, pool, pool.records)
 }
 
@@ -159,19 +162,6 @@ proof fn pool_holds_dues(account: PoolAccount, pool: Pool) {
     every column: Column {
       account.amount(team, column) == pool.due(Payer { team }, column)
     }
-  }
-}
-
-pub proof fn records_of_pool(cluster: Cluster, name: Name, payer: Payer) {
-  claim if cluster.pool(name).has_record(payer) { cluster.has_record(payer) }
-}
-
-pub proof fn absent_pool_is_empty(cluster: Cluster, name: Name) {
-  spec pool = cluster.pool(name)
-  claim if not cluster.pools().has(name) {
-    pool.idle() == 0 and PoolAccount {}.holds_dues(pool, cluster.policy.system_teams, 0)
-  } by {
-    prove pool.records.size == 0
   }
 }
 
@@ -215,7 +205,7 @@ spec fn cost_in(pool: Name, machine: Machine) -> Int {
 }
 
 proof fn all_pools(charged: Ledger, books: Ledger, cluster: Cluster, done: [Name]) {
-  require charged.holds_dues_in(done, cluster), books.lists_instants(charged, cluster.records)
+  require holds_dues_in(charged, done, cluster), lists_instants(books, charged, cluster.records)
   require done.all_distinct(name => name)
   require every name: Name { done.has(name) == cluster.pools().has(name) }
   require every record in cluster.records { validity.is_priced(cluster.machines, record) }
@@ -250,19 +240,4 @@ proof fn no_record_is_left_out(cluster: Cluster, payer: Payer) {
       and record.start.ms() < record.end.ms() {
     ran_in_some_pool(cluster, record)
   }
-}
-
-// A team that ran nothing is due nothing, so an empty account is right for it.
-pub proof fn account_holds_dues(books: Ledger, cluster: Cluster, team: Name) {
-  require books.is_filed_by_team(), books.holds_dues(cluster)
-
-  spec account = books.accounts.get(team) else Account { team }
-  claim account.holds_dues(cluster)
-
-  prove account.exact_charges() == account.under(:used) + account.under(:unused)
-  headings_add_up(cluster, team)
-}
-
-proof fn headings_add_up(cluster: Cluster, team: Name) {
-  claim cluster.charges([team]) == cluster.under(team, :used) + cluster.under(team, :unused)
 }

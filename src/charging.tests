@@ -1,3 +1,4 @@
+import ./money
 import ./samples { ledger_of, machine, record }
 
 test "a workload's charges are added up across machines, and the rest is idle" {
