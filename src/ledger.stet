@@ -163,6 +163,11 @@ pub spec fn Ledger.holds_dues(self, cluster: Cluster) -> Bool {
     }
 }
 
+// True if each account has its own team's dues. Unlike `holds_dues`, it lets accounts come and go.
+pub spec fn Ledger.holds_only_dues(self, cluster: Cluster) -> Bool {
+  @is_filed_by_team() and every _, account in @accounts { account.holds_dues(cluster) }
+}
+
 // `surcharge` is what an invoice has added.
 pub spec fn Ledger.has_pools_of(
   self,

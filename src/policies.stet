@@ -14,6 +14,7 @@ import ./proofs/clusters {
   absent_pool_is_empty, absent_team_is_due_nothing, account_holds_dues, records_of_pool,
 }
 import ./proofs/lists { sum_of_subset }
+import ./shared_services
 import ./sharing { Sharing, gets_statement }
 
 pub type Spread =
@@ -57,7 +58,7 @@ pub fn Policy.split_in(self, pool: Name) -> PriceSplit {
 pub spec fn is_applied(books: Ledger, plan: Sharing) -> Bool {
   plan.has_right_teams()
     and is_permutation(plan.teams, books.accounts.keys())
-    and holds_only_dues(books, plan.cluster)
+    and books.holds_only_dues(plan.cluster)
     and books.has_pools_of(plan.cluster, plan.cluster.policy.system_teams, plan.surcharge())
     and every burden: Burden { is_spread(books, plan, burden) }
 }
@@ -81,12 +82,8 @@ spec fn is_charged(books: Ledger, plan: Sharing) -> Bool {
       if sharing.has_weight(team, plan.cluster.policy) { plan.teams.has(team) }
     })
     and books.accounts.keys() == plan.teams
-    and holds_only_dues(books, plan.cluster)
+    and books.holds_only_dues(plan.cluster)
     and books.has_pools_of(plan.cluster, plan.cluster.policy.system_teams, plan.surcharge())
-}
-
-pub spec fn holds_only_dues(books: Ledger, cluster: Cluster) -> Bool {
-  books.is_filed_by_team() and every _, account in books.accounts { account.holds_dues(cluster) }
 }
 
 // `cluster` is what the books were made from.
@@ -120,8 +117,7 @@ pub fn Policy.apply(self, edit books: Ledger, invoice: Invoice?, cluster: ProofO
     fail Problem.system_team_has_weight(team)
   }
 
-  @share_system_teams(edit books, cluster)
-  @share_in_pools(edit books, cluster)
+  shared_services.gather(edit books, @system_teams, cluster)
   open_accounts(weighted, edit books, cluster)
   spec plan = Sharing { cluster, invoice, teams: books.accounts.keys() }
   prove plan.has_right_teams()
@@ -159,58 +155,21 @@ fn Policy.weighted_teams(self) -> Set<Name> {
   teams
 }
 
-fn Policy.share_system_teams(self, edit books: Ledger, cluster: ProofOnly<Cluster>) {
-  proved require books.is_unspread() and holds_only_dues(books, cluster)
-  proved require every team: Name {
-    books.accounts.has(team) == cluster.has_record(Payer { team })
-  }
-
-  claim books.exact_total() == (old books).exact_total()
-  claim books.is_unspread() and holds_only_dues(books, cluster)
-  claim identical(books.unassigned.idle, (old books).unassigned.idle)
-  claim books.unassigned.shared == (old books).unassigned.shared + cluster.charges(@system_teams)
-  claim every team: Name {
-    books.accounts.has(team) == ((old books).accounts.has(team) and not @system_teams.has(team))
-  }
-
-  for at, team in @system_teams {
-    invariant books.is_unspread() and holds_only_dues(books, cluster)
-    invariant books.unassigned.shared
-      == (old books).unassigned.shared + cluster.charges(@system_teams[..at])
-    invariant every other: Name {
-      books.accounts.has(other)
-        == ((old books).accounts.has(other) and not @system_teams[..at].has(other))
-    }
-
-    proof one_more_team(cluster, @system_teams, at)
-    if books.accounts.swap_remove(team) is some(account) {
-      books.unassigned.shared += account.total()
-    }
-  }
-}
-
-fn Policy.share_in_pools(self, edit books: Ledger, cluster: ProofOnly<Cluster>) {
-  proved require books.has_pools_of(cluster, [], 0)
-  claim books.has_pools_of(cluster, @system_teams, 0)
-
-  for name, edit pool in books.pools { pool.share(@system_teams, proof_only(cluster.pool(name))) }
-}
-
 fn open_accounts(teams: Set<Name>, edit books: Ledger, cluster: ProofOnly<Cluster>) {
-  proved require books.is_unspread() and holds_only_dues(books, cluster)
+  proved require books.is_unspread() and books.holds_only_dues(cluster)
   proved require every team in teams {
     books.accounts.has(team) or Account { team }.holds_dues(cluster)
   }
 
   claim books.exact_total() == (old books).exact_total()
-  claim books.is_unspread() and holds_only_dues(books, cluster)
+  claim books.is_unspread() and books.holds_only_dues(cluster)
   claim every team: Name {
     books.accounts.has(team) == ((old books).accounts.has(team) or teams.has(team))
   }
 
   for team in teams {
     invariant books.exact_total() == (old books).exact_total()
-    invariant books.is_unspread() and holds_only_dues(books, cluster)
+    invariant books.is_unspread() and books.holds_only_dues(cluster)
     invariant every other: Name {
       books.accounts.has(other)
         == ((old books).accounts.has(other) or (teams.has(other) and not _rest.has(other)))

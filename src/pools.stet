@@ -93,38 +93,3 @@ pub fn PoolAccount.add(edit self, team: Name, charges: Charges) {
 
   @teams.get_or_insert(team, Charges {}).add(charges)
 }
-
-pub fn PoolAccount.share(edit self, system_teams: [Name], pool: ProofOnly<Pool>) {
-  proved require @holds_dues(pool, [], 0)
-  claim @holds_dues(pool, system_teams, 0)
-
-  for at, team in system_teams {
-    invariant @holds_dues(pool, system_teams[..at], 0)
-
-    proof one_more_team(pool, system_teams, at)
-    if @teams.swap_remove(team) is some(charges) { @shared += charges.total() }
-  }
-}
-
-pub proof fn one_more_team(pool: Pool, teams: [Name], at: Int) {
-  require 0 <= at < teams.size
-
-  spec payer = Payer { team: teams[at] }
-  spec is_new = pool.has_record(payer) and not teams[..at].has(teams[at])
-  claim pool.charges(teams[..at + 1])
-    == pool.charges(teams[..at])
-      + if is_new {
-        pool.under(teams[at], :used) + pool.under(teams[at], :unused)
-      } else {
-        0
-      }
-
-  claim every column: Column {
-    pool.due_except(teams[..at + 1], column)
-      == pool.due_except(teams[..at], column) - if is_new { pool.due(payer, column) } else { 0 }
-  }
-
-  prove every record in pool.records {
-    teams[..at + 1].has(record.team) == (teams[..at].has(record.team) or record.team == teams[at])
-  }
-}

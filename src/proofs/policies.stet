@@ -1,35 +1,6 @@
 // Shows that spreading a burden among only its payers gives every team its share.
 part of policies
 
-proof fn one_more_team(cluster: Cluster, teams: [Name], at: Int) {
-  require 0 <= at < teams.size
-
-  spec is_new = cluster.has_record(Payer { team: teams[at] }) and not teams[..at].has(teams[at])
-  claim cluster.charges(teams[..at + 1])
-    == cluster.charges(teams[..at]) + if is_new { cluster.charges([teams[at]]) } else { 0 }
-
-  prove every name in cluster.pools() {
-    pool = cluster.pool(name)
-    pool.charges(teams[..at + 1])
-      == pool.charges(teams[..at]) + if is_new { pool.charges([teams[at]]) } else { 0 }
-  } by {
-    one_more_team_in(cluster.pool(name), teams, at)
-    records_of_pool(cluster, name, Payer { team: teams[at] })
-  }
-}
-
-proof fn one_more_team_in(pool: Pool, teams: [Name], at: Int) {
-  require 0 <= at < teams.size
-
-  spec is_new = pool.has_record(Payer { team: teams[at] }) and not teams[..at].has(teams[at])
-  claim pool.charges(teams[..at + 1])
-    == pool.charges(teams[..at]) + if is_new { pool.charges([teams[at]]) } else { 0 }
-
-  prove every record in pool.records {
-    teams[..at + 1].has(record.team) == (teams[..at].has(record.team) or record.team == teams[at])
-  }
-}
-
 // A pool's account lists just the teams with a statement that ran there, and nobody else is due
 // anything.
 proof fn teams_of_pool(books: Ledger, plan: Sharing, name: Name) {
