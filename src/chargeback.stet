@@ -147,14 +147,11 @@ pub fn bill(
   machines_cost = invoice.amount().map(_ => books.rounded_total())
   policy.apply(edit books, invoice.amount(), proof_only(cluster))
   rounded = bills.Bill(books, machines_cost)
+  spec final = Sharing { cluster, invoice: invoiced, teams: rounded.teams() }
   proof bill_shows_plan(rounded, books, cluster, invoiced)
-  proof bill_shows_pools(rounded.pools, books, cluster, invoiced)
-  proof surcharge_meets_invoice(rounded.total, cluster, invoiced)
-  proof outsiders_pay_nothing(rounded, Sharing {
-    cluster,
-    invoice: invoiced,
-    teams: rounded.teams(),
-  })
+  proof bill_shows_pools(rounded.pools, books, final)
+  proof total_meets_invoice(rounded.total, cluster, invoiced)
+  proof outsiders_pay_nothing(rounded, final)
 
   rounded
 }
@@ -179,12 +176,12 @@ pub spec fn shows_dues(statement: Statement, cluster: Cluster) -> Bool {
 pub spec fn shows_pool(row: PoolCost, cluster: Cluster, invoice: Invoice?) -> Bool {
   pool = cluster.pool(row.pool)
   system_teams = cluster.policy.system_teams
-  surcharge = invoices.part_in(row.pool, invoices.surcharge(cluster, invoice))
-  is_within_a_cent(row.total, pool.cost() + surcharge)
+  booked = invoices.part_in(row.pool, invoices.booked_difference(cluster, invoice))
+  is_within_a_cent(row.total, pool.cost() + booked)
     and is_within_a_cent(row.used, pool.under_except(system_teams, :used))
     and is_within_a_cent(row.unused, pool.under_except(system_teams, :unused))
     and is_within_a_cent(row.idle, pool.idle())
-    and is_within_a_cent(row.shared, pool.charges(system_teams) + surcharge)
+    and is_within_a_cent(row.shared, pool.charges(system_teams) + booked)
 }
 
 pub spec fn shows_unassigned(rest: bills.Remainder, plan: Sharing) -> Bool {

@@ -7,7 +7,7 @@ import ./dues { Cluster, Column, Payer, Pool }
 import ./inputs { Machine, Name, Record }
 import ./ledger { Ledger }
 import ./policies { Policy }
-import ./pools { PoolAccount }
+import ./pools { PoolAccount, nothing_shared }
 import ./pricing { PriceSplit, exact_cost }
 import ./proofs/clusters { absent_pool_is_empty }
 import ./proofs/lists { filter_keeps_all, filters_commute, sum_of_subset }
@@ -19,7 +19,7 @@ pub fn charge(input: CheckedInput, policy: Policy) -> Ledger {
   spec cluster = Cluster { machines: input.machines, records: input.records, policy }
   claim result.exact_total() == input.machines.sum(exact_cost)
   claim result.is_unspread() and result.holds_dues(cluster)
-  claim result.has_pools_of(cluster, [], 0) and cluster.is_within_cost()
+  claim result.has_pools_of(cluster, nothing_shared()) and cluster.is_within_cost()
 
   var books = Ledger {}
   periods_by_pool = input.machines.group_by(machine => machine.pool_name())
@@ -35,14 +35,16 @@ pub fn charge(input: CheckedInput, policy: Policy) -> Ledger {
 
     invariant books.is_unspread() and holds_dues_in(books, books.pools.keys(), cluster)
     invariant every other, account in books.pools {
-      account.holds_dues(cluster.pool(other), [], 0) and cluster.pool(other).is_within_cost()
+      account.holds_dues(cluster.pool(other), nothing_shared())
+        and cluster.pool(other).is_within_cost()
     }
 
     proof still_priced_once(input.machines, machine => machine.pool_name() == name)
     spec before = books
     account = charge_pool(edit books, periods, input, policy.split_in(name))
     prove adds_dues(books, before, cluster.pool(name), cluster.pool(name).records)
-    prove account.holds_dues(cluster.pool(name), [], 0) and cluster.pool(name).is_within_cost()
+    prove account.holds_dues(cluster.pool(name), nothing_shared())
+      and cluster.pool(name).is_within_cost()
     books.unassigned.add(:idle(name), account.idle)
     books.pools[name] = account
     prove books.pools.keys() == before.pools.keys() + [name]
@@ -64,7 +66,8 @@ fn charge_pool(
   spec records = input.records
   spec pool = Pool { machines, records: records.filter(each => dues.ran_in(machines, each)), split }
   proved require is_priced_once(machines)
-  claim adds_dues(books, old books, pool, pool.records) and result.holds_dues(pool, [], 0)
+  claim adds_dues(books, old books, pool, pool.records)
+    and result.holds_dues(pool, nothing_shared())
   claim pool.is_within_cost()
 
   var account = PoolAccount {}

@@ -20,15 +20,16 @@ pub spec fn is_too_low(cluster: Cluster, invoice: Invoice?) -> Bool {
   change < 0 and shared_in_default(cluster) + change < -cent / 1_000_000_000_000
 }
 
-// What's added to shared services. It's the difference, but stops where those in `default` reach 0.
-pub spec fn surcharge(cluster: Cluster, invoice: Invoice?) -> Int {
+// The difference as it's added to shared services. A negative one stops where those in `default`
+// reach 0, so unless the invoice is too low, the two are within a trillionth of a cent.
+pub spec fn booked_difference(cluster: Cluster, invoice: Invoice?) -> Int {
   opaque
 
   change = difference(cluster, invoice)
   if change >= 0 { change } else { max(change, -shared_in_default(cluster)) }
 }
 
-// How much of a surcharge counts in that pool.
+// How much of the booked difference counts in that pool.
 pub spec fn part_in(pool: Str, amount: Int) -> Int {
   if pool == "default" { amount } else { 0 }
 }

@@ -4,7 +4,7 @@ import ./dues { Cluster, Column, Heading, Payer }
 import ./inputs { Name, Record, default_pool }
 import ./invoices
 import ./money { Cost, Invoice, Money }
-import ./pools { PoolAccount }
+import ./pools { PoolAccount, Shared }
 import ./pricing { exact_cost }
 import ./problems { Problem }
 import ./proofs/clusters { absent_pool_is_empty }
@@ -168,19 +168,14 @@ pub spec fn Ledger.holds_only_dues(self, cluster: Cluster) -> Bool {
   @is_filed_by_team() and every _, account in @accounts { account.holds_dues(cluster) }
 }
 
-// `surcharge` is what an invoice has added.
-pub spec fn Ledger.has_pools_of(
-  self,
-  cluster: Cluster,
-  system_teams: [Name],
-  surcharge: Int,
-) -> Bool {
+// True if each pool is listed with its dues, and with its part of what's shared.
+pub spec fn Ledger.has_pools_of(self, cluster: Cluster, shared: Shared) -> Bool {
   (every name: Name {
-    @pools.has(name) == (cluster.pools().has(name) or invoices.part_in(name, surcharge) != 0)
+    @pools.has(name) == (cluster.pools().has(name) or shared.part_in(name).difference != 0)
   })
-    and @pools_total() == cluster.machines.sum(exact_cost) + surcharge
+    and @pools_total() == cluster.machines.sum(exact_cost) + shared.difference
     and every name, account in @pools {
-      account.holds_dues(cluster.pool(name), system_teams, invoices.part_in(name, surcharge))
+      account.holds_dues(cluster.pool(name), shared.part_in(name))
     }
 }
 
@@ -225,16 +220,19 @@ fn Account.add(edit self, workload: Name, charges: Charges) {
 // Those mustn't have been spread yet.
 pub fn Ledger.match_invoice(edit self, invoice: Invoice, cluster: ProofOnly<Cluster>) {
   spec system_teams = cluster.policy.system_teams
-  spec surcharge = invoices.surcharge(cluster, invoice)
-  proved require @has_pools_of(cluster, system_teams, 0)
+  spec booked = invoices.booked_difference(cluster, invoice)
+  proved require @has_pools_of(cluster, Shared { system_teams })
   claim fails == invoices.is_too_low(cluster, invoice)
   claim identical(@accounts, old @accounts)
-  claim if succeeds { @exact_total() == (old self).exact_total() + surcharge }
-  claim if succeeds { @has_pools_of(cluster, system_teams, surcharge) }
+  claim if succeeds { @exact_total() == (old self).exact_total() + booked }
+  claim if succeeds {
+    @has_pools_of(cluster, Shared { system_teams, difference: booked })
+  }
+
   claim if succeeds {
     every burden: Burden {
       @unassigned.part(burden)
-        == (old @unassigned).part(burden) + if burden == :shared { surcharge } else { 0 }
+        == (old @unassigned).part(burden) + if burden == :shared { booked } else { 0 }
     }
   }
 
@@ -258,7 +256,7 @@ pub fn Ledger.match_invoice(edit self, invoice: Invoice, cluster: ProofOnly<Clus
   if invoice < lowest { fail Problem.invoice_too_low(lowest, machines) }
 
   difference = max(i128((invoice - machines).units) * money.cent, -shared)
-  prove difference == surcharge and surcharge != 0
+  prove difference == booked and booked != 0
   @unassigned.add(:shared, difference)
   @pools.get_or_insert(default_pool, PoolAccount {}).shared += difference
 }

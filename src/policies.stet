@@ -8,6 +8,7 @@ import ./inputs { Name, default_pool }
 import ./invoices
 import ./ledger { Account, Burden, Ledger }
 import ./money { Cost, Invoice }
+import ./pools { nothing_shared }
 import ./pricing { PriceSplit }
 import ./problems { Problem }
 import ./proofs/clusters {
@@ -59,7 +60,7 @@ pub spec fn is_applied(books: Ledger, plan: Sharing) -> Bool {
   plan.has_right_teams()
     and is_permutation(plan.teams, books.accounts.keys())
     and books.holds_only_dues(plan.cluster)
-    and books.has_pools_of(plan.cluster, plan.cluster.policy.system_teams, plan.surcharge())
+    and books.has_pools_of(plan.cluster, plan.shared())
     and every burden: Burden { is_spread(books, plan, burden) }
 }
 
@@ -83,13 +84,13 @@ spec fn is_charged(books: Ledger, plan: Sharing) -> Bool {
     })
     and books.accounts.keys() == plan.teams
     and books.holds_only_dues(plan.cluster)
-    and books.has_pools_of(plan.cluster, plan.cluster.policy.system_teams, plan.surcharge())
+    and books.has_pools_of(plan.cluster, plan.shared())
 }
 
 // `cluster` is what the books were made from.
 pub fn Policy.apply(self, edit books: Ledger, invoice: Invoice?, cluster: ProofOnly<Cluster>) {
   proved require books.is_unspread() and books.holds_dues(cluster)
-  proved require books.has_pools_of(cluster, [], 0)
+  proved require books.has_pools_of(cluster, nothing_shared())
   proved require identical(cluster.policy, self)
   claim succeeds
     == (sharing.has_known_pools(cluster)
@@ -98,7 +99,7 @@ pub fn Policy.apply(self, edit books: Ledger, invoice: Invoice?, cluster: ProofO
 
   // A policy only moves money, and only an invoice adds any.
   claim if succeeds {
-    books.exact_total() == (old books).exact_total() + invoices.surcharge(cluster, invoice)
+    books.exact_total() == (old books).exact_total() + invoices.booked_difference(cluster, invoice)
   }
 
   claim if succeeds {

@@ -1,6 +1,7 @@
 // Where one node pool's cost has gone, before anything is spread or rounded to cents.
 import ./dues { Column, Heading, Payer, Pool }
 import ./inputs { Name, Record }
+import ./invoices
 import ./money { Cost }
 import ./timeline { Charges }
 
@@ -46,12 +47,22 @@ pub spec fn PoolAccount.adds_dues(
     }
 }
 
+// What has been counted as shared services so far: those teams' charges, and an invoice's
+// difference as it was booked.
+pub spec data Shared { system_teams: List<Name> = [], difference: Int = 0 }
+
+pub spec fn nothing_shared() -> Shared { Shared {} }
+
+pub spec fn Shared.part_in(self, pool: Name) -> Shared {
+  Shared { ..self, difference: invoices.part_in(pool, @difference) }
+}
+
 // True if each paying team that ran in the pool has its due, and the rest is idle or shared.
-// `surcharge` is what an invoice has added here.
-pub spec fn PoolAccount.holds_dues(self, pool: Pool, system_teams: [Name], surcharge: Int) -> Bool {
+pub spec fn PoolAccount.holds_dues(self, pool: Pool, shared: Shared) -> Bool {
+  Shared { system_teams, difference } = shared
   @idle == pool.idle()
-    and @shared == pool.charges(system_teams) + surcharge
-    and @exact_total() == pool.cost() + surcharge
+    and @shared == pool.charges(system_teams) + difference
+    and @exact_total() == pool.cost() + difference
     and (every column: Column {
       @amount(none, column) == pool.due_except(system_teams, column)
     })

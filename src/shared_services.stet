@@ -4,21 +4,21 @@ part proofs/shared_services
 import ./dues { Cluster, Column, Payer, Pool }
 import ./inputs { Name }
 import ./ledger { Ledger }
-import ./pools { PoolAccount }
+import ./pools { PoolAccount, Shared, nothing_shared }
 import ./proofs/clusters { records_of_pool }
 
 // The books hold each charge twice, by team and by pool, so it has to move in both. The system
 // teams' accounts are closed, and their cost is left unassigned.
 pub fn gather(edit books: Ledger, system_teams: [Name], cluster: ProofOnly<Cluster>) {
   proved require books.is_unspread() and books.holds_only_dues(cluster)
-  proved require books.has_pools_of(cluster, [], 0)
+  proved require books.has_pools_of(cluster, nothing_shared())
   proved require every team: Name {
     books.accounts.has(team) == cluster.has_record(Payer { team })
   }
 
   claim books.exact_total() == (old books).exact_total()
   claim books.is_unspread() and books.holds_only_dues(cluster)
-  claim books.has_pools_of(cluster, system_teams, 0)
+  claim books.has_pools_of(cluster, Shared { system_teams })
   claim identical(books.unassigned.idle, (old books).unassigned.idle)
   claim books.unassigned.shared == (old books).unassigned.shared + cluster.charges(system_teams)
   claim every team: Name {
@@ -48,11 +48,11 @@ pub fn gather(edit books: Ledger, system_teams: [Name], cluster: ProofOnly<Clust
 }
 
 fn gather_in_pool(edit account: PoolAccount, system_teams: [Name], pool: ProofOnly<Pool>) {
-  proved require account.holds_dues(pool, [], 0)
-  claim account.holds_dues(pool, system_teams, 0)
+  proved require account.holds_dues(pool, nothing_shared())
+  claim account.holds_dues(pool, Shared { system_teams })
 
   for at, team in system_teams {
-    invariant account.holds_dues(pool, system_teams[..at], 0)
+    invariant account.holds_dues(pool, Shared { system_teams: system_teams[..at] })
 
     proof next_team_in_pool(pool, system_teams, at)
     if account.teams.swap_remove(team) is some(charges) { account.shared += charges.total() }

@@ -5,6 +5,7 @@ import ./invoices
 import ./ledger { Burden }
 import ./money { Invoice }
 import ./policies { Policy, Spread, Weights }
+import ./pools { Shared }
 
 // True if the team has a weight, at the top level or in any pool.
 pub spec fn has_weight(team: Name, policy: Policy) -> Bool {
@@ -55,7 +56,14 @@ pub spec fn has_right_weights(cluster: Cluster) -> Bool {
 // `teams` are those that get a statement.
 pub spec data Sharing { cluster: Cluster, invoice: Invoice?, teams: List<Name> }
 
-pub spec fn Sharing.surcharge(self) -> Int { invoices.surcharge(@cluster, @invoice) }
+pub spec fn Sharing.booked_difference(self) -> Int {
+  invoices.booked_difference(@cluster, @invoice)
+}
+
+// All that counts as shared services.
+pub spec fn Sharing.shared(self) -> Shared {
+  Shared { system_teams: @cluster.policy.system_teams, difference: @booked_difference() }
+}
 
 pub spec fn Sharing.has_right_teams(self) -> Bool {
   @teams.all_distinct(team => team)
@@ -65,7 +73,7 @@ pub spec fn Sharing.has_right_teams(self) -> Bool {
 pub spec fn Sharing.cost(self, burden: Burden) -> Int {
   match burden {
     :idle(pool) => @cluster.pool(pool).idle()
-    :shared => @cluster.charges(@cluster.policy.system_teams) + @surcharge()
+    :shared => @cluster.charges(@cluster.policy.system_teams) + @booked_difference()
   }
 }
 

@@ -118,32 +118,27 @@ proof fn margins_leave_room(rounded: Bill, books: Ledger, plan: Sharing) {
   }
 }
 
-proof fn bill_shows_pools(rows: [PoolCost], books: Ledger, cluster: Cluster, invoice: Invoice?) {
-  spec system_teams = cluster.policy.system_teams
-  spec surcharge = invoices.surcharge(cluster, invoice)
+proof fn bill_shows_pools(rows: [PoolCost], books: Ledger, plan: Sharing) {
+  require bills.settles_pools(rows, books.pools), books.has_pools_of(plan.cluster, plan.shared())
 
-  require bills.settles_pools(rows, books.pools),
-    books.has_pools_of(cluster, system_teams, surcharge)
-
-  claim every row in rows { shows_pool(row, cluster, invoice) } by {
+  claim every row in rows { shows_pool(row, plan.cluster, plan.invoice) } by {
     prove books.pools[row.pool].holds_dues(
-      cluster.pool(row.pool),
-      system_teams,
-      invoices.part_in(row.pool, surcharge),
+      plan.cluster.pool(row.pool),
+      plan.shared().part_in(row.pool),
     )
   }
 }
 
-// A surcharge may be dust above the difference. That can't tip the total over half a cent, since
+// What's booked may be dust above the difference. That can't tip the total over half a cent, since
 // machines' costs go in far larger steps.
-proof fn surcharge_meets_invoice(total: Money, cluster: Cluster, invoice: Invoice?) {
-  spec surcharge = invoices.surcharge(cluster, invoice)
+proof fn total_meets_invoice(total: Money, cluster: Cluster, invoice: Invoice?) {
+  spec booked = invoices.booked_difference(cluster, invoice)
 
   require not invoices.is_too_low(cluster, invoice)
-  require money.is_nearest_cent(total, cluster.machines.sum(pricing.exact_cost) + surcharge)
+  require money.is_nearest_cent(total, cluster.machines.sum(pricing.exact_cost) + booked)
 
-  claim if invoice is some(amount) { total == amount } else { surcharge == 0 }
-  claim (surcharge == 0) == (invoices.difference(cluster, invoice) == 0)
+  claim if invoice is some(amount) { total == amount } else { booked == 0 }
+  claim (booked == 0) == (invoices.difference(cluster, invoice) == 0)
 
   pricing.costs_go_in_steps(cluster.machines)
 }

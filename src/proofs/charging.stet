@@ -153,7 +153,7 @@ proof fn in_any_order(
 proof fn pool_holds_dues(account: PoolAccount, pool: Pool) {
   require account.adds_dues(PoolAccount {}, pool, pool.records),
     account.exact_total() == pool.cost()
-  claim account.holds_dues(pool, [], 0)
+  claim account.holds_dues(pool, nothing_shared())
 
   prove every column: Column { account.amount(none, column) == pool.due_except([], column) }
   prove pool.under_except([], :used) + pool.under_except([], :unused)

@@ -2,7 +2,7 @@
 import ../dues { Cluster, Payer, Pool }
 import ../inputs { Name }
 import ../ledger { Account, Ledger }
-import ../pools { PoolAccount }
+import ../pools { PoolAccount, Shared }
 
 pub proof fn records_of_pool(cluster: Cluster, name: Name, payer: Payer) {
   claim if cluster.pool(name).has_record(payer) { cluster.has_record(payer) }
@@ -11,7 +11,8 @@ pub proof fn records_of_pool(cluster: Cluster, name: Name, payer: Payer) {
 pub proof fn absent_pool_is_empty(cluster: Cluster, name: Name) {
   spec pool = cluster.pool(name)
   claim if not cluster.pools().has(name) {
-    pool.idle() == 0 and PoolAccount {}.holds_dues(pool, cluster.policy.system_teams, 0)
+    pool.idle() == 0
+      and PoolAccount {}.holds_dues(pool, Shared { system_teams: cluster.policy.system_teams })
   } by {
     prove pool.records.size == 0
   }
