@@ -16,6 +16,7 @@ import ./pricing
 import ./problems
 import ./proofs/clusters { absent_team_is_due_nothing }
 import ./proofs/lists { sum_of_subset }
+import ./reconciliation
 import ./sharing { Sharing }
 import ./validity
 
@@ -30,20 +31,8 @@ pub type Statement = bills.Statement
 pub type PoolCost = bills.PoolCost
 pub type Money = money.Money
 pub type Invoice = money.Invoice
+pub type Invoicing = inputs.Invoicing
 pub type Problem = problems.Problem
-
-// Whether there's an invoice to match. As an optional, it would take the none from a failed check
-// of the amount to mean that there isn't.
-pub type Invoicing = absent | given(Invoice)
-
-pub fn Invoicing.amount(self) -> Invoice? {
-  claim self == if result is some(amount) { Invoicing.given(amount) } else { :absent }
-
-  match self {
-    :absent => none
-    :given(amount) => amount
-  }
-}
 
 // Bills all the time that the machines have a price for. Both lists may be in any order. With an
 // invoice, the bill comes to that amount, and the difference counts as shared services.
@@ -54,14 +43,13 @@ pub fn bill(
   invoice: Invoicing = :absent,
 ) -> Bill fails Problem uses nothing {
   spec cluster = Cluster { machines, records, policy }
-  spec invoiced = invoice.amount()
 
   // All valid input is billed, and nothing else is.
   claim succeeds
     == (validity.can_be_charged(machines, records)
       and sharing.has_known_pools(cluster)
       and sharing.has_right_weights(cluster)
-      and not invoices.is_too_low(cluster, invoiced))
+      and not invoices.is_too_low(cluster, invoice))
 
   // Without an invoice, the cluster's bill is what its machines cost.
   claim if succeeds and invoice is :absent {
@@ -100,7 +88,7 @@ pub fn bill(
 
   // Each team but the system's gets one statement, if it has a record or a weight.
   claim if succeeds {
-    Sharing { cluster, invoice: invoiced, teams: result.teams() }.has_right_teams()
+    Sharing { cluster, invoice, teams: result.teams() }.has_right_teams()
   }
 
   // Each charge reaches its own team, workload and heading.
@@ -112,18 +100,18 @@ pub fn bill(
   // difference counts in `default`, which is listed for it even if no machine is there.
   claim if succeeds {
     names = result.pools.map(row => row.pool)
-    has_difference = invoices.difference(cluster, invoiced) != 0
+    has_difference = invoices.difference(cluster, invoice) != 0
     names.all_distinct(name => name)
       and (every name: Name {
         names.has(name) == (cluster.pools().has(name) or (name == "default" and has_difference))
       })
-      and every row in result.pools { shows_pool(row, cluster, invoiced) }
+      and every row in result.pools { shows_pool(row, cluster, invoice) }
   }
 
   // Each pool's idle capacity, and the shared services with any invoice's difference, are spread as
   // the policy says.
   claim if succeeds {
-    plan = Sharing { cluster, invoice: invoiced, teams: result.teams() }
+    plan = Sharing { cluster, invoice, teams: result.teams() }
     shows_unassigned(result.unassigned, plan)
       and every statement in result.statements { shows_shares(statement, plan) }
   }
@@ -140,17 +128,22 @@ pub fn bill(
   claim if succeeds
       and result.statements.size < 100_000
       and cluster.pools().size < 100_000_000_000 {
-    has_room_to_spare(result, Sharing { cluster, invoice: invoiced, teams: result.teams() })
+    has_room_to_spare(result, Sharing { cluster, invoice, teams: result.teams() })
   }
 
   var books = charging.charge(checks.check(machines, records), policy)
-  machines_cost = invoice.amount().map(_ => books.rounded_total())
-  policy.apply(edit books, invoice.amount(), proof_only(cluster))
+  policy.prepare(edit books, proof_only(cluster))
+
+  // This has to follow the policy's checks, which mustn't see a `default` that's only listed for
+  // the difference.
+  machines_cost = reconciliation.match_invoice(edit books, invoice, proof_only(cluster))
+  spec plan = Sharing { cluster, invoice, teams: books.accounts.keys() }
+  policy.spread_all(edit books, proof_only(plan))
   rounded = bills.Bill(books, machines_cost)
-  spec final = Sharing { cluster, invoice: invoiced, teams: rounded.teams() }
-  proof bill_shows_plan(rounded, books, cluster, invoiced)
+  spec final = Sharing { cluster, invoice, teams: rounded.teams() }
+  proof bill_shows_plan(rounded, books, cluster, invoice)
   proof bill_shows_pools(rounded.pools, books, final)
-  proof total_meets_invoice(rounded.total, cluster, invoiced)
+  proof total_meets_invoice(rounded.total, cluster, invoice)
   proof outsiders_pay_nothing(rounded, final)
 
   rounded
@@ -173,7 +166,7 @@ pub spec fn shows_dues(statement: Statement, cluster: Cluster) -> Bool {
     }
 }
 
-pub spec fn shows_pool(row: PoolCost, cluster: Cluster, invoice: Invoice?) -> Bool {
+pub spec fn shows_pool(row: PoolCost, cluster: Cluster, invoice: Invoicing) -> Bool {
   pool = cluster.pool(row.pool)
   system_teams = cluster.policy.system_teams
   booked = invoices.part_in(row.pool, invoices.booked_difference(cluster, invoice))

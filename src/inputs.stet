@@ -1,6 +1,7 @@
-// What an operator supplies: the prices of machines, and records of what ran on them.
+// What an operator supplies: the prices of machines, records of what ran on them, and any invoice.
 import csv
 import unicode
+import ./money { Invoice }
 
 // Names are compared exactly, so an invisible mark or a stray space would make a second team.
 pub type Name = Text
@@ -59,3 +60,17 @@ pub data Record {
 } where start <= end, "it ends before it starts"
 
 Record is csv.Csv
+
+// Whether there's an invoice to match. As an optional, it would take the none from a failed check
+// of the amount to mean that there isn't.
+pub type Invoicing = absent | given(Invoice)
+
+// This is for callers. The library passes an Invoicing all the way down.
+pub fn Invoicing.amount(self) -> Invoice? {
+  claim self == if result is some(amount) { Invoicing.given(amount) } else { :absent }
+
+  match self {
+    :absent => none
+    :given(amount) => amount
+  }
+}

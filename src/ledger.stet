@@ -1,13 +1,10 @@
 // Where all of a cluster's cost has gone, before anything is rounded to cents.
 import big { Integer }
 import ./dues { Cluster, Column, Heading, Payer }
-import ./inputs { Name, Record, default_pool }
-import ./invoices
-import ./money { Cost, Invoice, Money }
+import ./inputs { Name, Record }
+import ./money { Cost, Money }
 import ./pools { PoolAccount, Shared }
 import ./pricing { exact_cost }
-import ./problems { Problem }
-import ./proofs/clusters { absent_pool_is_empty }
 import ./timeline { Charges }
 
 // The costs that no team's own workloads account for. The idle cost is kept by pool.
@@ -214,51 +211,6 @@ fn Account.add(edit self, workload: Name, charges: Charges) {
   }
 
   @workloads.get_or_insert(workload, Charges {}).add(charges)
-}
-
-// Brings the books to the invoice, by adding the difference to the shared services in `default`.
-// Those mustn't have been spread yet.
-pub fn Ledger.match_invoice(edit self, invoice: Invoice, cluster: ProofOnly<Cluster>) {
-  spec system_teams = cluster.policy.system_teams
-  spec booked = invoices.booked_difference(cluster, invoice)
-  proved require @has_pools_of(cluster, Shared { system_teams })
-  claim fails == invoices.is_too_low(cluster, invoice)
-  claim identical(@accounts, old @accounts)
-  claim if succeeds { @exact_total() == (old self).exact_total() + booked }
-  claim if succeeds {
-    @has_pools_of(cluster, Shared { system_teams, difference: booked })
-  }
-
-  claim if succeeds {
-    every burden: Burden {
-      @unassigned.part(burden)
-        == (old @unassigned).part(burden) + if burden == :shared { booked } else { 0 }
-    }
-  }
-
-  // An invoice that's equal to the machines' cost changes nothing.
-  claim if money.is_nearest_cent(invoice, cluster.machines.sum(exact_cost)) {
-    succeeds and identical(self, old self)
-  }
-
-  machines = @rounded_total()
-
-  // Both sides round the same exact cost to the nearest cent.
-  prove invoices.difference(cluster, invoice) == (invoice.units - machines.units) * money.cent
-  if invoice == machines { return }
-
-  shared = @pools.get(default_pool)?.shared else 0
-  proof absent_pool_is_empty(cluster, default_pool)
-  prove shared == invoices.shared_in_default(cluster)
-
-  // Charges are rounded down, so a shared cost that the invoice cancels can fall just short.
-  lowest = machines - Money.units(Int((shared + money.dust) / money.cent))
-  if invoice < lowest { fail Problem.invoice_too_low(lowest, machines) }
-
-  difference = max(i128((invoice - machines).units) * money.cent, -shared)
-  prove difference == booked and booked != 0
-  @unassigned.add(:shared, difference)
-  @pools.get_or_insert(default_pool, PoolAccount {}).shared += difference
 }
 
 pub fn Ledger.burdens(self) -> List<Burden> {

@@ -5,9 +5,8 @@ import big { Integer }
 import json { Json }
 import ./dues { Cluster, Payer, Pool }
 import ./inputs { Name, default_pool }
-import ./invoices
 import ./ledger { Account, Burden, Ledger }
-import ./money { Cost, Invoice }
+import ./money { Cost }
 import ./pools { nothing_shared }
 import ./pricing { PriceSplit }
 import ./problems { Problem }
@@ -71,6 +70,11 @@ pub spec fn is_spread(books: Ledger, plan: Sharing, burden: Burden) -> Bool {
     }
 }
 
+// True if every cost is in the books, and none has been spread yet.
+pub spec fn is_ready(books: Ledger, plan: Sharing) -> Bool {
+  is_charged(books, plan) and every burden: Burden { is_waiting(books, plan, burden) }
+}
+
 spec fn is_waiting(books: Ledger, plan: Sharing, burden: Burden) -> Bool {
   books.unassigned.part(burden) == plan.cost(burden)
     and every _, account in books.accounts { account.overhead.part(burden) == 0 }
@@ -87,23 +91,19 @@ spec fn is_charged(books: Ledger, plan: Sharing) -> Bool {
     and books.has_pools_of(plan.cluster, plan.shared())
 }
 
-// `cluster` is what the books were made from.
-pub fn Policy.apply(self, edit books: Ledger, invoice: Invoice?, cluster: ProofOnly<Cluster>) {
+// Refuses a policy that doesn't fit the books. Otherwise it gets them ready to spread, with the
+// shared services gathered and an account for each team that gets a statement. `cluster` is what
+// the books were made from.
+pub fn Policy.prepare(self, edit books: Ledger, cluster: ProofOnly<Cluster>) {
   proved require books.is_unspread() and books.holds_dues(cluster)
   proved require books.has_pools_of(cluster, nothing_shared())
   proved require identical(cluster.policy, self)
-  claim succeeds
-    == (sharing.has_known_pools(cluster)
-      and sharing.has_right_weights(cluster)
-      and not invoices.is_too_low(cluster, invoice))
+  claim succeeds == (sharing.has_known_pools(cluster) and sharing.has_right_weights(cluster))
 
-  // A policy only moves money, and only an invoice adds any.
+  // A policy only moves money.
+  claim if succeeds { books.exact_total() == (old books).exact_total() }
   claim if succeeds {
-    books.exact_total() == (old books).exact_total() + invoices.booked_difference(cluster, invoice)
-  }
-
-  claim if succeeds {
-    is_applied(books, Sharing { cluster, invoice, teams: books.accounts.keys() })
+    is_ready(books, Sharing { cluster, invoice: :absent, teams: books.accounts.keys() })
   }
 
   prove every team: Name {
@@ -120,13 +120,8 @@ pub fn Policy.apply(self, edit books: Ledger, invoice: Invoice?, cluster: ProofO
 
   shared_services.gather(edit books, @system_teams, cluster)
   open_accounts(weighted, edit books, cluster)
-  spec plan = Sharing { cluster, invoice, teams: books.accounts.keys() }
-  prove plan.has_right_teams()
+  prove Sharing { cluster, invoice: :absent, teams: books.accounts.keys() }.has_right_teams()
   @check_weights(books, cluster)
-
-  // This follows the checks, which mustn't see a `default` that's only there for the invoice.
-  if invoice is some(amount) { books.match_invoice(amount, cluster) }
-  @spread_all(edit books, proof_only(plan))
 }
 
 fn Policy.check_pools(self, books: Ledger) {
@@ -194,11 +189,10 @@ fn Policy.check_weights(self, books: Ledger, cluster: ProofOnly<Cluster>) {
   }
 }
 
-fn Policy.spread_all(self, edit books: Ledger, plan: ProofOnly<Sharing>) {
-  proved require identical(plan.cluster.policy, self) and is_charged(books, plan)
-  proved require every burden: Burden { is_waiting(books, plan, burden) }
-  claim books.exact_total() == (old books).exact_total() and is_charged(books, plan)
-  claim every burden: Burden { is_spread(books, plan, burden) }
+pub fn Policy.spread_all(self, edit books: Ledger, plan: ProofOnly<Sharing>) {
+  proved require identical(plan.cluster.policy, self) and is_ready(books, plan)
+  claim books.exact_total() == (old books).exact_total()
+  claim books.accounts.keys() == plan.teams and is_applied(books, plan)
 
   burdens = books.burdens()
   for at, burden in burdens {

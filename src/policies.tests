@@ -51,7 +51,11 @@ test "what doesn't divide goes to the first team by name, whatever the order of 
   records = teams.map(team => record(team, 0, 1))
   policy = Policy { idle: :evenly }
   var books = charging.charge(checks.check(machines, records), policy)
-  policy.apply(edit books, none, proof_only(Cluster { machines, records, policy }))
+  policy.prepare(edit books, proof_only(Cluster { machines, records, policy }))
+  policy.spread_all(
+    edit books,
+    proof_only(Sharing { cluster: Cluster { machines, records, policy }, invoice: :absent, teams }),
+  )
   expect books.accounts["a"].overhead.total_idle() > books.accounts["g"].overhead.total_idle()
 }
 

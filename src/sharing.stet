@@ -1,9 +1,8 @@
 // What a policy should pass on to each team, stated straight from the input. Only claims use this.
 import ./dues { Cluster, Payer }
-import ./inputs { Name }
+import ./inputs { Invoicing, Name }
 import ./invoices
 import ./ledger { Burden }
-import ./money { Invoice }
 import ./policies { Policy, Spread, Weights }
 import ./pools { Shared }
 
@@ -54,7 +53,7 @@ pub spec fn has_right_weights(cluster: Cluster) -> Bool {
 }
 
 // `teams` are those that get a statement.
-pub spec data Sharing { cluster: Cluster, invoice: Invoice?, teams: List<Name> }
+pub spec data Sharing { cluster: Cluster, invoice: Invoicing, teams: List<Name> }
 
 pub spec fn Sharing.booked_difference(self) -> Int {
   invoices.booked_difference(@cluster, @invoice)

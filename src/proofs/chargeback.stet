@@ -1,7 +1,7 @@
 // Joins what's proved of the books to what's proved of rounding them.
 part of chargeback
 
-proof fn bill_shows_plan(rounded: Bill, books: Ledger, cluster: Cluster, invoice: Invoice?) {
+proof fn bill_shows_plan(rounded: Bill, books: Ledger, cluster: Cluster, invoice: Invoicing) {
   require rounded.settles(books)
   require policies.is_applied(books, Sharing { cluster, invoice, teams: books.accounts.keys() })
 
@@ -131,13 +131,13 @@ proof fn bill_shows_pools(rows: [PoolCost], books: Ledger, plan: Sharing) {
 
 // What's booked may be dust above the difference. That can't tip the total over half a cent, since
 // machines' costs go in far larger steps.
-proof fn total_meets_invoice(total: Money, cluster: Cluster, invoice: Invoice?) {
+proof fn total_meets_invoice(total: Money, cluster: Cluster, invoice: Invoicing) {
   spec booked = invoices.booked_difference(cluster, invoice)
 
   require not invoices.is_too_low(cluster, invoice)
   require money.is_nearest_cent(total, cluster.machines.sum(pricing.exact_cost) + booked)
 
-  claim if invoice is some(amount) { total == amount } else { booked == 0 }
+  claim if invoice is :given(amount) { total == amount } else { booked == 0 }
   claim (booked == 0) == (invoices.difference(cluster, invoice) == 0)
 
   pricing.costs_go_in_steps(cluster.machines)
