@@ -18,6 +18,7 @@ import ./proofs/clusters { absent_team_is_due_nothing }
 import ./proofs/lists { sum_of_subset }
 import ./reconciliation
 import ./sharing { Sharing }
+import ./spreading
 import ./validity
 
 pub type Machine = inputs.Machine
@@ -138,7 +139,7 @@ pub fn bill(
   // the difference.
   machines_cost = reconciliation.match_invoice(edit books, invoice, proof_only(cluster))
   spec plan = Sharing { cluster, invoice, teams: books.accounts.keys() }
-  policy.spread_all(edit books, proof_only(plan))
+  spreading.spread_all(edit books, policy, proof_only(plan))
   rounded = bills.Bill(books, machines_cost)
   spec final = Sharing { cluster, invoice, teams: rounded.teams() }
   proof bill_shows_plan(rounded, books, cluster, invoice)

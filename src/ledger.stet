@@ -1,4 +1,4 @@
-// Where all of a cluster's cost has gone, before anything is rounded to cents.
+// The books: where all of a cluster's cost has gone, before anything is rounded to cents.
 import big { Integer }
 import ./dues { Cluster, Column, Heading, Payer }
 import ./inputs { Name, Record }
@@ -218,75 +218,4 @@ pub fn Ledger.burdens(self) -> List<Burden> {
   claim every pool: Name { result.has(:idle(pool)) == @pools.has(pool) }
 
   @pools.keys().map(pool => Burden.idle(pool)) + [:shared]
-}
-
-// True if these books differ from `before` only in who pays for that burden.
-pub spec fn Ledger.only_moves(self, burden: Burden, before: Ledger) -> Bool {
-  @exact_total() == before.exact_total()
-    and @accounts.keys() == before.accounts.keys()
-    and identical(@pools, before.pools)
-    and @unassigned.is_same_but(burden, before.unassigned)
-    and every team, account in @accounts {
-      before.accounts.get(team) is some(earlier)
-        and account.team == earlier.team
-        and identical(account.workloads, earlier.workloads)
-        and account.overhead.is_same_but(burden, earlier.overhead)
-    }
-}
-
-spec fn Overhead.is_same_but(self, burden: Burden, before: Overhead) -> Bool {
-  every other: Burden { other == burden or @part(other) == before.part(other) }
-}
-
-pub spec fn Ledger.share(self, team: Name, burden: Burden) -> Int {
-  if @accounts.get(team) is some(account) { account.overhead.part(burden) } else { 0 }
-}
-
-// Moves a share of an unassigned cost to each of those teams, which have accounts.
-pub fn Ledger.assign_all(edit self, burden: Burden, teams: [Name], shares: [Cost]) {
-  proved require teams.all_distinct(team => team) and shares.size == teams.size
-  claim @only_moves(burden, old self)
-  claim @unassigned.part(burden) == (old @unassigned).part(burden) - shares.sum()
-  claim every i, team in teams {
-    @share(team, burden) == (old self).share(team, burden) + shares[i]
-  }
-
-  claim every team: Name {
-    teams.has(team) or @share(team, burden) == (old self).share(team, burden)
-  }
-
-  for at, team in teams {
-    invariant @only_moves(burden, old self)
-    invariant @unassigned.part(burden) == (old @unassigned).part(burden) - shares[..at].sum()
-    invariant every i in 0..at {
-      @share(teams[i], burden) == (old self).share(teams[i], burden) + shares[i]
-    }
-
-    invariant every other: Name {
-      teams[..at].has(other) or @share(other, burden) == (old self).share(other, burden)
-    }
-
-    @assign(team, burden, shares[at])
-  }
-}
-
-fn Ledger.assign(edit self, team: Name, burden: Burden, share: Cost) {
-  require @accounts.has(team), share <= @unassigned.part(burden)
-  claim @exact_total() == (old self).exact_total()
-  claim @accounts.keys() == (old @accounts).keys() and identical(@pools, old @pools)
-  claim every other: Name {
-    other == team or identical(@accounts.get(other), (old @accounts).get(other))
-  }
-
-  spec before = (old @accounts)[team]
-  claim @accounts[team].team == before.team
-    and identical(@accounts[team].workloads, before.workloads)
-  claim every other: Burden {
-    moved = if other == burden { share } else { 0 }
-    @unassigned.part(other) == (old @unassigned).part(other) - moved
-      and @accounts[team].overhead.part(other) == before.overhead.part(other) + moved
-  }
-
-  @unassigned.add(burden, -share)
-  @accounts[team].overhead.add(burden, share)
 }

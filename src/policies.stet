@@ -1,21 +1,15 @@
-// How idle capacity and system services are passed on to teams.
-part proofs/policies
-
-import big { Integer }
+// What a policy says, and whether it fits a cluster.
 import json { Json }
-import ./dues { Cluster, Payer, Pool }
-import ./inputs { Name, default_pool }
+import ./dues { Cluster }
+import ./inputs { Name }
 import ./ledger { Account, Burden, Ledger }
-import ./money { Cost }
 import ./pools { nothing_shared }
 import ./pricing { PriceSplit }
 import ./problems { Problem }
-import ./proofs/clusters {
-  absent_pool_is_empty, absent_team_is_due_nothing, account_holds_dues, records_of_pool,
-}
-import ./proofs/lists { sum_of_subset }
+import ./proofs/clusters { account_holds_dues }
 import ./shared_services
-import ./sharing { Sharing, gets_statement }
+import ./sharing { Sharing }
+import ./spreading { is_ready }
 
 pub type Spread =
   | unassigned  // No team pays.
@@ -54,41 +48,21 @@ pub fn Policy.split_in(self, pool: Name) -> PriceSplit {
   @pools.get(pool)?.price_split else @price_split
 }
 
-// True if each team has its dues and its shares, and only what the policy gives nobody is left.
-pub spec fn is_applied(books: Ledger, plan: Sharing) -> Bool {
-  plan.has_right_teams()
-    and is_permutation(plan.teams, books.accounts.keys())
-    and books.holds_only_dues(plan.cluster)
-    and books.has_pools_of(plan.cluster, plan.shared())
-    and every burden: Burden { is_spread(books, plan, burden) }
+pub fn Policy.spread_of(self, burden: Burden) -> Spread {
+  match burden {
+    :idle(pool) => @pools.get(pool)?.idle else @idle
+    :shared => @shared
+  }
 }
 
-pub spec fn is_spread(books: Ledger, plan: Sharing, burden: Burden) -> Bool {
-  books.unassigned.part(burden) == plan.unassigned(burden)
-    and every team, account in books.accounts {
-      plan.is_share(account.overhead.part(burden), burden, team)
-    }
+// Returns the weights that the burden has in place of the top level's.
+fn Policy.own_weights(self, burden: Burden) -> read Weights? {
+  :idle(pool) = burden else return none
+  (try @pools.get(pool)).weights
 }
 
-// True if every cost is in the books, and none has been spread yet.
-pub spec fn is_ready(books: Ledger, plan: Sharing) -> Bool {
-  is_charged(books, plan) and every burden: Burden { is_waiting(books, plan, burden) }
-}
-
-spec fn is_waiting(books: Ledger, plan: Sharing, burden: Burden) -> Bool {
-  books.unassigned.part(burden) == plan.cost(burden)
-    and every _, account in books.accounts { account.overhead.part(burden) == 0 }
-}
-
-// True if the books have the plan's teams, and the right charges for each team and pool.
-spec fn is_charged(books: Ledger, plan: Sharing) -> Bool {
-  plan.has_right_teams()
-    and (every team: Name {
-      if sharing.has_weight(team, plan.cluster.policy) { plan.teams.has(team) }
-    })
-    and books.accounts.keys() == plan.teams
-    and books.holds_only_dues(plan.cluster)
-    and books.has_pools_of(plan.cluster, plan.shared())
+pub fn Policy.weights_of(self, burden: Burden) -> read Weights {
+  @own_weights(burden) else @weights
 }
 
 // Refuses a policy that doesn't fit the books. Otherwise it gets them ready to spread, with the
@@ -186,111 +160,5 @@ fn Policy.check_weights(self, books: Ledger, cluster: ProofOnly<Cluster>) {
   if are_needed
       and books.accounts.keys().filter(team => not @weights.has(team)).min() is some(team) {
     fail Problem.team_has_no_weight(team)
-  }
-}
-
-pub fn Policy.spread_all(self, edit books: Ledger, plan: ProofOnly<Sharing>) {
-  proved require identical(plan.cluster.policy, self) and is_ready(books, plan)
-  claim books.exact_total() == (old books).exact_total()
-  claim books.accounts.keys() == plan.teams and is_applied(books, plan)
-
-  burdens = books.burdens()
-  for at, burden in burdens {
-    invariant books.exact_total() == (old books).exact_total() and is_charged(books, plan)
-    invariant every other: Burden {
-      if burdens[..at].has(other) {
-        is_spread(books, plan, other)
-      } else {
-        is_waiting(books, plan, other)
-      }
-    }
-
-    @spread(burden, edit books, plan)
-  }
-
-  prove every pool: Name {
-    if not burdens.has(:idle(pool)) { is_spread(books, plan, :idle(pool)) }
-  } by {
-    absent_pool_costs_nothing(plan, pool)
-  }
-}
-
-fn Policy.spread(self, burden: Burden, edit books: Ledger, plan: ProofOnly<Sharing>) {
-  proved require identical(plan.cluster.policy, self) and is_charged(books, plan)
-  proved require is_waiting(books, plan, burden)
-  claim books.only_moves(burden, old books) and is_spread(books, plan, burden)
-
-  // The first team gets what doesn't divide, so the order mustn't depend on the input's.
-  teams = @payers(burden, books, plan).sorted()
-  prove are_payers(teams, plan, burden)
-  weights = teams.map(team => @weight(burden, team, books, plan))
-  prove every i, team in teams { weights[i].value() == plan.weight(burden, team) }
-  proof payers_have_all_weight(teams, plan, burden)
-  prove weights.sum(weight => weight.value()) == teams.sum(team => plan.weight(burden, team))
-  shares = money.shares(books.unassigned.part(burden), weights)
-  prove shares.sum() == plan.cost(burden) - plan.unassigned(burden)
-  prove every i, team in teams { plan.is_share(shares[i], burden, team) }
-  prove every team in plan.teams { teams.has(team) or plan.is_share(0, burden, team) }
-  books.assign_all(burden, teams, shares)
-  prove every team in plan.teams { plan.is_share(books.share(team, burden), burden, team) }
-}
-
-fn Policy.spread_of(self, burden: Burden) -> Spread {
-  match burden {
-    :idle(pool) => @pools.get(pool)?.idle else @idle
-    :shared => @shared
-  }
-}
-
-// Returns the weights that the burden has in place of the top level's.
-fn Policy.own_weights(self, burden: Burden) -> read Weights? {
-  :idle(pool) = burden else return none
-  (try @pools.get(pool)).weights
-}
-
-fn Policy.weights_of(self, burden: Burden) -> read Weights { @own_weights(burden) else @weights }
-
-// Returns the teams that the burden is divided among.
-fn Policy.payers(self, burden: Burden, books: Ledger, plan: ProofOnly<Sharing>) -> List<Name> {
-  proved require identical(plan.cluster.policy, self) and is_charged(books, plan)
-  claim are_payers(result, plan, burden)
-  claim if plan.spread(burden) == :evenly {
-    every team in result { plan.weight(burden, team) == 1 }
-  }
-
-  match (@spread_of(burden), burden) {
-    (:unassigned, _) => []
-    (:by_weights, _) => @weights_of(burden).keys()
-    (_, :shared) => books.accounts.keys()
-    (:evenly, :idle(pool)) if pool == default_pool => books.accounts.keys()
-    (_, :idle(pool)) => {
-      account = books.pools[pool]
-      proof teams_of_pool(books, plan, pool)
-      account.teams.keys()
-    }
-  }
-}
-
-// `team` is one of the burden's payers.
-fn Policy.weight(
-  self,
-  burden: Burden,
-  team: Name,
-  books: Ledger,
-  plan: ProofOnly<Sharing>,
-) -> Integer {
-  proved require identical(plan.cluster.policy, self) and is_charged(books, plan)
-  claim result.value() == if plan.spread(burden) == :evenly { 1 } else { plan.weight(burden, team) }
-
-  match (@spread_of(burden), burden) {
-    (:unassigned, _) => Integer.from_int(0)
-    (:evenly, _) => Integer.from_int(1)
-    (:by_charges, :shared) => books.accounts[team].unrounded_charges()
-    (:by_charges, :idle(pool)) => {
-      account = books.pools[pool]
-      proof teams_of_pool(books, plan, pool)
-      account.teams[team].unrounded()
-    }
-    (:by_weights, _) => Integer.from_int(@weights_of(burden)[team].units)
   }
 }

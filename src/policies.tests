@@ -3,6 +3,7 @@ import ./charging
 import ./checks
 import ./inputs { Record }
 import ./samples { eight_gib_a_core, machine, record }
+import ./money
 
 // Returns "team idle shared" for each statement, and then the same for the remainder.
 fn overheads(policy: Policy, records: [Record], invoice: Invoicing = :absent) -> List<Text> {
@@ -21,27 +22,27 @@ fn busy() -> List<Record> {
   ]
 }
 
-fn spreading(idle: Spread, shared: Spread, weights: [(Name, Weight)] = []) -> Policy {
+fn spread_by(idle: Spread, shared: Spread, weights: [(Name, Weight)] = []) -> Policy {
   Policy { system_teams: ["system"], idle, shared, weights: Map.of_pairs(weights) }
 }
 
 test "idle capacity and shared services each follow their own policy" {
-  expect overheads(spreading(:by_charges, :evenly), busy())
+  expect overheads(spread_by(:by_charges, :evenly), busy())
     == ["data 3.00 2.00", "web 9.00 2.00", "nobody 0.00 0.00"]
-  expect overheads(spreading(:unassigned, :by_charges), busy())
+  expect overheads(spread_by(:unassigned, :by_charges), busy())
     == ["data 0.00 1.00", "web 0.00 3.00", "nobody 12.00 0.00"]
 }
 
 test "weights can exempt a team, or bill one that ran nothing" {
   expect overheads(
-    spreading(:by_weights, :unassigned, [("web", 0), ("data", 1), ("lab", 2)]),
+    spread_by(:by_weights, :unassigned, [("web", 0), ("data", 1), ("lab", 2)]),
     busy(),
   ) == ["data 4.00 0.00", "lab 8.00 0.00", "web 0.00 0.00", "nobody 0.00 4.00"]
 }
 
 test "with nobody to pay, the costs stay unassigned" {
   only_system = [record("system", 0, 2, cores: (1, 0))]
-  expect overheads(spreading(:evenly, :by_charges), only_system) == ["nobody 20.00 4.00"]
+  expect overheads(spread_by(:evenly, :by_charges), only_system) == ["nobody 20.00 4.00"]
   expect overheads(Policy {}, [record("web", 0, 2)]) == ["web 0.00 0.00", "nobody 24.00 0.00"]
 }
 
@@ -52,8 +53,9 @@ test "what doesn't divide goes to the first team by name, whatever the order of 
   policy = Policy { idle: :evenly }
   var books = charging.charge(checks.check(machines, records), policy)
   policy.prepare(edit books, proof_only(Cluster { machines, records, policy }))
-  policy.spread_all(
+  spreading.spread_all(
     edit books,
+    policy,
     proof_only(Sharing { cluster: Cluster { machines, records, policy }, invoice: :absent, teams }),
   )
   expect books.accounts["a"].overhead.total_idle() > books.accounts["g"].overhead.total_idle()
@@ -61,11 +63,11 @@ test "what doesn't divide goes to the first team by name, whatever the order of 
 
 test "weights have to name every team but the system's" {
   expect overheads(
-    spreading(:by_weights, :evenly, [("web", 1), ("dta", 1)]),
+    spread_by(:by_weights, :evenly, [("web", 1), ("dta", 1)]),
     busy(),
   ) fails :team_has_no_weight("data")
   expect overheads(
-    spreading(:evenly, :evenly, [("system", 1)]),
+    spread_by(:evenly, :evenly, [("system", 1)]),
     busy(),
   ) fails :system_team_has_weight("system")
 }
@@ -78,7 +80,7 @@ test "every system team's workloads are shared, however the teams are listed" {
 test "a weight counts to its last decimal place" {
   (web, data) = each((500, 1500), (1, 3))
   weights: List<(Name, Weight)> = [("web", Weight.units(web)), ("data", Weight.units(data))]
-  expect overheads(spreading(:by_weights, :by_weights, weights), busy())
+  expect overheads(spread_by(:by_weights, :by_weights, weights), busy())
     == ["data 9.00 3.00", "web 3.00 1.00", "nobody 0.00 0.00"]
 }
 
@@ -152,12 +154,12 @@ test "an invoice's difference is spread with the shared services" {
     (:unassigned, ["data 3.00 0.00", "web 9.00 0.00", "nobody 0.00 12.00"]),
   )
 
-  expect overheads(spreading(:by_charges, shared, [("web", 0), ("data", 1)]), busy(), :given(32))
+  expect overheads(spread_by(:by_charges, shared, [("web", 0), ("data", 1)]), busy(), :given(32))
     == expected
 }
 
 test "a lower invoice comes off the shared services, and is refused if they can't cover it" {
-  policy = spreading(:by_charges, :evenly)
+  policy = spread_by(:by_charges, :evenly)
   expect overheads(policy, busy(), :given(21))
     == ["data 3.00 0.50", "web 9.00 0.50", "nobody 0.00 0.00"]
   expect overheads(policy, busy(), :given(20))
@@ -174,7 +176,7 @@ test "shared services in another pool can't keep default's from going negative" 
   expect chargeback.bill(
     machines,
     busy(),
-    spreading(:evenly, :evenly),
+    spread_by(:evenly, :evenly),
     :given(29.99),
   ) fails :invoice_too_low(30, 30)
 }

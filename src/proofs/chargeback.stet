@@ -3,10 +3,10 @@ part of chargeback
 
 proof fn bill_shows_plan(rounded: Bill, books: Ledger, cluster: Cluster, invoice: Invoicing) {
   require rounded.settles(books)
-  require policies.is_applied(books, Sharing { cluster, invoice, teams: books.accounts.keys() })
+  require spreading.is_applied(books, Sharing { cluster, invoice, teams: books.accounts.keys() })
 
   spec plan = Sharing { cluster, invoice, teams: rounded.teams() }
-  claim policies.is_applied(books, plan)
+  claim spreading.is_applied(books, plan)
   claim shows_unassigned(rounded.unassigned, plan)
   claim if rounded.statements.size < 100_000
       and cluster.pools().size < 100_000_000_000
@@ -32,9 +32,9 @@ proof fn bill_shows_plan(rounded: Bill, books: Ledger, cluster: Cluster, invoice
 proof fn order_of_teams_is_ignored(books: Ledger, plan: Sharing) {
   spec unsorted = Sharing { ..plan, teams: books.accounts.keys() }
 
-  require is_permutation(plan.teams, unsorted.teams), policies.is_applied(books, unsorted)
+  require is_permutation(plan.teams, unsorted.teams), spreading.is_applied(books, unsorted)
 
-  claim policies.is_applied(books, plan)
+  claim spreading.is_applied(books, plan)
 
   prove every burden: Burden {
     every team: Name {
@@ -67,7 +67,7 @@ proof fn idle_adds_up(overhead: Overhead, plan: Sharing, team: Name) {
   prove every pool: Name {
     if not pools.has(pool) { overhead.part(:idle(pool)) == 0 }
   } by {
-    policies.absent_pool_costs_nothing(plan, pool)
+    spreading.absent_pool_costs_nothing(plan, pool)
   }
 
   idle_is_in_pools(overhead, pools)
@@ -91,7 +91,7 @@ proof fn unassigned_idle_adds_up(overhead: Overhead, plan: Sharing) {
   prove every pool: Name {
     if not pools.has(pool) { overhead.part(:idle(pool)) == 0 }
   } by {
-    policies.absent_pool_costs_nothing(plan, pool)
+    spreading.absent_pool_costs_nothing(plan, pool)
   }
 
   idle_is_in_pools(overhead, pools)
@@ -107,7 +107,7 @@ proof fn idle_is_in_pools(overhead: Overhead, pools: [Name]) {
 }
 
 proof fn margins_leave_room(rounded: Bill, books: Ledger, plan: Sharing) {
-  require policies.is_applied(books, plan), rounded.has_margins(books)
+  require spreading.is_applied(books, plan), rounded.has_margins(books)
   require plan.teams.size < 100_000, plan.cluster.pools().size < 100_000_000_000
   claim has_room_to_spare(rounded, plan)
 

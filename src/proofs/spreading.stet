@@ -1,5 +1,5 @@
 // Shows that spreading a burden among only its payers gives every team its share.
-part of policies
+part of spreading
 
 // A pool's account lists just the teams with a statement that ran there, and nobody else is due
 // anything.
