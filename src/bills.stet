@@ -164,14 +164,18 @@ pub spec fn Bill.adds_up(self) -> Bool {
     and every statement in @statements { statement.adds_up() }
 }
 
+// The totals are left out, since `adds_up` makes them sums of these.
+pub spec fn Bill.has_no_credit(self) -> Bool {
+  @unassigned.idle >= 0
+    and @unassigned.shared >= 0
+    and (every statement in @statements { statement.has_no_credit() })
+    and every pool in @pools { pool.has_no_credit() }
+}
+
 pub fn Bill.new(books: Ledger, machines: Money? = none) -> Bill {
   proved require books.is_filed_by_team() and books.pools_total() == books.exact_total()
   claim is_nearest_cent(result.total, books.exact_total()) and result.machines == machines
-  claim result.adds_up()
-  claim result.unassigned.idle >= 0 and result.unassigned.shared >= 0
-  claim every statement in result.statements { statement.has_no_credit() }
-  claim every pool in result.pools { pool.has_no_credit() }
-
+  claim result.adds_up() and result.has_no_credit()
   claim result.settles(books)
   claim if result.statements.size < 100_000 { result.has_margins(books) }
 

@@ -65,32 +65,15 @@ pub fn bill(
       and money.is_nearest_cent(cost, machines.sum(pricing.exact_cost))
   }
 
-  // Team bills plus the unassigned remainder equal it to the cent, and so do the pools' totals.
-  // Every statement and every pool adds up.
+  // Team bills plus the unassigned remainder equal the bill to the cent, and so do the pools'
+  // totals. Every statement and every pool adds up.
   claim if succeeds { result.adds_up() }
 
-  // The teams never pay more than the cluster cost.
-  claim if succeeds {
-    result.statements.sum(statement => statement.total) <= result.total
-  }
+  // No amount is negative.
+  claim if succeeds { result.has_no_credit() }
 
   // The workloads on a machine are never due more than it cost, in any pool.
   claim if succeeds { cluster.is_within_cost() }
-
-  // No amount is negative.
-  claim if succeeds {
-    result.unassigned.idle >= 0 and result.unassigned.shared >= 0
-  }
-
-  claim if succeeds {
-    (every statement in result.statements { statement.has_no_credit() })
-      and every pool in result.pools { pool.has_no_credit() }
-  }
-
-  // Each team but the system's gets one statement, if it has a record or a weight.
-  claim if succeeds {
-    Sharing { cluster, invoice, teams: result.teams() }.has_right_teams()
-  }
 
   // Each charge reaches its own team, workload and heading.
   claim if succeeds {
@@ -99,23 +82,11 @@ pub fn bill(
 
   // Each pool is listed once, with what its machines cost and where that went. An invoice's
   // difference counts in `default`, which is listed for it even if no machine is there.
-  claim if succeeds {
-    names = result.pools.map(row => row.pool)
-    has_difference = invoices.difference(cluster, invoice) != 0
-    names.all_distinct(name => name)
-      and (every name: Name {
-        names.has(name) == (cluster.pools().has(name) or (name == "default" and has_difference))
-      })
-      and every row in result.pools { shows_pool(row, cluster, invoice) }
-  }
+  claim if succeeds { shows_pools(result.pools, cluster, invoice) }
 
-  // Each pool's idle capacity, and the shared services with any invoice's difference, are spread as
-  // the policy says.
-  claim if succeeds {
-    plan = Sharing { cluster, invoice, teams: result.teams() }
-    shows_unassigned(result.unassigned, plan)
-      and every statement in result.statements { shows_shares(statement, plan) }
-  }
+  // Each team but the system's gets one statement, if it has a record or a weight. Each pool's idle
+  // capacity, and the shared services with any invoice's difference, are spread as the policy says.
+  claim if succeeds { follows(result, plan_for(result, cluster, invoice)) }
 
   // Nobody pays for an idle pool that they had nothing to do with.
   claim if succeeds {
@@ -129,7 +100,7 @@ pub fn bill(
   claim if succeeds
       and result.statements.size < 100_000
       and cluster.pools().size < 100_000_000_000 {
-    has_room_to_spare(result, Sharing { cluster, invoice, teams: result.teams() })
+    has_room_to_spare(result, plan_for(result, cluster, invoice))
   }
 
   var books = charging.charge(checks.check(machines, records), policy)
@@ -141,12 +112,11 @@ pub fn bill(
   spec plan = Sharing { cluster, invoice, teams: books.accounts.keys() }
   spreading.spread_all(edit books, policy, proof_only(plan))
   rounded = bills.Bill(books, machines_cost)
-  spec final = Sharing { cluster, invoice, teams: rounded.teams() }
-  proof bill_shows_plan(rounded, books, cluster, invoice)
-  proof bill_shows_pools(rounded.pools, books, final)
-  proof total_meets_invoice(rounded.total, cluster, invoice)
-  proof outsiders_pay_nothing(rounded, final)
 
+  proof bill_shows_plan(rounded, books, cluster, invoice)
+  proof total_meets_invoice(rounded.total, cluster, invoice)
+  proof bill_shows_pools(rounded.pools, books, plan)
+  proof outsiders_pay_nothing(rounded, plan_for(rounded, cluster, invoice))
   rounded
 }
 
@@ -167,6 +137,16 @@ pub spec fn shows_dues(statement: Statement, cluster: Cluster) -> Bool {
     }
 }
 
+pub spec fn shows_pools(rows: [PoolCost], cluster: Cluster, invoice: Invoicing) -> Bool {
+  names = rows.map(row => row.pool)
+  has_difference = invoices.difference(cluster, invoice) != 0
+  names.all_distinct(name => name)
+    and (every name: Name {
+      names.has(name) == (cluster.pools().has(name) or (name == "default" and has_difference))
+    })
+    and every row in rows { shows_pool(row, cluster, invoice) }
+}
+
 pub spec fn shows_pool(row: PoolCost, cluster: Cluster, invoice: Invoicing) -> Bool {
   pool = cluster.pool(row.pool)
   system_teams = cluster.policy.system_teams
@@ -176,6 +156,17 @@ pub spec fn shows_pool(row: PoolCost, cluster: Cluster, invoice: Invoicing) -> B
     and is_within_a_cent(row.unused, pool.under_except(system_teams, :unused))
     and is_within_a_cent(row.idle, pool.idle())
     and is_within_a_cent(row.shared, pool.charges(system_teams) + booked)
+}
+
+// What the policy should pass on to the bill's teams.
+pub spec fn plan_for(rounded: Bill, cluster: Cluster, invoice: Invoicing) -> Sharing {
+  Sharing { cluster, invoice, teams: rounded.teams() }
+}
+
+pub spec fn follows(rounded: Bill, plan: Sharing) -> Bool {
+  plan.has_right_teams()
+    and shows_unassigned(rounded.unassigned, plan)
+    and every statement in rounded.statements { shows_shares(statement, plan) }
 }
 
 pub spec fn shows_unassigned(rest: bills.Remainder, plan: Sharing) -> Bool {

@@ -5,7 +5,7 @@ proof fn bill_shows_plan(rounded: Bill, books: Ledger, cluster: Cluster, invoice
   require rounded.settles(books)
   require spreading.is_applied(books, Sharing { cluster, invoice, teams: books.accounts.keys() })
 
-  spec plan = Sharing { cluster, invoice, teams: rounded.teams() }
+  spec plan = plan_for(rounded, cluster, invoice)
   claim spreading.is_applied(books, plan)
   claim shows_unassigned(rounded.unassigned, plan)
   claim if rounded.statements.size < 100_000
@@ -120,8 +120,10 @@ proof fn margins_leave_room(rounded: Bill, books: Ledger, plan: Sharing) {
 
 proof fn bill_shows_pools(rows: [PoolCost], books: Ledger, plan: Sharing) {
   require bills.settles_pools(rows, books.pools), books.has_pools_of(plan.cluster, plan.shared())
+  require (plan.booked_difference() == 0) == (invoices.difference(plan.cluster, plan.invoice) == 0)
+  claim shows_pools(rows, plan.cluster, plan.invoice)
 
-  claim every row in rows { shows_pool(row, plan.cluster, plan.invoice) } by {
+  prove every row in rows { shows_pool(row, plan.cluster, plan.invoice) } by {
     prove books.pools[row.pool].holds_dues(
       plan.cluster.pool(row.pool),
       plan.shared().part_in(row.pool),
