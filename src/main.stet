@@ -1,10 +1,10 @@
 // chargeback MACHINES RECORDS [--policy FILE] [--invoice AMOUNT] [--json]
 import cli
-import csv
 import io
 import json
 import system
-import ./chargeback { Invoice, Invoicing, Machine, Policy, Record }
+import ./chargeback { Invoice, Invoicing, Policy }
+import ./csv_files { BadFile }
 import ./report
 
 // Turns machine prices and workload records into team bills.
@@ -48,60 +48,10 @@ fn read_text(file: cli.File) -> Text {
   io.read_text(file.path()) catch e { fail Failure.read_failed("{e.unquoted()}") }
 }
 
-fn read_rows<Row: csv.Csv + Owned>(file: cli.File, optional_columns: [Str] = []) -> List<Row> {
+fn read_rows<Row: Owned>(file: cli.File, read: fn(Str) -> List<Row> fails BadFile) -> List<Row> {
   text = read_text(file)
-
-  // An export that failed often leaves an empty file, which mustn't pass for an idle cluster.
-  if text.trim_prefix("\u{feff}").is_blank() {
-    fail Failure.invalid_input("{file}: there's no header row")
-  }
-
-  check_one_row_per_line(file, text)
-  for column in optional_columns { check_not_misnamed(file, text, column) }
-  options = csv.RecordOptions { allow_missing: optional_columns, trim_cells: true }
-  csv.decode<Row>(text, ',', options) catch e { fail Failure.invalid_input("{file}: {e}") }
+  read(text) catch e { fail Failure.invalid_input("{file}: {e.message}") }
 }
-
-// CSV lets a quoted cell span lines, so two stray quotes would hide the rows between them.
-fn check_one_row_per_line(file: cli.File, text: Str) {
-  lines = text.lines()
-  for at, line in lines {
-    has_ending = at + 1 < lines.size or text.ends_with("\n")
-    cause = if line.has('\r') {
-      "a CR isn't followed by an LF"
-    } else if has_ending and leaves_quote_open(line) {
-      "a quote isn't closed on that line"
-    } else {
-      continue
-    }
-
-    message = "there's a line break inside a cell, on line {at + 1} ({cause})"
-    fail Failure.invalid_input("{file}: {message}")
-  }
-}
-
-fn leaves_quote_open(line: Str) -> Bool {
-  // Counting first saves parsing every line twice.
-  if line.count(`"`) % 2 == 0 { return false }
-  _ = csv.rows(line, ',') catch e { return e.kind == :unclosed_quote }
-  false
-}
-
-// Unknown columns are ignored, so an optional one under a similar heading would pass for absent.
-fn check_not_misnamed(file: cli.File, text: Str, column: Str) {
-  reader = csv.named_reader(text, ',') catch e { fail Failure.invalid_input("{file}: {e}") }
-  headings = reader.names.map(name => name.trim_chars(cell_padding))
-  if headings.has(column) { return }
-
-  if headings.first_where(heading => heading.lower_ascii().contains(column)) is some(heading) {
-    message =
-      "there's a column \"{heading}\", but {column}s are only read from one named \"{column}\""
-    fail Failure.invalid_input("{file}: {message}")
-  }
-}
-
-// What `trim_cells` removes.
-const cell_padding = ascii_set(" \t")
 
 fn read_policy(file: cli.File) -> Policy {
   text = read_text(file)
@@ -114,8 +64,8 @@ fn read_policy(file: cli.File) -> Policy {
 
 fn run(options: Options) {
   policy = if options.policy is some(file) { read_policy(file) } else { Policy {} }
-  machines = read_rows<Machine>(options.machines, optional_columns: ["pool"])
-  records = read_rows<Record>(options.records)
+  machines = read_rows(options.machines, csv_files.read_machines)
+  records = read_rows(options.records, csv_files.read_records)
   invoice: Invoicing = if options.invoice is some(plain) { :given(plain.amount) } else { :absent }
   bill = chargeback.bill(machines, records, policy, invoice) catch e {
     fail Failure.invalid_input("{e}")
