@@ -1,6 +1,6 @@
 import ./chargeback { Policy }
 import ./inputs { Machine, Price, Record }
-import ./samples { ledger_of, machine, record }
+import ./testing/samples { ledger_of, machine, record }
 
 fn bill_for(only: Machine, records: [Record]) -> Bill { Bill(ledger_of([only], records)) }
 

@@ -1,5 +1,5 @@
 import ./money
-import ./samples { ledger_of, machine, record }
+import ./testing/samples { ledger_of, machine, record }
 
 test "a workload's charges are added up across machines, and the rest is idle" {
   on_a = record("web", 0, 1, cores: (1, 1))

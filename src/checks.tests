@@ -1,5 +1,12 @@
+import ./chargeback { bill }
 import ./money
-import ./samples { ledger_of, machine, record }
+import ./testing/samples { ledger_of, machine, record }
+
+// Times go in steps of 0.4 ms, from 2 ms before 1970.
+type FineSteps = Int where 0 <= it <= 12
+
+fn fine_time(steps: Int) -> Moment { Moment.from_ms(-2) + 400us * steps }
+fn whole_ms(steps: Int) -> Int { steps * 400 / 1000 }
 
 test "a record on a machine that isn't listed is refused" {
   expect check([machine("b", 0, 1, 12)], [record("web", 0, 1)]) fails :unknown_machine(_)
@@ -29,4 +36,25 @@ test "a workload's records may touch, but not overlap" {
 
   overlapping = [record("web", 2, 4), record("web", 1, 1), record("web", 0, 3)]
   expect check(periods, overlapping) fails :recorded_twice(_)
+}
+
+test "a record that lasts no time has to be within a row of its machine, to the millisecond" (
+  edges: [FineSteps; 4],
+) {
+  times = edges.sorted()
+  rows = [(times[2], times[3]), (times[0], times[1])]
+  machines = [machine("b", -1, 1, 1)] + rows.map(row => {
+    Machine { ..machine("a", 0, 0, 1), start: fine_time(row.0), end: fine_time(row.1) }
+  })
+
+  for start in 0..=14 {
+    for end in [start, start + 1].filter(steps => whole_ms(steps) == whole_ms(start)) {
+      instant = Record { ..record("web", 0, 0), start: fine_time(start), end: fine_time(end) }
+      if rows.any(row => whole_ms(row.0) <= whole_ms(start) <= whole_ms(row.1)) {
+        expect bill(machines, [instant]).statements.map(statement => statement.team) == ["web"]
+      } else {
+        expect bill(machines, [instant]) fails :unpriced_time(_)
+      }
+    }
+  }
 }

@@ -1,4 +1,4 @@
-import ./samples { hour, machine, record }
+import ./testing/samples { hour, machine, record }
 
 type Hours = Int where 0 <= it <= 6
 

@@ -1,7 +1,7 @@
 // These tests run the real main on a simulated machine that has the files of example/.
 import server/scenarios { CommandResult, run_command, start_command, write_file }
 import ./inputs { Name, Record }
-import ./samples { machine, record }
+import ./testing/samples { machine, record }
 
 const machines_csv: Str = embed "../example/machines.csv"
 const records_csv: Str = embed "../example/records.csv"

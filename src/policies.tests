@@ -2,7 +2,7 @@ import ./chargeback { Invoicing }
 import ./charging
 import ./checks
 import ./inputs { Record }
-import ./samples { eight_gib_a_core, machine, record }
+import ./testing/samples { eight_gib_a_core, machine, record }
 import ./money
 
 // Returns "team idle shared" for each statement, and then the same for the remainder.

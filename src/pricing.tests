@@ -1,4 +1,4 @@
-import ./samples { machine }
+import ./testing/samples { machine }
 
 fn hourly(processor: Int, memory: Int) -> Rates {
   one = money.in_parts(1_000_000_000_000_000_000)

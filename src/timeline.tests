@@ -1,5 +1,5 @@
 import ./money { Money }
-import ./samples { eight_gib_a_core, machine, record }
+import ./testing/samples { eight_gib_a_core, machine, record }
 
 // Returns used and unused processor, and then used and unused memory, for each record.
 fn amounts(periods: [Machine], records: [Record]) -> List<List<Money>> {

@@ -1,10 +1,10 @@
 // Short ways to write inputs in tests. Times are in hours.
-import ./charging
-import ./checks
-import ./inputs { Machine, Name, Price, Quantity, Record }
-import ./ledger { Ledger }
-import ./policies { Policy }
-import ./pricing { PriceSplit }
+import ../charging
+import ../checks
+import ../inputs { Machine, Name, Price, Quantity, Record }
+import ../ledger { Ledger }
+import ../policies { Policy }
+import ../pricing { PriceSplit }
 
 // On a `machine` that costs 12 an hour, a core then costs 2 and a GiB costs 0.25.
 pub const eight_gib_a_core: PriceSplit = :gib_per_core(8)
