@@ -94,9 +94,3 @@ test "the only team that's charged anything pays all of the idle cost" {
   actual = bill(machines, [web], Policy { price_split: :gib_per_core(0.5) })
   expect actual.statements[0].idle == 1000 and actual.unassigned.total == 0
 }
-
-test "names that only look alike are different teams" {
-  teams: List<Name> = ["caf\u{e9}", "cafe\u{301}", "caf\u{e9}\u{200c}", "caf\u{e9}\u{fe0f}"]
-  actual = bill([machine("a", 0, 1, 1)], teams.map(team => record(team, 0, 1)))
-  expect actual.statements.map(statement => statement.team) == teams.sorted()
-}

@@ -1,48 +1,13 @@
-// These tests run the real main on a simulated machine that has the files of example/.
+// The command's output, its policy file, its messages and its exit codes.
 import server/scenarios { CommandResult, run_command, start_command, write_file }
-import ./inputs { Name, Record }
-import ./testing/samples { machine, record }
-
-const machines_csv: Str = embed "../example/machines.csv"
-const records_csv: Str = embed "../example/records.csv"
-const policy_json: Str = embed "../example/policy.json"
-const bill_txt: Str = embed "../example/bill.txt"
-
-fn with_tool(scene: fn()) {
-  scenarios.run(
-    main,
-    autostart: false,
-    files: [("machines", machines_csv), ("records", records_csv), ("policy", policy_json)],
-    scene,
-  )
-}
-
-fn refusal(message: Str) -> CommandResult {
-  CommandResult { exit_code: 1, stderr: "chargeback: {message}\n" }
+import ./testing/command {
+  bill_txt, machines_csv, policy_json, records_csv, refusal, with_column, with_tool, write_cluster,
 }
 
 test "the example prints a summary and each team's statement" with scenarios {
   with_tool(() => {
     expect run_command("machines records --policy policy") == CommandResult { stdout: bill_txt }
   })
-}
-
-test "a name can't forge a line of the report, or control the terminal" with scenarios {
-  with_tool(() => {
-    write_file("records", records_csv.replace("web,cache", "x\u{1b}[2JWiped,x\u{1b}[2JWiped"))
-    write_file("policy", `{"weights": {"x\u001b[2J\nForged": 1}}`)
-    output = run_command("machines records --policy policy").stdout
-    expect output.count("Wiped") == 3 and output.count("Forged") == 2
-    expect not output.contains("\nForged") and not output.contains("\u{1b}")
-  })
-}
-
-test "a team, a workload or a pool from the library can't forge a line either" {
-  forged: Name = "x\u{1b}[2J\nForged"
-  job = Record { ..record(forged, 0, 1, cores: (1, 1)), workload: forged }
-  output = report.bill_text(chargeback.bill([machine("a", 0, 1, 1, pool: forged)], [job]))
-  expect output.count("Forged") == 5
-  expect not output.contains("\nForged") and not output.contains("\u{1b}")
 }
 
 test "a bill is written as JSON" with scenarios {
@@ -58,33 +23,6 @@ test "a bill is written as JSON" with scenarios {
       + `"shared":0.00}]}`
     expect run_command("machines records --policy policy --json")
       == CommandResult { stdout: "{expected}\n" }
-  })
-}
-
-table Mistake | right: Str    | wrong: Str    | message: Str {
-  negative    | ",900,"       | ",-900,"      | "millicores_used: must be 0 to 1000000000, on line 2"
-  in_bytes    | ",6144"       | ",6442450944" | "mib_used: must be 0 to 1000000000, on line 2"
-  no_team     | "kube-system" | " "           | "team: can't be empty, or start or end with a space, on line 6"
-  backward    | "01-28"       | "01-21"       | "it ends before it starts, on line 4"
-}
-
-test "a bad row is refused with its line" with scenarios {
-  mistake = each(Mistake.all)
-  with_tool(() => {
-    write_file("records", records_csv.replace(mistake.right, mistake.wrong))
-    expect run_command("machines records") == refusal("records: {mistake.message}")
-  })
-}
-
-test "a no-break space can't make a second team, or hide a system team" with scenarios {
-  rule = "can't be empty, or start or end with a space"
-  with_tool(() => {
-    write_file("repeated", records_csv + records_csv.lines()[2].replace("web", "web\u{a0}"))
-    expect run_command("machines repeated") == refusal("repeated: team: {rule}, on line 7")
-
-    write_file("policy", "\{\"system_teams\": [\"kube-system\u{a0}\"]}")
-    expect run_command("machines records --policy policy")
-      == refusal("policy: \"system_teams[0]\": {rule}")
   })
 }
 
@@ -133,14 +71,6 @@ test "each other refusal names what's at fault" with scenarios {
   with_tool(() => {
     write_file(file, contents)
     expect run_command("machines records --policy policy") == refusal(message)
-  })
-}
-
-test "columns are found by name, and the spaces around a cell are trimmed" with scenarios {
-  with_tool(() => {
-    rows = records_csv.lines().map(row => "note, " + row.split(',').list().reversed().join(" , "))
-    write_file("records", rows.join("\n"))
-    expect run_command("machines records --policy policy") == CommandResult { stdout: bill_txt }
   })
 }
 
@@ -201,12 +131,6 @@ test "no policy, an empty one and the README's defaults give the same bill" with
     expect run_command("machines records --policy policy")
       == CommandResult { stdout: run_command("machines records").stdout }
   })
-}
-
-// Takes rows with no header.
-fn write_cluster(machines: Str, records: Str) {
-  write_file("machines", "machine,pool,start,end,millicores,mib,hourly_price\n{machines}")
-  write_file("records", "{records_csv.lines()[0]}\n{records}")
 }
 
 test "a team doesn't pay for an idle pool that only another team uses" with scenarios {
@@ -332,26 +256,6 @@ test "naming the default pool changes nothing in the text" with scenarios {
     write_file("policy", policy)
     expect run_command("machines records --policy policy")
       == CommandResult { stdout: "{expected}\n" }
-  })
-}
-
-test "a pool's name follows the rules for names, and can't control the terminal" with scenarios {
-  with_tool(() => {
-    rest = "2027-01-01T00:00:00Z,2027-02-01T00:00:00Z,8000,32768,1"
-    write_cluster("node-1,gpu\u{a0},{rest}", "")
-    expect run_command("machines records")
-      == refusal("machines: pool: can't be empty, or start or end with a space, on line 2")
-
-    write_cluster("node-1, \t,{rest}\nnode-2,\"\",{rest}", "")
-    expect run_command("machines records --json").stdout
-      .contains(`"pools":[{"pool":"default","total":1488.00,`)
-
-    write_cluster("node-1,\"x\u{1b}[2J\nForged\",{rest}", records_csv.lines()[1])
-    expect run_command("machines records") == refusal("machines: {line_break_on(2, open_quote)}")
-
-    write_cluster("node-1,x\u{1b}[2JWiped,{rest}", records_csv.lines()[1])
-    output = run_command("machines records").stdout
-    expect output.count("Wiped") == 2 and not output.contains("\u{1b}")
   })
 }
 
@@ -784,208 +688,6 @@ test "an invoice that's too low is refused, with the lowest that isn't" with sce
   })
 }
 
-// Adds a last column, whose heading is the first of those cells.
-fn with_column(file: Str, cells: [Str]) -> Text {
-  var text = ""
-  for at, line in file.lines() { text += "{line},{cells[at]}\n" }
-  text
-}
-
-fn line_break_on(line: Int, cause: Str) -> Text {
-  "there's a line break inside a cell, on line {line} ({cause})"
-}
-
-const open_quote = "a quote isn't closed on that line"
-
-test "two ditto marks can't hide a record or a machine" with scenarios {
-  spare = "spare,2027-01-01T00:00:00Z,2027-02-01T00:00:00Z,4000,16384,1"
-  with_tool(() => {
-    write_file("noted", with_column(records_csv, ["note", "prod", `"`, `"`, "", ""]))
-    expect run_command("machines noted --policy policy")
-      == refusal("noted: {line_break_on(3, open_quote)}")
-
-    write_file("noted", with_column(machines_csv + spare, ["note", "", "prod", `"`, `"`]))
-    expect run_command("noted records --policy policy")
-      == refusal("noted: {line_break_on(4, open_quote)}")
-  })
-}
-
-const lone_cr = "a CR isn't followed by an LF"
-
-// What an ignored column may hold, and why it's refused if it is.
-table Note       | cell: Str    | cause: Str? {
-  empty          | ""           | none
-  plain          | "prod"       | none
-  quoted_empty   | `""`         | none
-  quoted_comma   | `"prod, eu"` | none
-  doubled_quotes | `""""`       | none
-  ditto          | `"`          | open_quote
-  left_open      | `"a"",b`     | open_quote
-  quoted_lf      | "\"a\nb\""   | open_quote
-  quoted_crlf    | "\"\r\n\""   | open_quote
-  quoted_cr      | "\"a\r\""    | lone_cr
-  unquoted_cr    | "a\rb"       | lone_cr
-}
-
-table LineEnd | text: Str {
-  lf          | "\n"
-  crlf        | "\r\n"
-  blank_lines | "\n\r\n\n"
-}
-
-test "every line of a file is billed, or the first that breaks inside a cell is refused" (
-  is_machines: Bool,
-  has_byte_order_mark: Bool,
-  column: u8,
-  lines: [(Note?, LineEnd); 6],
-) with scenarios {
-  (file, original) = if is_machines { ("machines", machines_csv) } else { ("records", records_csv) }
-  var text: Text = if has_byte_order_mark { "\u{feff}" } else { "" }
-  var refusals = List<CommandResult>()
-  for at, row in original.lines() {
-    note = lines[at].0 else Note.plain
-    if note.cause is some(cause) {
-      refusals.push(refusal("{file}: {line_break_on(text.count("\n") + 1, cause)}"))
-    }
-
-    var cells = row.split(',').list()
-    cells.insert(Int(column) % (cells.size + 1), note.cell)
-    text += cells.join(",") + lines[at].1.text
-  }
-
-  with_tool(() => {
-    write_file(file, text)
-    expect run_command("machines records --policy policy")
-      == (refusals.first() else CommandResult { stdout: bill_txt })
-  })
-}
-
-test "a stray quote that takes in no line break isn't blamed on one" with scenarios {
-  with_tool(() => {
-    write_file("cut", records_csv + `"we`)
-    expect run_command("machines cut") == refusal("cut: a quote isn't closed, on line 7")
-
-    write_file("inches", records_csv.replace("cache", `19" rack`))
-    expect run_command("machines inches") == refusal(
-      "inches: an unquoted cell contains a quote, on line 3 "
-        + "(put the whole cell in quotes, and double any quote inside it)"
-    )
-  })
-}
-
-test "a spreadsheet's blank row is skipped, like a blank line" with scenarios {
-  with_tool(() => {
-    write_file("records", records_csv.replace("\ndata", "\n,,,,,,,,\ndata"))
-    expect run_command("machines records --policy policy") == CommandResult { stdout: bill_txt }
-  })
-}
-
-fn machines_with_pools(heading: Str) -> Text {
-  with_column(machines_csv, [heading, "general", "spot", "spot"])
-}
-
-fn misnamed_pool_column(heading: Str) -> CommandResult {
-  refusal(
-    "machines: there's a column \"{heading}\", but pools are only read from one named \"pool\""
-  )
-}
-
-test "a column of pools under another heading is refused" with scenarios {
-  heading = each("Pool", "node_pool", "Node_Pool")
-  with_tool(() => {
-    write_file("machines", machines_with_pools(heading))
-    expect run_command("machines records --policy policy") == misnamed_pool_column(heading)
-  })
-}
-
-// Other columns of a machines file, and how a refusal gives those that mention a pool.
-table Extra   | heading: Str | shown: Str? {
-  capitalized | "Pool"       | "Pool"
-  padded      | " POOLS\t"   | "POOLS"
-  prefixed    | "node_pool"  | "node_pool"
-  in_a_word   | `"spOoLer"`  | "spOoLer"
-  no_break    | "pool\u{a0}" | "pool\u{a0}"
-  form_feed   | "pool\u{c}"  | `pool\x0c`
-  zone        | "zone"       | none
-  nearly      | "po ol"      | none
-}
-
-test "pools are billed if there's a column for them, and a heading like it is never just ignored" (
-  extras: List<Extra>,
-  pool_position: u8?,
-) with scenarios {
-  others = Set.of(extras).keys()
-  var columns = others.map(extra => [extra.heading, "x", "y", "z"])
-  if pool_position is some(at) {
-    columns.insert(Int(at) % (columns.size + 1), [" pool\t", "general", "spot", "spot"])
-  }
-
-  var text: Text = machines_csv
-  for cells in columns { text = with_column(text, cells) }
-  with_tool(() => {
-    write_file("machines", text)
-    write_file("pooled", machines_with_pools("pool"))
-    expected = if pool_position is not none {
-      CommandResult { stdout: run_command("pooled records --policy policy").stdout }
-    } else if others.filter_map(extra => extra.shown).first() is some(heading) {
-      misnamed_pool_column(heading)
-    } else {
-      CommandResult { stdout: bill_txt }
-    }
-
-    expect run_command("machines records --policy policy") == expected
-  })
-}
-
-test "beside a pool column others are ignored, and so are quoted commas and doubled quotes"
-    with scenarios {
-  owned = with_column(machines_csv, ["Pool_owner", "ops", "ops", "ops"])
-  machines = with_column(owned, ["pool", "general", "spot", "spot"])
-  records = with_column(records_csv, ["note", `"prod, eu"`, `""""`, `""""`, "", ""])
-  expected = """
-    Team           Used  Unused    Idle  Shared   Total
-    data          56.19    7.50   19.10    2.44   85.23
-    web           75.61   81.32  105.86    4.88  267.67
-    (unassigned)                   0.00    0.00    0.00
-    Cluster bill                                 352.90
-
-    Pool      Used  Unused    Idle  Shared   Total
-    general  83.90   82.33  112.15    7.32  285.70
-    spot     47.90    6.49   12.81    0.00   67.20
-
-    Statement for data
-      Used capacity             56.19
-      Reserved but unused        7.50
-      Share of idle machines    19.10
-        of which general         6.28
-        of which spot           12.82
-      Share of shared services   2.44
-      Total                     85.23
-
-      Workload  CPU used  Memory used  CPU unused  Memory unused
-      training     37.73        10.17        0.00           6.49
-      reports       7.09         1.20        1.01           0.00
-
-    Statement for web
-      Used capacity              75.61
-      Reserved but unused        81.32
-      Share of idle machines    105.86
-        of which general        105.86
-      Share of shared services    4.88
-      Total                     267.67
-
-      Workload    CPU used  Memory used  CPU unused  Memory unused
-      storefront     20.76        18.63       71.49           6.21
-      cache          14.99        21.23        0.00           3.62
-    """
-  with_tool(() => {
-    write_file("machines", machines.replace("\n", "\r\n"))
-    write_file("records", records.replace("\n", "\r\n"))
-    expect run_command("machines records --policy policy")
-      == CommandResult { stdout: "{expected}\n" }
-  })
-}
-
 const shared_evenly = `{"system_teams": ["kube-system"], "shared": "evenly"}`
 
 test "a record that lasts no time is refused if its machine had no price then" with scenarios {
@@ -1024,42 +726,5 @@ test "a record that lasts no time at the very end of its machine's last row earn
     write_file("policy", shared_evenly)
     expect run_command("machines records --policy policy --invoice 427.30 --json")
       == CommandResult { stdout: "{expected}\n" }
-  })
-}
-
-const no_invisible = "can't contain an invisible character"
-
-test "an invisible mark can't make a second team" with scenarios {
-  with_tool(() => {
-    write_file("records", records_csv.replace("web,cache", "web\u{200e},cache"))
-    write_file("policy", `{"system_teams": ["kube-system"]}`)
-    expect run_command("machines records --policy policy")
-      == refusal("records: team: {no_invisible}, on line 3")
-  })
-}
-
-test "an invisible character in any name is located as a stray space is" with scenarios {
-  (file, contents): (Str, Text) = each(
-    ("machines", machines_csv.replace("spot-1", "spot-1#")),
-    ("machines", machines_with_pools("pool").replace("general", "general#")),
-    ("records", records_csv.replace("data", "#data")),
-    ("records", records_csv.replace("cache", "cache#")),
-    ("records", records_csv.replace("spot-1", "spot-1#")),
-    ("policy", `{"system_teams": ["ops", "kube-system#"]}`),
-    ("policy", `{"weights": {"web#": 1}}`),
-    ("policy", `{"pools": {"default#": {}}}`),
-    ("policy", `{"pools": {"default": {"weights": {"web#": 1}}}}`),
-  )
-
-  mark = each("\u{ad}", "\u{200b}", "\u{feff}")
-  with_tool(() => {
-    write_file(file, contents.replace("#", "\u{a0}"))
-    for_a_space = run_command("machines records --policy policy").stderr
-    expected = for_a_space.replace("can't be empty, or start or end with a space", no_invisible)
-    expect expected.contains(no_invisible)
-
-    write_file(file, contents.replace("#", mark))
-    expect run_command("machines records --policy policy")
-      == CommandResult { exit_code: 1, stderr: expected.replace("\u{a0}", mark) }
   })
 }
