@@ -1,5 +1,7 @@
+import server/scenarios { CommandResult, run_command, write_file }
 import ./chargeback { bill }
 import ./money
+import ./testing/command { records_csv, refusal, with_tool }
 import ./testing/samples { ledger_of, machine, record }
 
 // Times go in steps of 0.4 ms, from 2 ms before 1970.
@@ -7,6 +9,8 @@ type FineSteps = Int where 0 <= it <= 12
 
 fn fine_time(steps: Int) -> Moment { Moment.from_ms(-2) + 400us * steps }
 fn whole_ms(steps: Int) -> Int { steps * 400 / 1000 }
+
+const shared_evenly = `{"system_teams": ["kube-system"], "shared": "evenly"}`
 
 test "a record on a machine that isn't listed is refused" {
   expect check([machine("b", 0, 1, 12)], [record("web", 0, 1)]) fails :unknown_machine(_)
@@ -57,4 +61,43 @@ test "a record that lasts no time has to be within a row of its machine, to the 
       }
     }
   }
+}
+
+test "a record that lasts no time is refused if its machine had no price then" with scenarios {
+  with_tool(() => {
+    stale = "old,x,node-1,2020-01-01T00:00:00Z,2020-01-01T00:00:00Z,0,0,0,0"
+    write_file("records", records_csv + stale)
+    write_file("policy", shared_evenly)
+    expect run_command("machines records --policy policy --invoice 427.30") == refusal(
+      "old/x on node-1 from 2020-01-01T00:00:00.000Z to 2020-01-01T00:00:00.000Z: "
+        + "the machine has no price for some of that time"
+    )
+  })
+}
+
+test "a record that lasts no time at the very end of its machine's last row earns a share"
+    with scenarios {
+  expected = `{"total":427.30,"machines":352.90,"statements":[{"team":"batch","total":27.24,`
+    + `"used":0.00,"unused":0.00,"idle":0.00,"shared":27.24,"workloads":[{"name":"probe",`
+    + `"used":{"processor":0.00,"memory":0.00},"unused":{"processor":0.00,"memory":0.00}}],`
+    + `"idle_by_pool":[]},{"team":"data","total":127.01,"used":56.19,"unused":7.50,`
+    + `"idle":36.08,"shared":27.24,"workloads":[{"name":"reports","used":{"processor":7.09,`
+    + `"memory":1.20},"unused":{"processor":1.01,"memory":0.00}},{"name":"training",`
+    + `"used":{"processor":37.73,"memory":10.17},"unused":{"processor":0.00,`
+    + `"memory":6.49}}],"idle_by_pool":[{"pool":"default","idle":36.08}]},{"team":"web",`
+    + `"total":273.05,"used":75.61,"unused":81.32,"idle":88.88,"shared":27.24,`
+    + `"workloads":[{"name":"cache","used":{"processor":14.99,"memory":21.23},`
+    + `"unused":{"processor":0.00,"memory":3.62}},{"name":"storefront",`
+    + `"used":{"processor":20.76,"memory":18.63},"unused":{"processor":71.49,`
+    + `"memory":6.21}}],"idle_by_pool":[{"pool":"default","idle":88.88}]}],`
+    + `"unassigned":{"total":0.00,"idle":0.00,"shared":0.00,"idle_by_pool":[]},`
+    + `"pools":[{"pool":"default","total":427.30,"used":131.80,"unused":88.82,`
+    + `"idle":124.96,"shared":81.72}]}`
+  with_tool(() => {
+    probe = "batch,probe,spot-1,2027-01-20T00:00:00Z,2027-01-20T00:00:00Z,0,0,0,0"
+    write_file("records", records_csv + probe)
+    write_file("policy", shared_evenly)
+    expect run_command("machines records --policy policy --invoice 427.30 --json")
+      == CommandResult { stdout: "{expected}\n" }
+  })
 }
