@@ -127,6 +127,13 @@ test "a stray quote that takes in no line break isn't blamed on one" with scenar
   })
 }
 
+test "a blank pool in the last column means default" with scenarios {
+  with_tool(() => {
+    write_file("machines", with_column(machines_csv, ["pool", "", "", ""]))
+    expect run_command("machines records --policy policy") == CommandResult { stdout: bill_txt }
+  })
+}
+
 test "a column of pools under another heading is refused" with scenarios {
   heading = each("Pool", "node_pool", "Node_Pool")
   with_tool(() => {

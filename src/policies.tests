@@ -1,30 +1,23 @@
-import ./chargeback { Invoicing }
-import ./charging
-import ./checks
+// Who pays for idle capacity and shared services under each policy, and which policies are refused.
+import ./chargeback
 import ./inputs { Record }
+import ./testing/overheads { busy, overheads, spread_by }
 import ./testing/samples { eight_gib_a_core, machine, record }
-import ./money
 
-// Returns "team idle shared" for each statement, and then the same for the remainder.
-fn overheads(policy: Policy, records: [Record], invoice: Invoicing = :absent) -> List<Text> {
-  eight_gib = Policy { ..policy, price_split: eight_gib_a_core }
-  bill = chargeback.bill([machine("a", 0, 2, 12)], records, eight_gib, invoice)
-  bill.statements.map(each => "{each.team} {each.idle} {each.shared}")
-    + ["nobody {bill.unassigned.idle} {bill.unassigned.shared}"]
+// Returns "team pool idle" for each share. Each machine costs 24. On the one in `default`, web is
+// charged 6, data 2 and system 4. On the one in gpu, ml is charged 6 and data 2.
+fn idle_shares(policy: Policy) -> List<Text> {
+  machines = [machine("a", 0, 2, 12), machine("g", 0, 2, 12, pool: "gpu")]
+  on_gpu = [record("ml", 0, 1, cores: (3, 3)), record("data", 0, 1, cores: (1, 1))]
+  records = busy() + on_gpu.map(job => Record { ..job, machine: "g" })
+  eight_gib = Policy { ..policy, price_split: eight_gib_a_core, system_teams: ["system"] }
+  bill = chargeback.bill(machines, records, eight_gib)
+  bill.statements.flat_map(
+    each => each.idle_by_pool.map(line => "{each.team} {line.pool} {line.idle}")
+  ) + bill.unassigned.idle_by_pool.map(line => "nobody {line.pool} {line.idle}")
 }
 
-// Of the 24 that the machine costs, web is charged 6, data 2 and system 4, and 12 is idle.
-fn busy() -> List<Record> {
-  [
-    record("web", 0, 1, cores: (3, 1)),
-    record("data", 1, 2, cores: (1, 1)),
-    record("system", 0, 2, cores: (1, 0)),
-  ]
-}
-
-fn spread_by(idle: Spread, shared: Spread, weights: [(Name, Weight)] = []) -> Policy {
-  Policy { system_teams: ["system"], idle, shared, weights: Map.of_pairs(weights) }
-}
+fn weights_of(teams: [Name]) -> Weights { Map.of(teams, team => (team, Weight(1))) }
 
 test "idle capacity and shared services each follow their own policy" {
   expect overheads(spread_by(:by_charges, :evenly), busy())
@@ -44,21 +37,6 @@ test "with nobody to pay, the costs stay unassigned" {
   only_system = [record("system", 0, 2, cores: (1, 0))]
   expect overheads(spread_by(:evenly, :by_charges), only_system) == ["nobody 20.00 4.00"]
   expect overheads(Policy {}, [record("web", 0, 2)]) == ["web 0.00 0.00", "nobody 24.00 0.00"]
-}
-
-test "what doesn't divide goes to the first team by name, whatever the order of the records" {
-  teams = ["g", "f", "e", "d", "c", "b", "a"]
-  machines = [machine("a", 0, 1, 1)]
-  records = teams.map(team => record(team, 0, 1))
-  policy = Policy { idle: :evenly }
-  var books = charging.charge(checks.check(machines, records), policy)
-  policy.prepare(edit books, proof_only(Cluster { machines, records, policy }))
-  spreading.spread_all(
-    edit books,
-    policy,
-    proof_only(Sharing { cluster: Cluster { machines, records, policy }, invoice: :absent, teams }),
-  )
-  expect books.accounts["a"].overhead.total_idle() > books.accounts["g"].overhead.total_idle()
 }
 
 test "weights have to name every team but the system's" {
@@ -89,19 +67,6 @@ test "by default, idle capacity and shared services both follow the teams' charg
     == ["data 3.00 1.00", "web 9.00 3.00", "nobody 0.00 0.00"]
 }
 
-// Returns "team pool idle" for each share. Each machine costs 24. On the one in `default`, web is
-// charged 6, data 2 and system 4. On the one in gpu, ml is charged 6 and data 2.
-fn idle_shares(policy: Policy) -> List<Text> {
-  machines = [machine("a", 0, 2, 12), machine("g", 0, 2, 12, pool: "gpu")]
-  on_gpu = [record("ml", 0, 1, cores: (3, 3)), record("data", 0, 1, cores: (1, 1))]
-  records = busy() + on_gpu.map(job => Record { ..job, machine: "g" })
-  eight_gib = Policy { ..policy, price_split: eight_gib_a_core, system_teams: ["system"] }
-  bill = chargeback.bill(machines, records, eight_gib)
-  bill.statements.flat_map(
-    each => each.idle_by_pool.map(line => "{each.team} {line.pool} {line.idle}")
-  ) + bill.unassigned.idle_by_pool.map(line => "nobody {line.pool} {line.idle}")
-}
-
 test "a pool's idle cost follows the charges in that pool alone" {
   expect idle_shares(Policy {})
     == ["data default 3.00", "data gpu 4.00", "ml gpu 12.00", "web default 9.00"]
@@ -111,8 +76,6 @@ test "an even spread counts the teams that ran in a pool, but every team in defa
   expect idle_shares(Policy { idle: :evenly })
     == ["data default 4.00", "data gpu 8.00", "ml default 4.00", "ml gpu 8.00", "web default 4.00"]
 }
-
-fn weights_of(teams: [Name]) -> Weights { Map.of(teams, team => (team, Weight(1))) }
 
 test "whatever a pool leaves out comes from the top level" {
   top = Policy { idle: :by_weights, weights: weights_of(["data", "ml", "web"]) }
@@ -144,78 +107,4 @@ test "a row that lasts no time is enough to make a pool" {
   policy.pools["gpu"] = PoolPolicy {}
   bill = chargeback.bill([machine("a", 1, 1, 12, pool: "gpu")], [], policy)
   expect bill.pools.map(each => "{each.pool} {each.total}") == ["gpu 0.00"]
-}
-
-test "an invoice's difference is spread with the shared services" {
-  (shared, expected): (Spread, List<Text>) = each(
-    (:by_charges, ["data 3.00 3.00", "web 9.00 9.00", "nobody 0.00 0.00"]),
-    (:evenly, ["data 3.00 6.00", "web 9.00 6.00", "nobody 0.00 0.00"]),
-    (:by_weights, ["data 3.00 12.00", "web 9.00 0.00", "nobody 0.00 0.00"]),
-    (:unassigned, ["data 3.00 0.00", "web 9.00 0.00", "nobody 0.00 12.00"]),
-  )
-
-  expect overheads(spread_by(:by_charges, shared, [("web", 0), ("data", 1)]), busy(), :given(32))
-    == expected
-}
-
-test "a lower invoice comes off the shared services, and is refused if they can't cover it" {
-  policy = spread_by(:by_charges, :evenly)
-  expect overheads(policy, busy(), :given(21))
-    == ["data 3.00 0.50", "web 9.00 0.50", "nobody 0.00 0.00"]
-  expect overheads(policy, busy(), :given(20))
-    == ["data 3.00 0.00", "web 9.00 0.00", "nobody 0.00 0.00"]
-  expect overheads(policy, busy(), :given(19.99)) fails :invoice_too_low(20, 24)
-  expect overheads(Policy {}, busy(), :given(0)) fails :invoice_too_low(24, 24)
-}
-
-test "shared services in another pool can't keep default's from going negative" {
-  machines = [
-    machine("a", 0, 2, 12, pool: "gpu"),
-    machine("b", 0, 2, 3, pool: each("default", "gpu")),
-  ]
-  expect chargeback.bill(
-    machines,
-    busy(),
-    spread_by(:evenly, :evenly),
-    :given(29.99),
-  ) fails :invoice_too_low(30, 30)
-}
-
-test "a default that's listed only for the difference needs no weights, and can't be named" {
-  machines = [machine("a", 0, 2, 12, pool: "gpu")]
-  var policy = Policy { idle: :by_weights }
-  policy.pools["gpu"] = PoolPolicy { idle: :evenly }
-  bill = chargeback.bill(machines, busy(), policy, :given(25))
-  expect bill.pools.map(each => "{each.pool} {each.shared} {each.total}")
-    == ["default 1.00 1.00", "gpu 0.00 24.00"]
-
-  policy.pools["default"] = PoolPolicy {}
-  expect chargeback.bill(machines, busy(), policy, :given(25)) fails :unknown_pool("default")
-}
-
-test "an empty cluster's invoice stays unassigned, even if it's the largest" {
-  bill = chargeback.bill([], [], invoice: :given(money.max_bill))
-  expect bill.total == money.max_bill and bill.machines == 0
-  expect bill.unassigned.shared == money.max_bill and bill.pools[0].shared == money.max_bill
-}
-
-test "an invoice can cancel shared services exactly, though their charges were rounded down" {
-  // This is a quarter of the machine, and neither resource's part of that is a whole Cost.
-  records = [record("system", 0, 1, cores: (1, 1), gib: (4, 4)), record("web", 0, 1, cores: (1, 1))]
-  machines = [machine("a", 0, 1, 1)]
-  policy = Policy { system_teams: ["system"] }
-  bill = chargeback.bill(machines, records, policy, :given(0.75))
-  expect bill.total == 0.75 and bill.statements[0].shared == 0 and bill.pools[0].shared == 0
-  expect chargeback.bill(machines, records, policy, :given(0.74)) fails :invoice_too_low(0.75, 1)
-}
-
-test "shared services that only round up to a cent don't cover a cent" {
-  records = [record("system", 0, 1, cores: (4, 4), gib: (16, 16))]
-  policy = Policy { system_teams: ["system"] }
-  expect chargeback.bill(
-    [machine("a", 0, 1, 0.009999)],
-    records,
-    policy,
-    :given(0),
-  ) fails :invoice_too_low(0.01, 0.01)
 }
