@@ -1,7 +1,7 @@
 import server/scenarios { CommandResult, run_command, write_file }
 import ./chargeback { bill }
 import ./money
-import ./testing/command { records_csv, refusal, with_tool }
+import ./testing/command { records_csv, refusal, with_tool, write_cluster }
 import ./testing/samples { ledger_of, machine, record }
 
 // Times go in steps of 0.4 ms, from 2 ms before 1970.
@@ -40,6 +40,40 @@ test "a workload's records may touch, but not overlap" {
 
   overlapping = [record("web", 2, 4), record("web", 1, 1), record("web", 0, 3)]
   expect check(periods, overlapping) fails :recorded_twice(_)
+}
+
+test "a millisecond with no price is refused" with scenarios {
+  machines = """
+    n1,,2027-01-01T00:00:00Z,2027-01-01T05:00:00Z,4000,4000,1
+    n1,,2027-01-01T05:00:00.001Z,2027-01-01T10:00:00Z,4000,4000,1
+    """
+  records = """
+    web,api,n1,2027-01-01T00:00:00Z,2027-01-01T10:00:00Z,1000,1000,1000,1000
+    """
+  with_tool(() => {
+    write_cluster(machines, records)
+    expect run_command("machines records") == refusal(
+      "web/api on n1 from 2027-01-01T00:00:00.000Z to 2027-01-01T10:00:00.000Z: "
+        + "the machine has no price for some of that time"
+    )
+  })
+}
+
+test "an overlap of a microsecond is refused" with scenarios {
+  machines = """
+    n1,,2027-01-01T00:00:00Z,2027-01-01T10:00:00Z,4000,4000,1
+    """
+  records = """
+    web,api,n1,2027-01-01T00:00:00Z,2027-01-01T05:00:00.000001Z,1000,1000,1000,1000
+    web,api,n1,2027-01-01T05:00:00Z,2027-01-01T10:00:00Z,1000,1000,1000,1000
+    """
+  with_tool(() => {
+    write_cluster(machines, records)
+    expect run_command("machines records") == refusal(
+      "web/api on n1 from 2027-01-01T05:00:00.000Z to 2027-01-01T10:00:00.000Z: "
+        + "it overlaps another record of that workload"
+    )
+  })
 }
 
 test "a record that lasts no time has to be within a row of its machine, to the millisecond" (

@@ -2,7 +2,7 @@
 import server/scenarios { CommandResult, run_command, write_file }
 import ./testing/command {
   bill_txt, line_break_on, lone_cr, machines_csv, machines_with_pools, no_stray_space, open_quote,
-  records_csv, refusal, with_column, with_tool,
+  records_csv, refusal, with_column, with_tool, write_cluster,
 }
 
 table Mistake | right: Str    | wrong: Str    | message: Str {
@@ -71,6 +71,60 @@ test "a spreadsheet's blank row is skipped, like a blank line" with scenarios {
   with_tool(() => {
     write_file("records", records_csv.replace("\ndata", "\n,,,,,,,,\ndata"))
     expect run_command("machines records --policy policy") == CommandResult { stdout: bill_txt }
+  })
+}
+
+test "an export may have a byte-order mark, CR LF, padding and blank rows at once" with scenarios {
+  var rows = records_csv.lines().map(row => row.split(',').list().reversed().join(" , "))
+  rows.insert(3, ",,,,,,,,")
+  rows.insert(5, "")
+  with_tool(() => {
+    write_file("records", "\u{feff}" + rows.join("\r\n"))
+    expect run_command("machines records --policy policy") == CommandResult { stdout: bill_txt }
+  })
+}
+
+test "times may be given in any zone" with scenarios {
+  machines = """
+    n1,,2027-01-01T05:30:00+05:30,2027-01-01T02:00:00-08:00,4000,4000,1.2
+    """
+  records = """
+    web,api,n1,2027-01-01T00:00:00Z,2027-01-01T10:00:00Z,1000,1000,4000,2000
+    data,etl,n1,2027-01-01T06:00:00+01:00,2027-01-01T11:00:00+01:00,1000,500,1000,2000
+    """
+  policy = `{"price_split": {"processor_percent": 50}, "idle": "unassigned"}`
+  expected = """
+    Team          Used  Unused  Idle  Shared  Total
+    data          1.38    0.37  0.00    0.00   1.75
+    web           4.00    2.50  0.00    0.00   6.50
+    (unassigned)                3.75    0.00   3.75
+    Cluster bill                              12.00
+
+    Statement for data
+      Used capacity             1.38
+      Reserved but unused       0.37
+      Share of idle machines    0.00
+      Share of shared services  0.00
+      Total                     1.75
+
+      Workload  CPU used  Memory used  CPU unused  Memory unused
+      etl           0.38         1.00        0.37           0.00
+
+    Statement for web
+      Used capacity             4.00
+      Reserved but unused       2.50
+      Share of idle machines    0.00
+      Share of shared services  0.00
+      Total                     6.50
+
+      Workload  CPU used  Memory used  CPU unused  Memory unused
+      api           1.50         2.50        0.00           2.50
+    """
+  with_tool(() => {
+    write_cluster(machines, records)
+    write_file("policy", policy)
+    expect run_command("machines records --policy policy")
+      == CommandResult { stdout: "{expected}\n" }
   })
 }
 

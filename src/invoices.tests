@@ -19,6 +19,11 @@ const three_teams = """
   ml,train,gpu-1,2027-01-01T00:00:00Z,2027-01-01T10:00:00Z,2000,2000,8192,8192
   """
 
+test "a caller can read an invoice's amount back" {
+  expect chargeback.Invoicing.given(427.30).amount() == 427.30
+  expect chargeback.Invoicing.absent.amount() is none
+}
+
 test "an invoice's difference is spread with the shared services" {
   (shared, expected): (Spread, List<Text>) = each(
     (:by_charges, ["data 3.00 3.00", "web 9.00 9.00", "nobody 0.00 0.00"]),
@@ -303,6 +308,145 @@ test "the difference stays unassigned if there's nobody to pay" with scenarios {
   with_tool(() => {
     write_file("records", records_csv.lines()[0])
     expect run_command("machines records --invoice 427.30 --json")
+      == CommandResult { stdout: "{expected}\n" }
+  })
+}
+
+test "a default that's only there for the difference is outside the policy" with scenarios {
+  machines = """
+    g1,gpu,2027-01-01T00:00:00Z,2027-01-01T10:00:00Z,4000,4000,2.4
+    """
+  records = """
+    ml,train,g1,2027-01-01T00:00:00Z,2027-01-01T10:00:00Z,2000,1000,2000,1000
+    web,resize,g1,2027-01-01T00:00:00Z,2027-01-01T10:00:00Z,1000,1000,1000,1000
+    """
+  policy = `{"price_split": {"processor_percent": 50}, "idle": "by_weights",`
+    + ` "pools": {"gpu": {"idle": "evenly"}}}`
+  expected = `{"total":27.00,"machines":24.00,"statements":[{"team":"ml","total":17.00,`
+    + `"used":6.00,"unused":6.00,"idle":3.00,"shared":2.00,"workloads":[{"name":"train",`
+    + `"used":{"processor":3.00,"memory":3.00},"unused":{"processor":3.00,`
+    + `"memory":3.00}}],"idle_by_pool":[{"pool":"gpu","idle":3.00}]},{"team":"web",`
+    + `"total":10.00,"used":6.00,"unused":0.00,"idle":3.00,"shared":1.00,`
+    + `"workloads":[{"name":"resize","used":{"processor":3.00,"memory":3.00},`
+    + `"unused":{"processor":0.00,"memory":0.00}}],"idle_by_pool":[{"pool":"gpu",`
+    + `"idle":3.00}]}],"unassigned":{"total":0.00,"idle":0.00,"shared":0.00,`
+    + `"idle_by_pool":[]},"pools":[{"pool":"default","total":3.00,"used":0.00,`
+    + `"unused":0.00,"idle":0.00,"shared":3.00},{"pool":"gpu","total":24.00,"used":12.00,`
+    + `"unused":6.00,"idle":6.00,"shared":0.00}]}`
+  with_tool(() => {
+    write_cluster(machines, records)
+    write_file("policy", policy)
+    expect run_command("machines records --policy policy --invoice 27 --json")
+      == CommandResult { stdout: "{expected}\n" }
+
+    write_file("policy", `{"pools": {"default": {}}}`)
+    expect run_command("machines records --policy policy --invoice 27")
+      == refusal("the policy names pool default, but no machine is in it")
+  })
+}
+
+test "a lower invoice comes off default, though system teams ran in two pools" with scenarios {
+  machines = """
+    n1,,2027-01-01T00:00:00Z,2027-01-01T10:00:00Z,4000,4000,1
+    b1,batch,2027-01-01T00:00:00Z,2027-01-01T10:00:00Z,4000,4000,2
+    """
+  records = """
+    ops,dns,n1,2027-01-01T00:00:00Z,2027-01-01T10:00:00Z,400,200,400,200
+    ops,dns,b1,2027-01-01T00:00:00Z,2027-01-01T10:00:00Z,400,200,400,200
+    logs,agent,b1,2027-01-01T00:00:00Z,2027-01-01T10:00:00Z,200,200,200,200
+    web,api,n1,2027-01-01T00:00:00Z,2027-01-01T10:00:00Z,2000,1000,2000,1000
+    data,etl,b1,2027-01-01T00:00:00Z,2027-01-01T10:00:00Z,1000,1000,1000,1000
+    ml,train,b1,2027-01-01T00:00:00Z,2027-01-01T10:00:00Z,1000,1000,1000,1000
+    """
+  policy = `{"price_split": {"processor_percent": 50}, "system_teams": ["ops", "absent",`
+    + ` "logs", "ops"], "shared": "evenly"}`
+  expected = """
+    Team                 Used  Unused  Idle  Shared  Total
+    data                 5.00    0.00  3.50    1.17   9.67
+    ml                   5.00    0.00  3.50    1.17   9.67
+    web                  2.50    2.50  4.00    1.16  10.16
+    (unassigned)                       0.00    0.00   0.00
+    Cluster bill                                     29.50
+      of which machines                              30.00
+
+    Pool      Used  Unused  Idle  Shared  Total
+    batch    10.00    0.00  7.00    3.00  20.00
+    default   2.50    2.50  4.00    0.50   9.50
+
+    Statement for data
+      Used capacity             5.00
+      Reserved but unused       0.00
+      Share of idle machines    3.50
+        of which batch          3.50
+      Share of shared services  1.17
+      Total                     9.67
+
+      Workload  CPU used  Memory used  CPU unused  Memory unused
+      etl           2.50         2.50        0.00           0.00
+
+    Statement for ml
+      Used capacity             5.00
+      Reserved but unused       0.00
+      Share of idle machines    3.50
+        of which batch          3.50
+      Share of shared services  1.17
+      Total                     9.67
+
+      Workload  CPU used  Memory used  CPU unused  Memory unused
+      train         2.50         2.50        0.00           0.00
+
+    Statement for web
+      Used capacity              2.50
+      Reserved but unused        2.50
+      Share of idle machines     4.00
+        of which default         4.00
+      Share of shared services   1.16
+      Total                     10.16
+
+      Workload  CPU used  Memory used  CPU unused  Memory unused
+      api           1.25         1.25        1.25           1.25
+    """
+  with_tool(() => {
+    write_cluster(machines, records)
+    write_file("policy", policy)
+    expect run_command("machines records --policy policy --invoice 29.50")
+      == CommandResult { stdout: "{expected}\n" }
+  })
+}
+
+test "the lowest invoice leaves the example a cent of shared services" with scenarios {
+  expected = """
+    Team                  Used  Unused   Idle  Shared   Total
+    data                 56.19    7.50  36.08    0.00   99.77
+    web                  75.61   81.32  88.88    0.01  245.82
+    (unassigned)                         0.00    0.00    0.00
+    Cluster bill                                       345.59
+      of which machines                                352.90
+
+    Statement for data
+      Used capacity             56.19
+      Reserved but unused        7.50
+      Share of idle machines    36.08
+      Share of shared services   0.00
+      Total                     99.77
+
+      Workload  CPU used  Memory used  CPU unused  Memory unused
+      training     37.73        10.17        0.00           6.49
+      reports       7.09         1.20        1.01           0.00
+
+    Statement for web
+      Used capacity              75.61
+      Reserved but unused        81.32
+      Share of idle machines     88.88
+      Share of shared services    0.01
+      Total                     245.82
+
+      Workload    CPU used  Memory used  CPU unused  Memory unused
+      storefront     20.76        18.63       71.49           6.21
+      cache          14.99        21.23        0.00           3.62
+    """
+  with_tool(() => {
+    expect run_command("machines records --policy policy --invoice 345.59")
       == CommandResult { stdout: "{expected}\n" }
   })
 }
